@@ -1,0 +1,23 @@
+fn stops_of(listed: [Distance], interval: Distance) -> Stops {
+  Stops.of(listed, interval) else panic("the test's stops don't rise")
+}
+
+test "with no list, the stops are the multiples of the interval" {
+  stops = stops_of([], 8)
+  expect [0, 1, 7, 8, 15, 16].map(column => stops.next_after(column)) == [8, 8, 8, 16, 16, 24]
+}
+
+test "the interval counts from the last listed stop" {
+  stops = stops_of([6, 9], 4)
+  expect [0, 5, 6, 8, 9, 12, 13].map(column => stops.next_after(column)) == [6, 6, 9, 9, 13, 13, 17]
+}
+
+test "stops may be next to each other" {
+  stops = stops_of([1, 2], 1)
+  expect [0, 1, 2, 3].map(column => stops.next_after(column)) == [1, 2, 3, 4]
+}
+
+test "a list that repeats a stop or goes backward is refused" {
+  expect Stops.of([4, 4], 8) is none
+  expect Stops.of([2, 9, 4], 8) is none
+}
