@@ -1,0 +1,32 @@
+// How text that has no tabs moves the column. Both expanders go by these rules.
+import unicode
+
+// How far the expansion has got, which is carried from one piece of the input to the next.
+pub data Cursor {
+  column: Column = 0,
+  last_byte: u8 = '\n',  // The input starts as if a line had just ended.
+}
+
+pub type Column = Int where it >= 0
+
+pub data Character { size: Size, width: Int }
+
+// A byte that isn't part of valid UTF-8 is a character of one column, as it is in Latin-1.
+pub fn character_at(text: [u8], at: Size) -> Character {
+  require at < text.size
+
+  (char, size) = text.decode_char(at) else return Character { size: 1, width: 1 }
+  Character { size, width: unicode.char_width(char) }
+}
+
+pub fn is_line_ending(byte: u8) -> Bool { byte == '\n' or byte == '\r' }
+
+// CR LF is one line ending, so its LF doesn't end a second line.
+pub fn ends_a_line(byte: u8, byte_before: u8) -> Bool {
+  byte == '\r' or byte == '\n' and byte_before != '\r'
+}
+
+// Returns the final column of a last line that has no line ending.
+pub fn Cursor.unfinished_line(self) -> Column? {
+  if is_line_ending(@last_byte) { none } else { @column }
+}

@@ -1,0 +1,49 @@
+import ./stops { Distance }
+
+fn run(text: [u8], listed: [Distance], interval: Distance) -> (List<u8>, List<Column>) {
+  stops = Stops.of(listed, interval) else panic("the test's stops don't rise")
+  var cursor = Cursor {}, out = List<u8>(), final_columns = List<Column>()
+  expand(text, stops, true, edit cursor, edit out, edit final_columns)
+  if cursor.unfinished_line() is some(column) { final_columns.push(column) }
+  (out, final_columns)
+}
+
+fn expanded(text: Str, listed: [Distance] = [], interval: Distance = 4) -> Text {
+  run(text, listed, interval).0.into_text() else panic("the output isn't UTF-8")
+}
+
+fn columns_of(text: [u8]) -> List<Column> { run(text, [], 4).1 }
+
+test "a tab goes to the first stop strictly beyond the column" {
+  expect expanded("\ta") == "    a"
+  expect expanded("abc\td") == "abc d"
+  expect expanded("abcd\te") == "abcd    e"
+  expect expanded("a\tb\tc\td", [2, 7], 3) == "a b    c  d"
+}
+
+test "wide characters take two columns, and combining marks none" {
+  expect expanded("漢\t|") == "漢  |"
+  expect expanded("e\u{301}\t|") == "e\u{301}   |"
+  expect expanded("abc漢\t|") == "abc漢   |"  // This one straddles a stop.
+  expect columns_of("Ａ\nｱ\n한\n😀\n𠀀") == [2, 1, 2, 2, 2]
+  expect columns_of("か\u{3099}\n\u{301}\na\u{20dd}") == [2, 0, 1]  // U+3099 is a wide mark.
+}
+
+test "the widths that the spec leaves open" {
+  expect columns_of("\u{feff}a\n\u{8}\u{0}\u{7f}\n\u{1b}[0m\n±\nका") == [1, 0, 3, 1, 2]
+  expect columns_of("👩\u{200d}🚀") == [4]
+  expect columns_of("a\u{c}\u{b}\u{85}b").size == 1
+  expect columns_of("a\u{2028}\u{2029}b").size == 1
+}
+
+test "LF, CR LF and CR each end one line" {
+  expect expanded("a\n\tb\r\n\tc\r\td") == "a\n    b\r\n    c\r    d"
+  expect columns_of("a\nbb\r\nccc\r\r\n\n\t") == [1, 2, 3, 0, 0, 4]
+  expect columns_of("").is_empty()
+  expect columns_of("\n") == [0]
+}
+
+test "each byte that isn't UTF-8 passes through, and takes a column" {
+  expect run([0xe9, '\t', 0xe6, 0xbc, '\t'], [], 4).0 == [0xe9, ' ', ' ', ' ', 0xe6, 0xbc, ' ', ' ']
+  expect columns_of([0xc0, 0x89, '\n', 0xed, 0xa0, 0x80, '\n', 0xf0, 0x9f]) == [2, 3, 2]
+}
