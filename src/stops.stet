@@ -43,3 +43,14 @@ pub fn Stops.next_after(self, column: Int) -> Int {
 
   column + (@interval - (column - last) % @interval)
 }
+
+// Returns the most spaces that one tab can become.
+pub fn Stops.widest_tab(self) -> Distance {
+  var widest = @interval, before = 0
+  for stop in @listed {
+    widest = max(widest, stop - before)
+    before = stop
+  }
+
+  widest
+}

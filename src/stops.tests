@@ -21,3 +21,9 @@ test "a list that repeats a stop or goes backward is refused" {
   expect Stops.of([4, 4], 8) is none
   expect Stops.of([2, 9, 4], 8) is none
 }
+
+test "the widest tab may be the first, a later one or a repeating one" {
+  expect stops_of([9, 10], 2).widest_tab() == 9
+  expect stops_of([1, 8, 10], 2).widest_tab() == 7
+  expect stops_of([1, 2], 5).widest_tab() == 5
+}

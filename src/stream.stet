@@ -1,0 +1,51 @@
+// Expands an input a piece at a time, so that memory doesn't grow with the input or its lines.
+import io
+import ./columns { Column, Cursor }
+import ./plain
+import ./stops { Stops }
+
+pub type Output = text | final_columns
+
+const max_character_bytes = 4
+
+// Pieces are sized so that even one that's all tabs expands to no more than this, unless a few tabs
+// are wider by themselves.
+const max_expanded_bytes = 1 << 22
+
+pub fn expand<E>(take input: io.Reader, stops: Stops, output: Output, write: fn([u8]) fails E) {
+  max_bytes = max(max_expanded_bytes / stops.widest_tab(), max_character_bytes)
+  reports_columns = output is :final_columns
+  var cursor = Cursor {}, out = List<u8>(), final_columns = List<Column>()
+  while next_piece_size(edit input, max_bytes) is some(size) {
+    piece = input.buffered()[..size]
+    plain.expand(piece, stops, reports_columns, edit cursor, edit out, edit final_columns)
+    input.skip(size)
+    if reports_columns { write(report(final_columns)) } else { write(out) }
+    out.clear()
+    final_columns.clear()
+  }
+
+  if reports_columns and cursor.unfinished_line() is some(column) { write(report([column])) }
+}
+
+// Returns how many of the buffered bytes to expand next, or none at the end of the input. A piece
+// never splits a character, and only waits for more input if it would otherwise be empty.
+fn next_piece_size(edit input: io.Reader, max_bytes: Size) -> Size? {
+  require max_bytes >= max_character_bytes
+
+  for wanted in 1..=max_character_bytes {
+    available = input.fill(wanted)
+    if available == 0 { return none }
+    if available < wanted { return available }  // The input ends partway through a character.
+    whole = input.buffered().first_items(max_bytes).trim_partial_char()
+    if not whole.is_empty() { return whole.size }
+  }
+
+  panic("four bytes can't be only part of a character")
+}
+
+fn report(final_columns: [Column]) -> Text {
+  var lines = ""
+  for column in final_columns { lines.add("{column}\n") }
+  lines
+}

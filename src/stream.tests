@@ -1,0 +1,35 @@
+import system { FakeStdin }
+
+fn written(output: Output, interval: Int = 4) -> List<List<u8>> {
+  stops = Stops.of([], interval) else panic("an empty list is valid")
+  var writes = List<List<u8>>()
+  expand(io.stdin(), stops, output, bytes => writes.push(copy bytes))
+  writes
+}
+
+// Each byte arrives a second after the one before it.
+fn trickle(text: [u8]) -> FakeStdin {
+  var stdin = FakeStdin.new("")
+  for at, byte in text { stdin.after(1s * (at + 1), [byte]) }
+  stdin
+}
+
+test "characters may be split between reads" with Stdin = trickle("é漢😀\t|") {
+  expect written(:text) == ["é", "漢", "😀", "   ", "|"].map(piece => copy piece.bytes)
+}
+
+test "CR LF may be split between reads" with Stdin = trickle("a\r\n漢") {
+  expect written(:final_columns).join([]) == "1\n2\n".bytes
+}
+
+test "the input may end inside a character" with Stdin = trickle(['a', 0xf0, 0x9f, 0x98]) {
+  expect written(:final_columns).join([]) == "4\n".bytes
+}
+
+test "wide tabs are written a few at a time" with Stdin = FakeStdin.new("\t".repeat(70)) {
+  expect written(:text, 1 << 16).map(piece => piece.size) == [64 << 16, 6 << 16]
+}
+
+test "the smallest pieces keep characters whole" with Stdin = FakeStdin.new("a😀漢é漢") {
+  expect written(:text, 1 << 40) == ["a", "😀", "漢", "é", "漢"].map(piece => copy piece.bytes)
+}
