@@ -1,6 +1,6 @@
 // Where the tab stops are. Columns count from 0, so a stop at 8 leaves 8 columns before it.
 
-pub type Distance = Size where it >= 1
+pub type Distance = Int where it >= 1
 
 // The listed stops, and then one every `interval` columns after the last of them, or after column 0
 // if none is listed.

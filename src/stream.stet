@@ -1,7 +1,7 @@
 // Expands an input a piece at a time, so that memory doesn't grow with the input or its lines.
 import io
 import ./columns { Column, Cursor }
-import ./plain
+import ./fast
 import ./stops { Stops }
 
 pub type Output = text | final_columns
@@ -18,7 +18,7 @@ pub fn expand<E>(take input: io.Reader, stops: Stops, output: Output, write: fn(
   var cursor = Cursor {}, out = List<u8>(), final_columns = List<Column>()
   while next_piece_size(edit input, max_bytes) is some(size) {
     piece = input.buffered()[..size]
-    plain.expand(piece, stops, reports_columns, edit cursor, edit out, edit final_columns)
+    fast.expand(piece, stops, reports_columns, edit cursor, edit out, edit final_columns)
     input.skip(size)
     if reports_columns { write(report(final_columns)) } else { write(out) }
     out.clear()

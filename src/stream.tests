@@ -1,4 +1,5 @@
 import system { FakeStdin }
+import ./model { Piece }
 
 fn written(output: Output, interval: Int = 4) -> List<List<u8>> {
   stops = Stops.of([], interval) else panic("an empty list is valid")
@@ -32,4 +33,24 @@ test "wide tabs are written a few at a time" with Stdin = FakeStdin.new("\t".rep
 
 test "the smallest pieces keep characters whole" with Stdin = FakeStdin.new("a😀漢é漢") {
   expect written(:text, 1 << 40) == ["a", "😀", "漢", "é", "漢"].map(piece => copy piece.bytes)
+}
+
+test "matches the model, however the input arrives" (
+  pieces: List<Piece>,
+  read_sizes: List<u8>,
+  output: Output,
+) with Stdin = FakeStdin.new("") {
+  text = model.joined(pieces)
+  var at = 0, time = 1s
+  for size in read_sizes.map(size => 1 + Int(size % 8)) + [text.size] {
+    end = min(at + size, text.size)
+    if end > at { Stdin.after(time, text[at..end]) }
+    (at, time) = (end, time + 1s)
+  }
+
+  expected = model.expansion(pieces, [], 4)
+  expect written(output).join([]) == match output {
+    :text => expected.text
+    :final_columns => expected.final_columns.map(column => "{column}\n").join("").into_bytes()
+  }
 }
