@@ -24,3 +24,27 @@ test "matches the model, wherever the text is cut in two" (
     expect final_columns.is_empty()
   }
 }
+
+test "runs of every size around a block's, with any piece at either end" {
+  stops = Stops.of([40], 7) else panic("one stop is a valid list")
+  reports_columns = each(false, true)
+  odd_one = each(Piece.all)
+  for size in 0..block + 4 {
+    filler = List.filled(size, Piece.tilde)
+    for run in [[odd_one] + filler, filler + [odd_one]] {
+      pieces = [Piece.tab] + run + [Piece.tab, Piece.long_run, Piece.long_run, Piece.lf]
+      var cursor = Cursor {}, text = List<u8>(), final_columns = List<Column>()
+      expand(
+        model.joined(pieces),
+        stops,
+        reports_columns,
+        edit cursor,
+        edit text,
+        edit final_columns,
+      )
+      expected = model.expansion(pieces, [40], 7)
+      expect text == expected.text
+      if reports_columns { expect final_columns == expected.final_columns }
+    }
+  }
+}

@@ -1,16 +1,33 @@
 // Where the tab stops are. Columns count from 0, so a stop at 8 leaves 8 columns before it.
 
-pub type Distance = Int where it >= 1
+// A tab's spaces have to fit in a list, and no list is longer than this.
+pub type Distance = Int where 1 <= it <= 1 << 56
+
+// Nearly every tab is in one of the first columns, where a lookup saves a search or a division.
+const cached_columns = 256
 
 // The listed stops, and then one every `interval` columns after the last of them, or after column 0
 // if none is listed.
-pub type Stops { listed: List<Distance>, interval: Distance }
+pub type Stops { listed: List<Distance>, interval: Distance, next_stops: List<Int> }
   claim is_rising(@listed)
+  claim every column, stop in @next_stops { is_next_stop(@listed, @interval, column, stop) }
 
 spec fn is_rising(columns: [Distance]) -> Bool {
   every later in 0..columns.size {
     every earlier in 0..later { columns[earlier] < columns[later] }
   }
+}
+
+spec fn is_stop(listed: [Distance], interval: Distance, column: Int) -> Bool {
+  last = listed.last() else 0
+  (any stop in listed { stop == column }) or column > last and (column - last) % interval == 0
+}
+
+// Whether `stop` is the first stop that's strictly beyond the column.
+spec fn is_next_stop(listed: [Distance], interval: Distance, column: Int, stop: Int) -> Bool {
+  stop > column
+    and is_stop(listed, interval, stop)
+    and every skipped in column + 1..stop { not is_stop(listed, interval, skipped) }
 }
 
 // Returns none unless each listed stop is beyond the one before it.
@@ -22,26 +39,28 @@ pub fn Stops.of(listed: [Distance], interval: Distance) -> Stops? {
     if listed[at - 1] >= listed[at] { return none }
   }
 
-  Stops { listed: copy listed, interval }
+  next_stops = List.filled_by(cached_columns, column => find_next_stop(listed, interval, column))
+  Stops { listed: copy listed, interval, next_stops }
 }
 
-pub spec fn Stops.has(self, column: Int) -> Bool {
-  last = @listed.last() else 0
-  (any stop in @listed { stop == column }) or column > last and (column - last) % @interval == 0
-}
-
-// Returns the first stop that's strictly beyond the column.
-pub fn Stops.next_after(self, column: Int) -> Int {
+pub inline fn Stops.next_after(self, column: Int) -> Int {
   require column >= 0
-  claim result > column and @has(result)
-  claim every skipped in column + 1..result { not @has(skipped) }
+  claim is_next_stop(@listed, @interval, column, result)
 
-  last = @listed.last() else 0
+  @next_stops.get(column) else find_next_stop(@listed, @interval, column)
+}
+
+fn find_next_stop(listed: [Distance], interval: Distance, column: Int) -> Int {
+  require column >= 0
+  proved require is_rising(listed)
+  claim is_next_stop(listed, interval, column, result)
+
+  last = listed.last() else 0
   if column < last {
-    return @listed[@listed.partition_point(stop => stop <= column)]
+    return listed[listed.partition_point(stop => stop <= column)]
   }
 
-  column + (@interval - (column - last) % @interval)
+  column + (interval - (column - last) % interval)
 }
 
 // Returns the most spaces that one tab can become.

@@ -27,3 +27,9 @@ test "the widest tab may be the first, a later one or a repeating one" {
   expect stops_of([1, 8, 10], 2).widest_tab() == 7
   expect stops_of([1, 2], 5).widest_tab() == 5
 }
+
+test "stops carry on past the cached columns" {
+  stops = stops_of([255, 256, 300], 7)
+  expect [254, 255, 256, 299, 300, 307].map(column => stops.next_after(column))
+    == [255, 256, 300, 300, 307, 314]
+}
