@@ -14,6 +14,12 @@ pub data Character { size: Size, width: Int }
 // A byte that isn't part of valid UTF-8 is a character of one column, as it is in Latin-1.
 pub fn character_at(text: [u8], at: Size) -> Character {
   require at < text.size
+  claim 1 <= result.size <= text.size - at and 0 <= result.width <= 2
+  claim if text[at] is ' '..='~' { result.width == 1 }
+
+  // Tabs, line endings and other ASCII bytes are never part of a longer character.
+  claim if text[at] < 128 { result.size == 1 }
+  claim every i in at + 1..at + result.size { text[i] >= 128 }
 
   (char, size) = text.decode_char(at) else return Character { size: 1, width: 1 }
   Character { size, width: unicode.char_width(char) }

@@ -30,6 +30,10 @@ spec fn is_next_stop(listed: [Distance], interval: Distance, column: Int, stop: 
     and every skipped in column + 1..stop { not is_stop(listed, interval, skipped) }
 }
 
+pub spec fn Stops.is_next_after(self, column: Int, stop: Int) -> Bool {
+  is_next_stop(@listed, @interval, column, stop)
+}
+
 // Returns none unless each listed stop is beyond the one before it.
 pub fn Stops.of(listed: [Distance], interval: Distance) -> Stops? {
   claim (result is not none) == is_rising(listed)
@@ -45,7 +49,7 @@ pub fn Stops.of(listed: [Distance], interval: Distance) -> Stops? {
 
 pub inline fn Stops.next_after(self, column: Int) -> Int {
   require column >= 0
-  claim is_next_stop(@listed, @interval, column, result)
+  claim @is_next_after(column, result)
 
   @next_stops.get(column) else find_next_stop(@listed, @interval, column)
 }
