@@ -1,4 +1,6 @@
 // The expander that the command uses. It copies each tab-free run whole.
+part proofs/fast
+
 import masks
 import ./columns { Column, Cursor, character_at, ends_a_line, is_line_ending }
 import ./plain
@@ -19,17 +21,40 @@ pub simd fn expand(
   edit out: List<u8>,
   edit final_columns: List<Column>,
 ) {
-  tested claim same as plain.expand
+  claim same as plain.expand
 
   var at: Size = 0
+  spec var passes = 0
   loop {
+    invariant at == plain.expand.after(passes).at and out == plain.expand.after(passes).out
+    invariant cursor == plain.expand.after(passes).cursor
+    invariant final_columns == plain.expand.after(passes).final_columns
+
+    spec run_end = at + text[at..].find_or_end('\t')
+    spec before = progress(cursor, final_columns)
+    proof plain_copies_run(
+      text,
+      stops,
+      reports_columns,
+      old cursor,
+      old out,
+      old final_columns,
+      passes,
+      at,
+      run_end,
+      before,
+    )
+    spec passes += character_count(text, at, run_end)
+
     var tab = at
-    if short_run(text, at, reports_columns, cursor.column) is some(run) {
+    if short_run(text, at, reports_columns) is some(run) {
       tab += run.size
       append_first(edit out, run.size, text[at..at + block])
-      cursor.column = run.end_column
+      proof measure_last_line(text, at, at + run.last_line, tab, reports_columns, before)
+      cursor.column = run.size - run.last_line + if run.last_line == 0 { cursor.column } else { 0 }
     } else {
       tab += text[at..].find_or_end('\t')
+      prove tab == run_end
       out.extend(text[at..tab])
       measure(text, at, tab, reports_columns, edit cursor, edit final_columns)
       if tab == text.size { return }
@@ -39,15 +64,24 @@ pub simd fn expand(
     append_spaces(edit out, stop - cursor.column)
     cursor = Cursor { column: stop, last_byte: '\t' }
     at = tab + 1
+    spec passes += 1
   }
 }
 
-data ShortRun { size: Size, end_column: Column }
+// The run's last line starts `last_line` bytes into it, or before it if that's 0.
+data ShortRun { size: Size, last_line: Size }
 
-// Measures the run that starts at `at` without a loop, as suits text with many tabs. Returns none
+// Finds the run that starts at `at` without a loop, as suits text with many tabs. Returns none
 // unless a tab ends the run within a block, its last line is printable ASCII, and it has no line to
 // report.
-inline fn short_run(text: [u8], at: Size, reports_columns: Bool, column: Column) -> ShortRun? {
+inline fn short_run(text: [u8], at: Size, reports_columns: Bool) -> ShortRun? {
+  claim if result is some(run) {
+    at + block <= text.size
+      and run.size < block
+      and is_run(text, at, at + run.size)
+      and only_last_line_counts(text, at, at + run.last_line, at + run.size, reports_columns)
+  }
+
   if at + block > text.size { return none }
   tabs = masks.bitmask_x64(k => text[at + k] == '\t')
   if tabs == 0 { return none }
@@ -58,7 +92,12 @@ inline fn short_run(text: [u8], at: Size, reports_columns: Bool, column: Column)
   line_endings = masks.bitmask_x64(k => is_line_ending(text[at + k])) & in_run
   last_line = if reports_columns { 0 } else { line_endings.bit_width() }
   if unprintable.bit_width() > last_line { return none }
-  ShortRun { size, end_column: size - last_line + if last_line == 0 { column } else { 0 } }
+
+  prove size < block and text[at + size] == '\t' and every k in 0..size { text[at + k] != '\t' }
+  prove every k in 0..64 { has_bit(in_run, k) == (k < size) }
+  prove last_line <= size and (last_line == 0 or is_line_ending(text[at + last_line - 1]))
+  prove every k in last_line..size { text[at + k] is ' '..='~' }
+  ShortRun { size, last_line }
 }
 
 // Moves the cursor over `text[start..end]`, which has no tabs.
@@ -70,18 +109,33 @@ inline fn measure(
   edit cursor: Cursor,
   edit final_columns: List<Column>,
 ) {
+  proved require is_run(text, start, end)
+  claim progress(cursor, final_columns)
+    == after_run(text, start, end, reports_columns, progress(old cursor, old final_columns))
+
+  spec goal = after_run(text, start, end, reports_columns, progress(cursor, final_columns))
   var at = start
 
   // Only the run's last line can affect a tab, so the others are only measured to be reported.
   if not reports_columns and text[start..end].find_last('\n') is some(offset) {
+    proof skip_lines(text, at, at + offset, end, progress(cursor, final_columns))
     at += offset + 1
     cursor = Cursor { column: 0, last_byte: '\n' }
   }
 
   while at < end {
+    invariant start <= at <= end
+    invariant if columns_fit(text, start, end, old cursor.column) {
+      columns_fit(text, at, end, cursor.column)
+    }
+
+    invariant after_run(text, at, end, reports_columns, progress(cursor, final_columns)) == goal
+    decreases end - at
+
     byte = text[at]
     if printable.has(byte) {
       next = text.skip(at, printable)
+      proof skip_printable(text, at, next, end, reports_columns, progress(cursor, final_columns))
       cursor.column += next - at
       at = next
     } else if is_line_ending(byte) {
