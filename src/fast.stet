@@ -30,6 +30,7 @@ pub simd fn expand(
     invariant cursor == plain.expand.after(passes).cursor
     invariant final_columns == plain.expand.after(passes).final_columns
 
+    // One pass here stands for the plain loop's passes over a whole run, and one more for its tab.
     spec run_end = at + text[at..].find_or_end('\t')
     spec before = progress(cursor, final_columns)
     proof plain_copies_run(

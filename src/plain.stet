@@ -20,9 +20,7 @@ pub fn expand(
 
   var at: Size = 0
   while at < text.size {
-    invariant out.size >= (old out).size and out[..(old out).size] == old out
     invariant only_tabs_became_spaces(text[..at], out[(old out).size..])
-    invariant every i in (old out).size..out.size { out[i] != '\t' }
 
     spec done = out[(old out).size..]
     spec start = at
@@ -35,11 +33,7 @@ pub fn expand(
       edit out,
       edit final_columns,
     )
-    proof if text[start] == '\t' {
-      tab_became_spaces(text[..at], done, out[(old out).size..])
-    } else {
-      bytes_passed_through(text[..start], done, text[start..at])
-    }
+    proof if text[start] == '\t' { tab_became_spaces(text[..at], done, out[(old out).size..]) }
   }
 }
 

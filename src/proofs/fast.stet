@@ -203,7 +203,10 @@ proof fn measure_last_line(
   if last_line == at {
     skip_printable(text, at, end, end, reports_columns, before)
   } else {
+    // The line ending resets the column, whatever came before it.
     skip_lines(text, at, last_line - 1, end, before)
+
+    // From there, each byte is one column.
     skip_printable(text, last_line, end, end, false, Progress {
       ..before,
       column: 0,

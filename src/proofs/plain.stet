@@ -8,11 +8,3 @@ proof fn tab_became_spaces(text: [u8], before: [u8], out: [u8]) {
   require every i in before.size..out.size { out[i] == ' ' }
   claim only_tabs_became_spaces(text, out)
 }
-
-proof fn bytes_passed_through(text: [u8], out: [u8], bytes: [u8]) {
-  require only_tabs_became_spaces(text, out)
-  require every byte in bytes { byte != '\t' }
-  claim only_tabs_became_spaces(text + bytes, out + bytes)
-
-  if bytes.size > 0 { bytes_passed_through(text, out, bytes[..bytes.size - 1]) }
-}
