@@ -1,0 +1,80 @@
+#!/usr/bin/env python3
+# Runs the built program, $PROGRAM, on large inputs, and compares it with an expander that's based on
+# Python's own UTF-8 decoder and Unicode tables.
+import functools
+import os
+import random
+import subprocess
+import unicodedata
+
+PROGRAM = os.environ["PROGRAM"]
+STOPS, INTERVAL = [6, 7, 40, 300], 5
+OPTIONS = ["--stops", ",".join(map(str, STOPS)), "--every", str(INTERVAL)]
+
+
+@functools.cache
+def width(char):
+    category = unicodedata.category(char)
+    if category in ("Mn", "Me", "Cc"):
+        return 0
+    if category == "Cs":  # This stands for a byte that isn't UTF-8.
+        return 1
+    return 2 if unicodedata.east_asian_width(char) in "WF" else 1
+
+
+def reference(data):
+    out, report = [], []
+    for line in data.splitlines(keepends=True):  # Bytes split at LF, CR LF and CR.
+        column = 0
+        for char in line.decode(errors="surrogateescape"):
+            if char == "\t":
+                stop = next((stop for stop in STOPS if stop > column), STOPS[-1])
+                while stop <= column:
+                    stop += INTERVAL
+                out.append(" " * (stop - column))
+                column = stop
+            else:
+                out.append(char)
+                column += width(char)
+        report.append(f"{column}\n")
+    return "".join(out).encode(errors="surrogateescape"), "".join(report).encode()
+
+
+def run(arguments, data=b""):
+    return subprocess.run([PROGRAM, *arguments], input=data, stdout=subprocess.PIPE, check=True).stdout
+
+
+def check_mixed_text():
+    rng = random.Random(1)
+    words = ["\t", "\t", "\t", "\n", "\r\n", "\r", " ", "x", "LABEL", "y" * 70, "\0", "é", "漢字", "한"]
+    words += ["Ａ", "ｱ", "😀", "𠀀", "\u0301", "\u3099", "\u20dd"]
+    pieces = [word.encode() for word in words] + [b"\xff", b"\xe6\xbc", b"\xf0\x9f"]
+    data = b"".join(rng.choices(pieces, k=300_000)) + b"\n"
+    text, report = reference(data)
+
+    # Each copy meets the boundaries between reads at different places.
+    copies = 25
+    with open("mixed", "wb") as file:
+        file.write(data * copies)
+    assert run([*OPTIONS, "mixed"]) == text * copies, "a file's text differs"
+    assert run(OPTIONS, data * copies) == text * copies, "a pipe's text differs"
+    assert run([*OPTIONS, "--columns", "mixed"]) == report * copies, "the columns differ"
+
+
+def check_line_past_32_bits():
+    with subprocess.Popen([PROGRAM, "--columns"], stdin=subprocess.PIPE, stdout=subprocess.PIPE) as tool:
+        mebibyte = b"x" * (1 << 20)
+        for _ in range(4096):
+            tool.stdin.write(mebibyte)
+        report, _ = tool.communicate(b"x\t")
+    assert (tool.returncode, int(report)) == (0, (1 << 32) + 8), report
+
+
+def check_wide_tabs():
+    assert run(["--every", "10000000"], b"a\tb\t") == b"a".ljust(10**7) + b"b".ljust(10**7)
+    assert run(["--stops", f"2,{1 << 56}"], b"a\tb") == b"a b"
+
+
+check_mixed_text()
+check_line_past_32_bits()
+check_wide_tabs()
