@@ -28,3 +28,7 @@
 - Characters of ambiguous East Asian width take one column.
 - An emoji made of several characters takes the sum of their widths.
 - Form feed, vertical tab, U+0085, U+2028 and U+2029 don't end a line.
+- A stop or an interval is from 1 to 2^56, the largest size of a list. If a tab's spaces don't fit in
+  memory, the program runs out of it, even with `--columns`.
+- Spaces around a column in `--stops` are ignored.
+- If the output's reader goes away, the program ends quietly with 141.
