@@ -28,17 +28,17 @@ It exits with 2 for a bad option or input that can't be read, and with 3 if outp
 
 ## What's proved
 
-The command expands its input a piece at a time. For any piece, any stops and any starting column,
-unless a column overflows 64 bits or memory runs out:
+These are proved of the expander that takes one character at a time (src/plain.stet), for any text,
+any stops and any starting column, unless a column overflows 64 bits or memory runs out:
 
-- Copying tab-free runs whole (src/fast.stet) gives the same output and the same final columns as
-  expanding one character at a time (src/plain.stet).
 - Each tab advances to the first stop strictly beyond the current column, with that many spaces.
 - The output has no tabs, and every other byte passes through unchanged and in order.
 - A line ending resets the column to zero.
 
 ## What's only tested
 
+- That copying tab-free runs whole (src/fast.stet), as the command does, gives the same output and
+  the same final columns as expanding one character at a time.
 - The widths of characters beyond printable ASCII, which come from Unicode 17's tables, and that the
   column is the sum of the widths.
 - That each line's final column is reported once, including after CR LF or with no line ending.

@@ -1,7 +1,7 @@
 // Times run copying against expanding one character at a time, on several kinds of large file.
 import random
 import extra/timing
-import /src/columns { Column, Cursor }
+import /src/columns { Cursor, Output }
 import /src/fast
 import /src/plain
 import /src/stops { Stops }
@@ -38,24 +38,18 @@ fn file_in_pieces(sample: Sample) -> List<Text> {
 }
 
 // Reuses its buffers as the command does, and returns the last piece's results.
-fn expand_file(
-  pieces: [Text],
-  stops: Stops,
-  reports_columns: Bool,
-  copies_runs: Bool,
-) -> (List<u8>, List<Column>) {
-  var cursor = Cursor {}, out = List<u8>(), final_columns = List<Column>()
+fn expand_file(pieces: [Text], stops: Stops, output: Output, copies_runs: Bool) -> List<u8> {
+  var cursor = Cursor {}, out = List<u8>()
   for piece in pieces {
     out.clear()
-    final_columns.clear()
     if copies_runs {
-      fast.expand(piece, stops, reports_columns, edit cursor, edit out, edit final_columns)
+      fast.write(piece, stops, output, edit cursor, edit out)
     } else {
-      plain.expand(piece, stops, reports_columns, edit cursor, edit out, edit final_columns)
+      plain.write(piece, stops, output, edit cursor, edit out)
     }
   }
 
-  (out, final_columns)
+  out
 }
 
 fn main() {
@@ -65,13 +59,15 @@ fn main() {
       pieces.sum(piece => piece.size)
     })
 
-    for reports_columns in [false, true] {
+    for output in Output.all {
       report = timing.run(timing.Options { rounds: 10 }, (edit bench) => {
-        bench.time("characters", file, pieces => expand_file(pieces, stops, reports_columns, false))
-        bench.time("runs", file, pieces => expand_file(pieces, stops, reports_columns, true))
+        bench.time("characters", file, pieces => expand_file(pieces, stops, output, false))
+        bench.time("runs", file, pieces => expand_file(pieces, stops, output, true))
       })
 
-      Console.print(sample.name + if reports_columns { ", with final columns" } else { "" })
+      Console.print(
+        sample.name + if output is :final_columns { ", with final columns" } else { "" }
+      )
       Console.print(report.comparison_text("characters"))
     }
   }

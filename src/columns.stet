@@ -9,6 +9,9 @@ pub data Cursor {
 
 pub type Column = Int where it >= 0
 
+// What the command prints.
+pub type Output = text | final_columns
+
 pub data Character { size: Size, width: Int }
 
 // A byte that isn't part of valid UTF-8 is a character of one column, as it is in Latin-1.
@@ -35,4 +38,10 @@ pub fn ends_a_line(byte: u8, byte_before: u8) -> Bool {
 // Returns the final column of a last line that has no line ending.
 pub fn Cursor.unfinished_line(self) -> Column? {
   if is_line_ending(@last_byte) { none } else { @column }
+}
+
+// Appends one line of the report of final columns.
+pub fn report(column: Column, edit out: List<u8>) {
+  out.extend_number(column, 10)
+  out.push('\n')
 }

@@ -1,159 +1,111 @@
 // The expander that the command uses. It copies each tab-free run whole.
-part proofs/fast
-
-import masks
-import ./columns { Column, Cursor, character_at, ends_a_line, is_line_ending }
+import ./columns { Column, Cursor, Output }
+import ./marks { Edge, Marks, block_end, group, row, tab }
 import ./plain
 import ./stops { Stops }
+import ./widths { block }
 
-// Each of these takes one column.
-const printable = ascii_set_where(byte => byte is ' '..='~')
+// Less text than this takes longer to set up for than to expand a character at a time.
+const shortest_text = 128
 
-// This many bytes are tested or copied at once.
-const block = 64
+// A batch may look at this many bytes beyond its end.
+const margin = block
+
 const spaces = [u8(' '); 32]
 
-pub simd fn expand(
-  text: [u8],
-  stops: Stops,
-  reports_columns: Bool,
-  edit cursor: Cursor,
-  edit out: List<u8>,
-  edit final_columns: List<Column>,
-) {
-  claim same as plain.expand
+pub fn write(text: [u8], stops: Stops, output: Output, edit cursor: Cursor, edit out: List<u8>) {
+  tested claim same as plain.write
 
-  var at: Size = 0
-  spec var passes = 0
+  if text.size < shortest_text {
+    plain.write(text, stops, output, edit cursor, edit out)
+    return
+  }
+
+  edge = Edge { is_after_cr: cursor.last_byte == '\r' }
+  column = if edge.is_after_cr and text[0] == '\n' { 0 } else { cursor.column }
+  var expander = Expander { output, column, edge }
+  rest = text[expander.write_batches(text, stops, edit out)..]
+
+  // The rest is padded with NULs, which take no columns, so that a batch can reach its last byte.
+  var padded = copy rest
+  padded.grow_by(group - 1 + margin, 0)
+  written = expander.write_batches(padded, stops, edit out)
+  if output is :text { out.truncate(out.size - (written - rest.size)) }
+  cursor = Cursor { column: expander.column, last_byte: text[text.size - 1] }
+}
+
+type Expander { output: Output, column: Column, edge: Edge, marks: Marks = Marks.new() }
+
+// Expands the text until less than a group and a margin is left, and returns how far it got.
+fn Expander.write_batches(edit self, text: [u8], stops: Stops, edit out: List<u8>) -> Size {
+  var at: Size = 0, next_tab = if @output is :text { -1 } else { text.size }
   loop {
-    invariant at == plain.expand.after(passes).at and out == plain.expand.after(passes).out
-    invariant cursor == plain.expand.after(passes).cursor
-    invariant final_columns == plain.expand.after(passes).final_columns
-
-    // One pass here stands for the plain loop's passes over a whole run, and one more for its tab.
-    spec run_end = at + text[at..].find_or_end('\t')
-    spec before = progress(cursor, final_columns)
-    proof plain_copies_run(
-      text,
-      stops,
-      reports_columns,
-      old cursor,
-      old out,
-      old final_columns,
-      passes,
-      at,
-      run_end,
-      before,
-    )
-    spec passes += character_count(text, at, run_end)
-
-    var tab = at
-    if short_run(text, at, reports_columns) is some(run) {
-      tab += run.size
-      append_first(edit out, run.size, text[at..at + block])
-      proof measure_last_line(text, at, at + run.last_line, tab, reports_columns, before)
-      cursor.column = run.size - run.last_line + if run.last_line == 0 { cursor.column } else { 0 }
-    } else {
-      tab += text[at..].find_or_end('\t')
-      prove tab == run_end
-      out.extend(text[at..tab])
-      measure(text, at, tab, reports_columns, edit cursor, edit final_columns)
-      if tab == text.size { return }
-    }
-
-    stop = stops.next_after(cursor.column)
-    append_spaces(edit out, stop - cursor.column)
-    cursor = Cursor { column: stop, last_byte: '\t' }
-    at = tab + 1
-    spec passes += 1
-  }
-}
-
-// The run's last line starts `last_line` bytes into it, or before it if that's 0.
-data ShortRun { size: Size, last_line: Size }
-
-// Finds the run that starts at `at` without a loop, as suits text with many tabs. Returns none
-// unless a tab ends the run within a block, its last line is printable ASCII, and it has no line to
-// report.
-inline fn short_run(text: [u8], at: Size, reports_columns: Bool) -> ShortRun? {
-  claim if result is some(run) {
-    at + block <= text.size
-      and run.size < block
-      and is_run(text, at, at + run.size)
-      and only_last_line_counts(text, at, at + run.last_line, at + run.size, reports_columns)
-  }
-
-  if at + block > text.size { return none }
-  tabs = masks.bitmask_x64(k => text[at + k] == '\t')
-  if tabs == 0 { return none }
-  size = masks.first_set_bit(tabs)
-
-  in_run = (tabs - 1) & ~tabs
-  unprintable = masks.bitmask_x64(k => text[at + k] is not ' '..='~') & in_run
-  line_endings = masks.bitmask_x64(k => is_line_ending(text[at + k])) & in_run
-  last_line = if reports_columns { 0 } else { line_endings.bit_width() }
-  if unprintable.bit_width() > last_line { return none }
-
-  prove size < block and text[at + size] == '\t' and every k in 0..size { text[at + k] != '\t' }
-  prove every k in 0..64 { has_bit(in_run, k) == (k < size) }
-  prove last_line <= size and (last_line == 0 or is_line_ending(text[at + last_line - 1]))
-  prove every k in last_line..size { text[at + k] is ' '..='~' }
-  ShortRun { size, last_line }
-}
-
-// Moves the cursor over `text[start..end]`, which has no tabs.
-inline fn measure(
-  text: [u8],
-  start: Size,
-  end: Size,
-  reports_columns: Bool,
-  edit cursor: Cursor,
-  edit final_columns: List<Column>,
-) {
-  proved require is_run(text, start, end)
-  claim progress(cursor, final_columns)
-    == after_run(text, start, end, reports_columns, progress(old cursor, old final_columns))
-
-  spec goal = after_run(text, start, end, reports_columns, progress(cursor, final_columns))
-  var at = start
-
-  // Only the run's last line can affect a tab, so the others are only measured to be reported.
-  if not reports_columns and text[start..end].find_last('\n') is some(offset) {
-    proof skip_lines(text, at, at + offset, end, progress(cursor, final_columns))
-    at += offset + 1
-    cursor = Cursor { column: 0, last_byte: '\n' }
-  }
-
-  while at < end {
-    invariant start <= at <= end
-    invariant if columns_fit(text, start, end, old cursor.column) {
-      columns_fit(text, at, end, cursor.column)
-    }
-
-    invariant after_run(text, at, end, reports_columns, progress(cursor, final_columns)) == goal
-    decreases end - at
-
-    byte = text[at]
-    if printable.has(byte) {
-      next = text.skip(at, printable)
-      proof skip_printable(text, at, next, end, reports_columns, progress(cursor, final_columns))
-      cursor.column += next - at
-      at = next
-    } else if is_line_ending(byte) {
-      if reports_columns and ends_a_line(byte, cursor.last_byte) {
-        final_columns.push(cursor.column)
+    // Only a run's last line can affect a tab, so the others are only measured to be reported.
+    if next_tab < at {
+      next_tab = at + text[at..].find_or_end('\t')
+      if text[at..next_tab].find_last('\n') is some(offset) {
+        out.extend(text[at..=at + offset])
+        at += offset + 1
+        (@column, @edge) = (0, Edge { is_after_cr: false })
       }
-
-      cursor.column = 0
-      at += 1
-    } else {
-      character = character_at(text, at)
-      cursor.column += character.width
-      at += character.size
     }
 
-    cursor.last_byte = text[at - 1]
+    if text.size - at < group + margin { return at }
+    size = @marks.find(text[at..text.size - margin + widths.overhang], next_tab - at, edit @edge)
+    @column = match @output {
+      :text => copy_runs(text[at..], @marks, stops, @column, edit out)
+      :final_columns => report_lines(@marks, stops, @column, edit out)
+    }
+
+    at += size
   }
+}
+
+// Appends a batch's expanded text, and returns the column at its end.
+simd fn copy_runs(
+  text: [u8],
+  found: Marks,
+  stops: Stops,
+  start: Column,
+  edit out: List<u8>,
+) -> Column {
+  var column = start, block_start: Size = 0, from: Size = 0
+  for index in row..row + found.count {
+    place = found.places[index]
+    column += found.widths[index]
+    if place >= tab {
+      at = block_start + (place - tab)
+      append_first(edit out, at - from, text[from..from + block])
+      stop = stops.next_after(column)
+      append_spaces(edit out, stop - column)
+      (column, from) = (stop, at + 1)
+    } else if place == block_end {
+      block_start += block
+      append_first(edit out, block_start - from, text[from..from + block])
+      from = block_start
+    } else {
+      column = 0
+    }
+  }
+
+  column
+}
+
+// Appends the final column of each line that ends in a batch, and returns the column at its end.
+fn report_lines(found: Marks, stops: Stops, start: Column, edit out: List<u8>) -> Column {
+  var column = start
+  for index in row..row + found.count {
+    place = found.places[index]
+    column += found.widths[index]
+    if place >= tab {
+      column = stops.next_after(column)
+    } else if place != block_end {
+      columns.report(column, edit out)
+      column = 0
+    }
+  }
+
+  column
 }
 
 inline fn append_spaces(edit out: List<u8>, count: Int) {

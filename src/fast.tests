@@ -1,50 +1,98 @@
+import random
+import sim
 import ./model { Piece }
+
+// Expands the texts one after another, and returns all that the command would print.
+fn printed(texts: [List<u8>], stops: Stops, output: Output) -> List<u8> {
+  var cursor = Cursor {}, out = List<u8>()
+  for text in texts { write(text, stops, output, edit cursor, edit out) }
+  if output is :final_columns and cursor.unfinished_line() is some(column) {
+    columns.report(column, edit out)
+  }
+
+  out
+}
 
 test "matches the model, wherever the text is cut in two" (
   first: List<Piece>,
   second: List<Piece>,
   gaps: List<u8>,
   extra_interval: u8,
-  reports_columns: Bool,
+  output: Output,
 ) {
   listed = model.rising(gaps)
   interval = 1 + Int(extra_interval)
   stops = Stops.of(listed.map(stop => stop), interval) else panic("the stops rise")
-  var cursor = Cursor {}, out = List<u8>(), final_columns = List<Column>()
-  for text in [model.joined(first), model.joined(second)] {
-    expand(text, stops, reports_columns, edit cursor, edit out, edit final_columns)
-  }
-
-  expected = model.expansion(first + second, listed, interval)
-  expect out == expected.text
-  if reports_columns {
-    if cursor.unfinished_line() is some(column) { final_columns.push(column) }
-    expect final_columns == expected.final_columns
-  } else {
-    expect final_columns.is_empty()
-  }
+  expect printed([model.joined(first), model.joined(second)], stops, output)
+    == model.expansion(first + second, listed, interval).printed(output)
 }
 
 test "runs of every size around a block's, with any piece at either end" {
   stops = Stops.of([40], 7) else panic("one stop is a valid list")
-  reports_columns = each(false, true)
+  output = each(Output.all)
   odd_one = each(Piece.all)
   for size in 0..block + 4 {
     filler = List.filled(size, Piece.tilde)
     for run in [[odd_one] + filler, filler + [odd_one]] {
-      pieces = [Piece.tab] + run + [Piece.tab, Piece.long_run, Piece.long_run, Piece.lf]
-      var cursor = Cursor {}, text = List<u8>(), final_columns = List<Column>()
-      expand(
-        model.joined(pieces),
-        stops,
-        reports_columns,
-        edit cursor,
-        edit text,
-        edit final_columns,
-      )
-      expected = model.expansion(pieces, [40], 7)
-      expect text == expected.text
-      if reports_columns { expect final_columns == expected.final_columns }
+      pieces = [Piece.tab] + run + [Piece.tab] + List.filled(4, Piece.long_run) + [Piece.lf]
+      expect printed([model.joined(pieces)], stops, output)
+        == model.expansion(pieces, [40], 7).printed(output)
     }
   }
+}
+
+fn expect_plain_results(text: [u8], stops: Stops, output: Output, start: Cursor = Cursor {}) {
+  var cursor = start, out = copy "before".bytes
+  var plain_cursor = start, plain_out = copy "before".bytes
+  write(text, stops, output, edit cursor, edit out)
+  plain.write(text, stops, output, edit plain_cursor, edit plain_out)
+  expect out == plain_out and cursor == plain_cursor
+}
+
+// Returns stretches of text that differ in how common tabs and line endings are.
+fn any_text() -> List<u8> {
+  var text = List<u8>()
+  for _ in 0..=Sim.below(4) {
+    tab_odds = sim.one_of([1, 2, 5, 30, 1000])
+    ending_odds = sim.one_of([2, 6, 20, 1000])
+    fillers = sim.one_of([[Piece.tilde], [Piece.word, Piece.wide], copy Piece.all[3..]])
+    var rng = random.new(Sim.below(1 << 30))
+    for _ in 0..Sim.below(1500) {
+      if rng.below(ending_odds) == 0 {
+        text.extend(["\n", "\n", "\r\n", "\r"][rng.below(4)])
+      } else if rng.below(tab_odds) == 0 {
+        text.push('\t')
+      } else {
+        text.extend(fillers[rng.below(fillers.size)].bytes)
+      }
+    }
+  }
+
+  text
+}
+
+test "long texts give the plain expander's results" (gaps: List<u8>, output: Output) {
+  interval = sim.one_of([1, 4, 8, 10, 100, 250, 300])
+  stops = Stops.of(model.rising(gaps).map(stop => stop), interval) else panic("the stops rise")
+  start = Cursor {
+    column: sim.one_of([0, 3, 254, 255, 1 << 40]),
+    last_byte: sim.one_of(['x', '\r']),
+  }
+
+  expect_plain_results(any_text(), stops, output, start)
+}
+
+test "the text may end anywhere in a group" {
+  stops = Stops.of([], 8) else panic("an empty list is valid")
+  output = each(Output.all)
+  text = each("漢\t😀x\r\n", "no tabs\n", "\n\t").bytes.repeat(600)
+  for size in shortest_text - 1..shortest_text + 2 * group by 7 {
+    expect_plain_results(text[..size], stops, output)
+  }
+}
+
+test "the LF of a CR LF resets the column too" {
+  stops = Stops.of([], 8) else panic("an empty list is valid")
+  text = "\n" + "a\t".repeat(shortest_text)
+  expect_plain_results(text, stops, each(Output.all), Cursor { column: 3, last_byte: '\r' })
 }

@@ -1,5 +1,6 @@
 import cli
 import io
+import ./columns { Output }
 import ./stops { Distance, Stops }
 import ./stream
 
@@ -40,7 +41,7 @@ type WriteFailed { error: io.Error }
 
 fn run(options: Options, stops: Stops) {
   input = io.reader_or_stdin(options.file?.path())
-  output: stream.Output = if options.columns { :final_columns } else { :text }
+  output: Output = if options.columns { :final_columns } else { :text }
   stream.expand(input, stops, output, bytes => {
     io.write_stdout(bytes) catch error { fail WriteFailed { error } }
   })

@@ -42,6 +42,8 @@ data Blocks {
 // What a batch needs to know about the text before it.
 pub data Edge { is_after_cr: Bool, spill: Spill = Spill {} }
 
+pub inline fn Marks.new() -> Marks { Marks {} }
+
 pub inline fn Marks.rows(self) -> Size { @count.ceil_div(row) }
 
 // Finds the marks in one or more whole groups at the start of the text, and returns their size. It

@@ -1,4 +1,5 @@
 // Pieces of text for generated inputs, and a model of the spec that calls none of the program.
+import ./columns { Output }
 
 // `width` was looked up by hand. No two pieces join into one character, but CR and LF join into one
 // line ending.
@@ -54,4 +55,12 @@ pub fn expansion(pieces: [Piece], listed: [Int], interval: Int) -> Expansion {
   }
 
   Expansion { text, final_columns }
+}
+
+// Returns what the command should print.
+pub fn Expansion.printed(self, output: Output) -> List<u8> {
+  match output {
+    :text => @text
+    :final_columns => @final_columns.map(column => "{column}\n").join("").into_bytes()
+  }
 }

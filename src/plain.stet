@@ -1,8 +1,21 @@
 // The expander that takes one character at a time. It defines what the output should be.
 part proofs/plain
 
-import ./columns { Column, Cursor, character_at, ends_a_line, is_line_ending }
+import ./columns { Column, Cursor, Output, character_at, ends_a_line, is_line_ending }
 import ./stops { Stops }
+
+// Appends what the command prints for this text.
+pub fn write(text: [u8], stops: Stops, output: Output, edit cursor: Cursor, edit out: List<u8>) {
+  var final_columns = List<Column>()
+  match output {
+    :text => expand(text, stops, false, edit cursor, edit out, edit final_columns)
+    :final_columns => {
+      var unused = List<u8>()
+      expand(text, stops, true, edit cursor, edit unused, edit final_columns)
+      for column in final_columns { columns.report(column, edit out) }
+    }
+  }
+}
 
 // Appends the expanded text to `out`. If `reports_columns` is set, it also appends the final column
 // of each line that ends in this text to `final_columns`.

@@ -1,10 +1,8 @@
 // Expands an input a piece at a time, so that memory doesn't grow with the input or its lines.
 import io
-import ./columns { Column, Cursor }
+import ./columns { Cursor, Output }
 import ./fast
 import ./stops { Stops }
-
-pub type Output = text | final_columns
 
 const max_character_bytes = 4
 
@@ -14,18 +12,18 @@ const max_expanded_bytes = 1 << 22
 
 pub fn expand<E>(take input: io.Reader, stops: Stops, output: Output, write: fn([u8]) fails E) {
   max_bytes = max(max_expanded_bytes / stops.widest_tab(), max_character_bytes)
-  reports_columns = output is :final_columns
-  var cursor = Cursor {}, out = List<u8>(), final_columns = List<Column>()
+  var cursor = Cursor {}, out = List<u8>()
   while next_piece_size(edit input, max_bytes) is some(size) {
-    piece = input.buffered()[..size]
-    fast.expand(piece, stops, reports_columns, edit cursor, edit out, edit final_columns)
+    fast.write(input.buffered()[..size], stops, output, edit cursor, edit out)
     input.skip(size)
-    if reports_columns { write(report(final_columns)) } else { write(out) }
+    write(out)
     out.clear()
-    final_columns.clear()
   }
 
-  if reports_columns and cursor.unfinished_line() is some(column) { write(report([column])) }
+  if output is :final_columns and cursor.unfinished_line() is some(column) {
+    columns.report(column, edit out)
+    write(out)
+  }
 }
 
 // Returns how many of the buffered bytes to expand next, or none at the end of the input. A piece
@@ -42,10 +40,4 @@ fn next_piece_size(edit input: io.Reader, max_bytes: Size) -> Size? {
   }
 
   panic("four bytes can't be only part of a character")
-}
-
-fn report(final_columns: [Column]) -> Text {
-  var lines = ""
-  for column in final_columns { lines.add("{column}\n") }
-  lines
 }

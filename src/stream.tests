@@ -48,9 +48,5 @@ test "matches the model, however the input arrives" (
     (at, time) = (end, time + 1s)
   }
 
-  expected = model.expansion(pieces, [], 4)
-  expect written(output).join([]) == match output {
-    :text => expected.text
-    :final_columns => expected.final_columns.map(column => "{column}\n").join("").into_bytes()
-  }
+  expect written(output).join([]) == model.expansion(pieces, [], 4).printed(output)
 }
