@@ -1,15 +1,13 @@
 // The expander that the command uses. It copies each tab-free run whole.
 import ./columns { Column, Cursor, Output }
 import ./marks { Edge, Marks, block_end, group, row, tab }
+import ./near { Layout, margin }
 import ./plain
-import ./stops { Stops }
+import ./stops { Stops, far }
 import ./widths { block }
 
 // Less text than this takes longer to set up for than to expand a character at a time.
 const shortest_text = 128
-
-// A batch may look at this many bytes beyond its end.
-const margin = block
 
 const spaces = [u8(' '); 32]
 
@@ -34,7 +32,13 @@ pub fn write(text: [u8], stops: Stops, output: Output, edit cursor: Cursor, edit
   cursor = Cursor { column: expander.column, last_byte: text[text.size - 1] }
 }
 
-type Expander { output: Output, column: Column, edge: Edge, marks: Marks = Marks.new() }
+type Expander {
+  output: Output,
+  column: Column,
+  edge: Edge,
+  marks: Marks = Marks.new(),
+  layout: Layout = Layout.new(),
+}
 
 // Expands the text until less than a group and a margin is left, and returns how far it got.
 fn Expander.write_batches(edit self, text: [u8], stops: Stops, edit out: List<u8>) -> Size {
@@ -52,12 +56,24 @@ fn Expander.write_batches(edit self, text: [u8], stops: Stops, edit out: List<u8
 
     if text.size - at < group + margin { return at }
     size = @marks.find(text[at..text.size - margin + widths.overhang], next_tab - at, edit @edge)
+    @write_batch(text[at..], stops, edit out)
+    at += size
+  }
+}
+
+// Expands the batch whose marks have been found. Far columns are followed one mark at a time.
+fn Expander.write_batch(edit self, text: [u8], stops: Stops, edit out: List<u8>) {
+  if @column < far and @layout.settle(@marks, stops.near, u8(@column)) is some(column) {
+    @column = column
+    match @output {
+      :text => @layout.copy_runs(text, @marks, edit out)
+      :final_columns => @layout.report(@marks, edit out)
+    }
+  } else {
     @column = match @output {
-      :text => copy_runs(text[at..], @marks, stops, @column, edit out)
+      :text => copy_runs(text, @marks, stops, @column, edit out)
       :final_columns => report_lines(@marks, stops, @column, edit out)
     }
-
-    at += size
   }
 }
 

@@ -96,3 +96,26 @@ test "the LF of a CR LF resets the column too" {
   text = "\n" + "a\t".repeat(shortest_text)
   expect_plain_results(text, stops, each(Output.all), Cursor { column: 3, last_byte: '\r' })
 }
+
+test "lines may end, and tabs may start or stop, on either side of the furthest near column" {
+  stops = Stops.of([], each(1, 2, 127, 191, 192, 254, 255)) else panic("an empty list is valid")
+  output = each(Output.all)
+  for width in 252..=257 {
+    for line in [
+      "x".repeat(width),
+      "x".repeat(width) + "\t",
+      "\t" + "x".repeat(width - 191),
+      "\u{301}".repeat(31) + "\t\t",
+    ] {
+      expect_plain_results("{line}\n".repeat(3), stops, output)
+    }
+  }
+}
+
+test "a line may have more tabs than there are passes to settle them" {
+  stops = Stops.of([], 1) else panic("an empty list is valid")
+  output = each(Output.all)
+  for tabs in 30..50 {
+    expect_plain_results(("\t".repeat(tabs) + "\n").repeat(5), stops, output)
+  }
+}

@@ -8,9 +8,17 @@ const cached_columns = 256
 
 // The listed stops, and then one every `interval` columns after the last of them, or after column 0
 // if none is listed.
-pub type Stops { listed: List<Distance>, interval: Distance, next_stops: List<Int> }
+pub type Stops {
+  listed: List<Distance>,
+  interval: Distance,
+  next_stops: List<Int>,
+  pub readonly near: NearStops,
+}
   claim is_rising(@listed)
   claim every column, stop in @next_stops { is_next_stop(@listed, @interval, column, stop) }
+  claim every column in 0..cached_columns {
+    is_near_stop(@listed, @interval, column, @near.next_after(u8(column)))
+  }
 
 spec fn is_rising(columns: [Distance]) -> Bool {
   every later in 0..columns.size {
@@ -30,6 +38,10 @@ spec fn is_next_stop(listed: [Distance], interval: Distance, column: Int, stop: 
     and every skipped in column + 1..stop { not is_stop(listed, interval, skipped) }
 }
 
+spec fn is_near_stop(listed: [Distance], interval: Distance, column: Int, stop: u8) -> Bool {
+  stop == far or stop - column <= widest_near_tab and is_next_stop(listed, interval, column, stop)
+}
+
 pub spec fn Stops.is_next_after(self, column: Int, stop: Int) -> Bool {
   is_next_stop(@listed, @interval, column, stop)
 }
@@ -44,7 +56,7 @@ pub fn Stops.of(listed: [Distance], interval: Distance) -> Stops? {
   }
 
   next_stops = List.filled_by(cached_columns, column => find_next_stop(listed, interval, column))
-  Stops { listed: copy listed, interval, next_stops }
+  Stops { listed: copy listed, interval, next_stops, near: NearStops.of(next_stops) }
 }
 
 pub inline fn Stops.next_after(self, column: Int) -> Int {
@@ -76,4 +88,32 @@ pub fn Stops.widest_tab(self) -> Distance {
   }
 
   widest
+}
+
+// In a column that's kept in a byte, this stands for any that doesn't fit.
+pub const far: u8 = 255
+
+// A run of up to 64 bytes and a tab this wide still have a size that fits in a byte.
+const widest_near_tab = 255 - 64
+
+// The next stop after each column that fits in a byte, in tables that a vector can look up.
+pub type NearStops { quarters: [[u8; 64]; 4] }
+
+fn NearStops.of(next_stops: [Int]) -> NearStops {
+  var quarters = [[far; 64]; 4]
+  for column, stop in next_stops {
+    if stop < far and stop - column <= widest_near_tab {
+      quarters[column / 64][column % 64] = u8(stop)
+    }
+  }
+
+  NearStops { quarters }
+}
+
+// Returns `far` if the column or the stop is far, or the tab is very wide.
+pub inline fn NearStops.next_after(self, column: u8) -> u8 {
+  at = Int(column & 63)
+  low = if column & 64 != 0 { @quarters[1][at] } else { @quarters[0][at] }
+  high = if column & 64 != 0 { @quarters[3][at] } else { @quarters[2][at] }
+  if column >= 128 { high } else { low }
 }

@@ -33,3 +33,9 @@ test "stops carry on past the cached columns" {
   expect [254, 255, 256, 299, 300, 307].map(column => stops.next_after(column))
     == [255, 256, 300, 300, 307, 314]
 }
+
+test "a near stop is the next stop, or far if that or its tab is too large for a byte" {
+  near = stops_of([3, 195, 254], 8).near
+  expect [u8(0), 2, 3, 4, 194, 195, 253, 254, 255].map(column => near.next_after(column))
+    == [3, 3, far, 195, 195, 254, 254, far, far]
+}

@@ -1,0 +1,156 @@
+// Works out a batch's columns 64 marks at a time, for the usual case where each fits in a byte.
+import masks
+import ./columns
+import ./marks { Marks, block_end, capacity, row, tab }
+import ./stops { NearStops, far }
+import ./widths { block }
+
+// A line with more tabs than this is quicker to follow one mark at a time.
+const max_passes = 40
+
+// Runs are copied this many at a time, with one test of the bounds for all of them.
+const burst = 8
+
+// Copying a batch may read this many bytes beyond its end.
+pub const margin = (burst - 1) * 255 + block
+
+// The arrays are indexed as those of `Marks` are.
+pub type Layout {
+  after: [u8; capacity] = [0; capacity],   // the column after each mark
+  copied: [u8; capacity] = [0; capacity],  // the size of its run, with any line ending
+  taken: [u8; capacity] = [0; capacity],   // that, and any tab
+  given: [u8; capacity] = [0; capacity],   // that, with spaces in place of the tab
+}
+
+pub inline fn Layout.new() -> Layout { Layout {} }
+
+// Finds the column after each mark, and returns the last, or none if a column is too far or a line
+// has too many tabs.
+//
+// Each pass works out every column from what the last pass left for the mark before it. Whatever
+// they start as, those after line endings are right after one pass, those after a line's first tab
+// are right after two, and so on. When a pass changes nothing, they're all right.
+pub simd fn Layout.settle(edit self, found: Marks, stops: NearStops, start: u8) -> u8? {
+  @after[row - 1] = start
+  for _ in 0..max_passes {
+    var changes = [u8(0); row], furthest = [u8(0); row]
+
+    // Going backward, a pass doesn't have to wait for its own stores.
+    for number in reverse 1..=found.rows() {
+      at = number * row
+      var before = [u8(0); row], after = [u8(0); row]
+      for k in 0..row {
+        before[k] = @after[at + k - 1].saturating_add(found.widths[at + k])
+      }
+
+      for k in 0..row {
+        place = found.places[at + k]
+        stop = stops.next_after(before[k])
+        after[k] = if place >= tab { stop } else if place == block_end { before[k] } else { 0 }
+      }
+
+      for k in 0..row { changes[k] |= after[k] ^ @after[at + k] }
+      for k in 0..row { furthest[k] = max(furthest[k], before[k]) }
+      for k in 0..row { @after[at + k] = after[k] }
+    }
+
+    if masks.bitmask_x64(k => changes[k] != 0) == 0 {
+      last = @after[row + found.count - 1]
+      return if last == far or masks.bitmask_x64(k => furthest[k] == far) != 0 {
+        none
+      } else {
+        last
+      }
+    }
+  }
+
+  none
+}
+
+// Appends the expanded text of a batch that has been settled.
+pub simd fn Layout.copy_runs(edit self, text: [u8], found: Marks, edit out: List<u8>) {
+  var total: u32 = 0, longest = [u8(0); row]
+  for number in 1..=found.rows() {
+    at = number * row
+    var copied = [u8(0); row], given = [u8(0); row]
+    for k in 0..row {
+      (place, previous) = (found.places[at + k], found.places[at + k - 1])
+      start = if previous == block_end { 0 } else { (previous & 63) + 1 }
+      size = (place & ~tab) -% start
+      spaces = @after[at + k] -% @after[at + k - 1] -% found.widths[at + k]
+      is_mark = u8(k) < u8(min(row + found.count - at, row))
+      copied[k] = if not is_mark { 0 } else if place < block_end { size +% 1 } else { size }
+      given[k] = if place >= tab { copied[k] +% spaces } else { copied[k] }
+      @taken[at + k] = if place >= tab { copied[k] +% 1 } else { copied[k] }
+    }
+
+    for k in 0..row { (@copied[at + k], @given[at + k]) = (copied[k], given[k]) }
+    for k in 0..row { longest[k] = max(longest[k], copied[k]) }
+    for k in 0..row { total +%= u32(given[k]) }
+  }
+
+  start = out.size
+  out.grow_by(Int(total) + margin, ' ')
+  if masks.bitmask_x64(k => longest[k] > 16) == 0 {
+    @copy_padded<16>(text, found.count, edit out[start..])
+  } else {
+    @copy_padded<block>(text, found.count, edit out[start..])
+  }
+
+  out.truncate(start + Int(total))
+}
+
+// Copies each run over a background of spaces. Each is padded to `size` bytes with more of them, so
+// that it takes one store, and leaves the spaces after it as they should be.
+inline fn Layout.copy_padded<size>(self, text: [u8], count: marks.Count, edit out: [u8]) {
+  var from: Size = 0, to: Size = 0
+  for first in row..row + count by burst {
+    source = text[from..from + margin]
+    edit target = out[to..to + margin]
+    var taken = 0, given = 0
+    for index in first..first + burst {
+      var run = [u8(0); size]
+      for k in 0..size { run[k] = source[taken + k] }
+      for k in 0..size {
+        run[k] = if u8(k) < @copied[index] { run[k] } else { ' ' }
+      }
+
+      for k in 0..size { target[given + k] = run[k] }
+      taken += @taken[index]
+      given += @given[index]
+    }
+
+    from += taken
+    to += given
+  }
+}
+
+// Each column's line of the report, padded to four bytes.
+data ReportLine { bytes: u32, size: u8 }
+
+const report_lines: List<ReportLine> = List.filled_by(256, column => {
+  var line = List<u8>()
+  columns.report(column, edit line)
+  ReportLine { bytes: u32(line.load_le64_padded()), size: u8(line.size) }
+})
+
+// Appends the final column of each line that ends in a batch that has been settled.
+pub simd fn Layout.report(self, found: Marks, edit out: List<u8>) {
+  var end = out.size
+  out.grow_by(4 * found.count, 0)
+  edit target = out[..]
+  for number in 1..=found.rows() {
+    at = number * row
+    left = u8(min(row + found.count - at, row))
+    var endings = masks.bitmask_x64(k => (found.places[at + k] < block_end) & (u8(k) < left))
+    while endings != 0 {
+      index = at + masks.first_set_bit(endings)
+      line = report_lines[Int(@after[index - 1] + found.widths[index])]
+      target.store_le32(end, line.bytes)
+      end += line.size
+      endings = masks.clear_first_set_bit(endings)
+    }
+  }
+
+  out.truncate(end)
+}
