@@ -1,6 +1,8 @@
 import cli
+import cores
 import io
 import ./columns { Output }
+import ./relay
 import ./stops { Distance, Stops }
 import ./stream
 
@@ -39,12 +41,37 @@ fn parse_stop(word: Str) -> Distance? { Distance.of(try word.trim().parse_digits
 
 type WriteFailed { error: io.Error }
 
+fn write(bytes: [u8]) {
+  io.write_stdout(bytes) catch error { fail WriteFailed { error } }
+}
+
+// A core's piece and its output should fit in that core's cache. Much smaller pieces, which very
+// wide tabs call for, aren't worth taking turns over.
+const best_piece_bytes = 128 << 10
+const least_piece_bytes = 16 << 10
+
+// Starting a core takes about as long as expanding this much.
+const least_bytes_per_core = 512 << 10
+
+// Writes take turns, so more cores than this would mostly wait.
+const max_cores = 8
+
 fn run(options: Options, stops: Stops) {
-  input = io.reader_or_stdin(options.file?.path())
+  path = options.file?.path()
+  input = io.reader_or_stdin(path)
   output: Output = if options.columns { :final_columns } else { :text }
-  stream.expand(input, stops, output, bytes => {
-    io.write_stdout(bytes) catch error { fail WriteFailed { error } }
-  })
+  piece_bytes = min(stream.max_piece_bytes(stops), best_piece_bytes)
+  useful_cores = min((input.size() else 0) / least_bytes_per_core, max_cores)
+  if piece_bytes >= least_piece_bytes and useful_cores > 1 and open(path) is some(file) {
+    job = relay.Job { stops, output, piece_bytes, cores: min(useful_cores, cores.count()) }
+    relay.expand_file(file, job, write)
+  } else {
+    stream.expand(input, stops, output, write)
+  }
+}
+
+fn open(path: Path?) -> io.File? {
+  if path is some(named) { io.open(named) } else { io.open_stdin() }
 }
 
 fn main() -> u8 {

@@ -10,8 +10,12 @@ const max_character_bytes = 4
 // are wider by themselves.
 const max_expanded_bytes = 1 << 22
 
+pub fn max_piece_bytes(stops: Stops) -> Size {
+  max(max_expanded_bytes / stops.widest_tab(), max_character_bytes)
+}
+
 pub fn expand<E>(take input: io.Reader, stops: Stops, output: Output, write: fn([u8]) fails E) {
-  max_bytes = max(max_expanded_bytes / stops.widest_tab(), max_character_bytes)
+  max_bytes = max_piece_bytes(stops)
   var cursor = Cursor {}, out = List<u8>()
   while next_piece_size(edit input, max_bytes) is some(size) {
     fast.write(input.buffered()[..size], stops, output, edit cursor, edit out)

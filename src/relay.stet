@@ -1,0 +1,82 @@
+// Expands an input on several cores. The pieces are dealt out in rotation, and each core reads and
+// expands its own, and then waits for its turn to write it. So a piece never leaves its core's
+// cache.
+import cores
+import io
+import tasks
+import ./columns { Output }
+import ./pieces { Carry, Draft }
+import ./stops { Stops }
+
+pub data Job { stops: Stops, output: Output, piece_bytes: Size where it > 0, cores: CoreCount }
+pub type CoreCount = Int where 1 <= it <= 256
+
+// Reads up to the size that the file has now, as an `io.Reader` does, so the input ends even if the
+// output is being appended to it.
+pub fn expand_file<E: Copy>(file: io.File, job: Job, write: concurrent fn([u8]) fails E) {
+  size = file.size()
+  with Turns = TurnKeeper {} {
+    job.run(write, (number, edit buffer) => {
+      at = number * buffer.size
+      if at >= size { return 0 }
+      wanted = min(buffer.size, size - at)
+      if file.read_at(at, edit buffer[..wanted]) < wanted { fail file.error(:busy) }
+      wanted
+    })
+  }
+}
+
+// `read` puts the piece with that number in a buffer and returns its size, which is 0 past the end.
+// It mustn't fail past the end, since no turn comes to those pieces.
+fn Job.run<E: Copy>(
+  self,
+  write: concurrent fn([u8]) fails E,
+  read: concurrent fn(Int, edit [u8]) -> Size fails io.Error,
+) {
+  cores.each(@cores, core => {
+    var buffer = List.filled(@piece_bytes, u8(0))
+    var draft = Draft.new(4 * @piece_bytes)
+    var number = core
+    loop {
+      size = read(number, edit buffer) catch error {
+        // The pieces before this one are still written.
+        @wait_for(number, () => Turns.may_write(number))
+        fail error
+      }
+
+      if size == 0 { break }
+      draft.start(buffer[..size], @stops, @output)
+      @wait_for(number, () => Turns.may_write(number))
+      var carry = Turns.carry()
+      draft.finish(buffer[..size], @stops, @output, edit carry, write)
+      Turns.end_write(carry)
+      @key(number + 1).wake_all()
+      number += @cores
+    }
+  })
+
+  write(Turns.carry().finish(@stops, @output))
+}
+
+// Fails if another core has failed, which cancels the wait.
+fn Job.wait_for(self, number: Int, is_turn: nonblocking fn() -> Bool) {
+  if not @key(number).wait_until(forever, is_turn) { fail io.Error { path: "", reason: :canceled } }
+}
+
+// Each core waits on its own key, so that a turn wakes only the core that it has come to.
+fn Job.key(self, number: Int) -> tasks.Notify { turn_came.derive(number % @cores) }
+
+const turn_came = tasks.Notify.new()
+
+locked port Turns = TurnKeeper
+
+port type TurnKeeper { pieces_written: Int = 0, carry: Carry = Carry {} }
+
+pub fn TurnKeeper.may_write(self, number: Int) -> Bool { @pieces_written == number }
+
+pub fn TurnKeeper.carry(self) -> Carry { @carry }
+
+pub fn TurnKeeper.end_write(edit self, take carry: Carry) {
+  @carry = carry
+  @pieces_written += 1
+}
