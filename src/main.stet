@@ -56,20 +56,33 @@ const least_bytes_per_core = 512 << 10
 // Writes take turns, so more cores than this would mostly wait.
 const max_cores = 8
 
+// A pipe can't feed more cores than this, and its writer needs one too.
+const pipe_cores = 2
+
 fn run(options: Options, stops: Stops) {
   path = options.file?.path()
   input = io.reader_or_stdin(path)
   output: Output = if options.columns { :final_columns } else { :text }
   piece_bytes = min(stream.max_piece_bytes(stops), best_piece_bytes)
-  useful_cores = min((input.size() else 0) / least_bytes_per_core, max_cores)
-  if piece_bytes >= least_piece_bytes and useful_cores > 1 and open(path) is some(file) {
-    job = relay.Job { stops, output, piece_bytes, cores: min(useful_cores, cores.count()) }
+  useful_cores = match input.size() {
+    some(size) => min(size / least_bytes_per_core, max_cores)
+    none => if path is none { pipe_cores } else { 1 }
+  }
+
+  if useful_cores <= 1 or piece_bytes < least_piece_bytes {
+    stream.expand(input, stops, output, write)
+    return
+  }
+
+  job = relay.Job { stops, output, piece_bytes, cores: min(useful_cores, cores.count()) }
+  if open(path) is some(file) {
     relay.expand_file(file, job, write)
   } else {
-    stream.expand(input, stops, output, write)
+    relay.expand_stdin(input.name, job, write)
   }
 }
 
+// Returns none for standard input that has to be read in order.
 fn open(path: Path?) -> io.File? {
   if path is some(named) { io.open(named) } else { io.open_stdin() }
 }

@@ -26,6 +26,24 @@ pub fn expand_file<E: Copy>(file: io.File, job: Job, write: concurrent fn([u8]) 
   }
 }
 
+// The cores take turns to read too. A piece is whatever has arrived, so output keeps up with input.
+pub fn expand_stdin<E: Copy>(name: Str, job: Job, write: concurrent fn([u8]) fails E) {
+  with Turns = TurnKeeper {} {
+    job.run(write, (number, edit buffer) => {
+      job.wait_for(number, () => Turns.may_read(number))
+      arrived = if Turns.has_input_ended() { :closed } else { Stdin.read_into(edit buffer) }
+      Turns.end_read(arrived is not :ok(_))
+      job.key(number + 1).wake_all()
+      match arrived {
+        :ok(size) => size
+        :closed => 0
+        :failed(reason) => fail io.Error { path: name, reason }
+        else => fail io.Error { path: name, reason: :other }
+      }
+    })
+  }
+}
+
 // `read` puts the piece with that number in a buffer and returns its size, which is 0 past the end.
 // It mustn't fail past the end, since no turn comes to those pieces.
 fn Job.run<E: Copy>(
@@ -70,7 +88,21 @@ const turn_came = tasks.Notify.new()
 
 locked port Turns = TurnKeeper
 
-port type TurnKeeper { pieces_written: Int = 0, carry: Carry = Carry {} }
+port type TurnKeeper {
+  pieces_read: Int = 0,
+  is_at_end: Bool = false,
+  pieces_written: Int = 0,
+  carry: Carry = Carry {},
+}
+
+pub fn TurnKeeper.may_read(self, number: Int) -> Bool { @pieces_read == number }
+
+pub fn TurnKeeper.has_input_ended(self) -> Bool { @is_at_end }
+
+pub fn TurnKeeper.end_read(edit self, was_last: Bool) {
+  @is_at_end = was_last
+  @pieces_read += 1
+}
 
 pub fn TurnKeeper.may_write(self, number: Int) -> Bool { @pieces_written == number }
 

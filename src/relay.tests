@@ -1,4 +1,4 @@
-import system { FakeDisk, FakeStdout }
+import system { FakeDisk, FakeStdin, FakeStdout }
 import ./model { Piece }
 
 with Stdout = FakeStdout.new(), Fs, Disk, FileInfo, FileControl = FakeDisk.new()
@@ -64,4 +64,46 @@ test "a file that shrinks meanwhile is an error" {
   expect expand_file(file_of("a\nb\nc\nd\n"), job_of(:text, 2, 2), _ => {
     io.open_to_write("in").resize(2)
   }) fails io.Error { reason: :busy, .. }
+}
+
+test "standard input matches the model, however it arrives" (
+  parts: List<Piece>,
+  read_sizes: List<u8>,
+  core_count: u8,
+  output: Output,
+) with Stdin = FakeStdin.new("") {
+  text = model.joined(parts)
+  var at = 0, time = 1s
+  for size in read_sizes.map(size => 1 + Int(size % 8)) + [text.size] {
+    end = min(at + size, text.size)
+    if end > at { Stdin.after(time, text[at..end]) }
+    (at, time) = (end, time + 1s)
+  }
+
+  expand_stdin("input", job_of(output, 50, 1 + core_count % 4), write)
+  expect Stdout.out == model.expansion(parts, [], 4).printed(output)
+}
+
+test "however the cores interleave on standard input, the output is in order"
+    with Stdin = FakeStdin.new("a\tb\r\n漢\t|\nlong line\tend") {
+  expected = "a   b\r\n漢  |\nlong line   end"
+  simulate(() => {
+    expand_stdin("input", job_of(:text, 3, 3), write) catch _ {
+      expect expected.bytes.starts_with(Stdout.out)
+      return
+    }
+
+    expect Stdout.out == expected.bytes
+  })
+}
+
+test "nothing is read after the end, which a terminal would wait for"
+    with Stdin = FakeStdin.new("a") {
+  expand_stdin("input", job_of(:text, 8, 3), write)
+  expect Stdin.read_into.calls.size == 2
+}
+
+test "a failed read of standard input is reported" with Stdin = FakeStdin.new("a") {
+  Stdin.read_into.answer_next(:failed(:is_folder))
+  expect expand_stdin("input", job_of(:text, 8, 2), write) fails io.Error { reason: :is_folder, .. }
 }

@@ -4,6 +4,7 @@
 import functools
 import os
 import random
+import select
 import subprocess
 import unicodedata
 
@@ -59,6 +60,24 @@ def check_mixed_text():
     assert run([*OPTIONS, "mixed"]) == text * copies, "a file's text differs"
     assert run(OPTIONS, data * copies) == text * copies, "a pipe's text differs"
     assert run([*OPTIONS, "--columns", "mixed"]) == report * copies, "the columns differ"
+    assert run([*OPTIONS, "--columns"], data * copies) == report * copies, "a pipe's columns differ"
+    with open("mixed", "rb", buffering=0) as file:
+        assert subprocess.check_output([PROGRAM, *OPTIONS], stdin=file) == text * copies, "< FILE differs"
+        file.seek(len(data))
+        rest = subprocess.check_output([PROGRAM, *OPTIONS], stdin=file)
+        assert rest == text * (copies - 1), "a partly read file differs"
+
+
+def check_open_pipes():
+    pipes = {"stdin": subprocess.PIPE, "stdout": subprocess.PIPE, "bufsize": 0}
+    with subprocess.Popen([PROGRAM], **pipes) as tool:
+        for _ in range(5):
+            tool.stdin.write(b"\na\tb")
+            assert select.select([tool.stdout], [], [], 30)[0], "output waits for more input"
+            assert tool.stdout.read(100) == b"\na       b"
+        tool.stdout.close()
+        tool.stdin.write(b"\n")
+        assert tool.wait(30) == 141, "a core that waits for input keeps the program running"
 
 
 def check_line_past_32_bits():
@@ -76,5 +95,6 @@ def check_wide_tabs():
 
 
 check_mixed_text()
+check_open_pipes()
 check_line_past_32_bits()
 check_wide_tabs()
