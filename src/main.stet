@@ -1,5 +1,4 @@
 import cli
-import cores
 import io
 import ./columns { Output }
 import ./relay
@@ -61,7 +60,7 @@ const pipe_cores = 2
 
 fn run(options: Options, stops: Stops) {
   path = options.file?.path()
-  input = io.reader_or_stdin(path)
+  var input = io.reader_or_stdin(path)
   output: Output = if options.columns { :final_columns } else { :text }
   piece_bytes = min(stream.max_piece_bytes(stops), best_piece_bytes)
   useful_cores = match input.size() {
@@ -74,12 +73,15 @@ fn run(options: Options, stops: Stops) {
     return
   }
 
-  job = relay.Job { stops, output, piece_bytes, cores: min(useful_cores, cores.count()) }
   if open(path) is some(file) {
-    relay.expand_file(file, job, write)
-  } else {
-    relay.expand_stdin(input.name, job, write)
+    relay.expand_file(file, relay.Job.new(stops, output, piece_bytes, useful_cores), write)
+    return
   }
+
+  // A pipe's size isn't known, so it only gets another core once it has turned out to be long.
+  cursor = stream.expand_start(edit input, least_bytes_per_core, stops, output, write) else return
+  job = relay.Job.new(stops, output, piece_bytes, useful_cores)
+  relay.expand_stdin(input.name, cursor, job, write)
 }
 
 // Returns none for standard input that has to be read in order.

@@ -4,12 +4,16 @@
 import cores
 import io
 import tasks
-import ./columns { Output }
+import ./columns { Cursor, Output }
 import ./pieces { Carry, Draft }
 import ./stops { Stops }
 
-pub data Job { stops: Stops, output: Output, piece_bytes: Size where it > 0, cores: CoreCount }
+pub type Job { stops: Stops, output: Output, piece_bytes: Size where it > 0, cores: CoreCount }
 pub type CoreCount = Int where 1 <= it <= 256
+
+pub fn Job.new(take stops: Stops, output: Output, piece_bytes: Size, max_cores: CoreCount) -> Job {
+  Job { stops, output, piece_bytes, cores: min(max_cores, cores.count()) }
+}
 
 // Reads up to the size that the file has now, as an `io.Reader` does, so the input ends even if the
 // output is being appended to it.
@@ -26,9 +30,15 @@ pub fn expand_file<E: Copy>(file: io.File, job: Job, write: concurrent fn([u8]) 
   }
 }
 
-// The cores take turns to read too. A piece is whatever has arrived, so output keeps up with input.
-pub fn expand_stdin<E: Copy>(name: Str, job: Job, write: concurrent fn([u8]) fails E) {
-  with Turns = TurnKeeper {} {
+// Expands the rest of standard input, for which the cores take turns to read too. A piece is
+// whatever has arrived, so the output keeps up with the input.
+pub fn expand_stdin<E: Copy>(
+  name: Str,
+  cursor: Cursor,
+  job: Job,
+  write: concurrent fn([u8]) fails E,
+) {
+  with Turns = TurnKeeper { carry: Carry { cursor } } {
     job.run(write, (number, edit buffer) => {
       job.wait_for(number, () => Turns.may_read(number))
       arrived = if Turns.has_input_ended() { :closed } else { Stdin.read_into(edit buffer) }

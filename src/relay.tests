@@ -80,7 +80,7 @@ test "standard input matches the model, however it arrives" (
     (at, time) = (end, time + 1s)
   }
 
-  expand_stdin("input", job_of(output, 50, 1 + core_count % 4), write)
+  expand_stdin("input", Cursor {}, job_of(output, 50, 1 + core_count % 4), write)
   expect Stdout.out == model.expansion(parts, [], 4).printed(output)
 }
 
@@ -88,7 +88,7 @@ test "however the cores interleave on standard input, the output is in order"
     with Stdin = FakeStdin.new("a\tb\r\n漢\t|\nlong line\tend") {
   expected = "a   b\r\n漢  |\nlong line   end"
   simulate(() => {
-    expand_stdin("input", job_of(:text, 3, 3), write) catch _ {
+    expand_stdin("input", Cursor {}, job_of(:text, 3, 3), write) catch _ {
       expect expected.bytes.starts_with(Stdout.out)
       return
     }
@@ -99,11 +99,14 @@ test "however the cores interleave on standard input, the output is in order"
 
 test "nothing is read after the end, which a terminal would wait for"
     with Stdin = FakeStdin.new("a") {
-  expand_stdin("input", job_of(:text, 8, 3), write)
+  expand_stdin("input", Cursor {}, job_of(:text, 8, 3), write)
   expect Stdin.read_into.calls.size == 2
 }
 
 test "a failed read of standard input is reported" with Stdin = FakeStdin.new("a") {
   Stdin.read_into.answer_next(:failed(:is_folder))
-  expect expand_stdin("input", job_of(:text, 8, 2), write) fails io.Error { reason: :is_folder, .. }
+  expect expand_stdin("input", Cursor {}, job_of(:text, 8, 2), write) fails io.Error {
+    reason: :is_folder,
+    ..,
+  }
 }

@@ -15,6 +15,18 @@ pub fn max_piece_bytes(stops: Stops) -> Size {
 }
 
 pub fn expand<E>(take input: io.Reader, stops: Stops, output: Output, write: fn([u8]) fails E) {
+  _ = expand_start(edit input, Int.max_value(), stops, output, write)
+}
+
+// Stops early and returns the cursor, once it has expanded `enough_bytes` and has none buffered.
+// Returns none if the input ends first.
+pub fn expand_start<E>(
+  edit input: io.Reader,
+  enough_bytes: Int,
+  stops: Stops,
+  output: Output,
+  write: fn([u8]) fails E,
+) -> Cursor? {
   max_bytes = max_piece_bytes(stops)
   var cursor = Cursor {}, out = List<u8>()
   while next_piece_size(edit input, max_bytes) is some(size) {
@@ -22,12 +34,15 @@ pub fn expand<E>(take input: io.Reader, stops: Stops, output: Output, write: fn(
     input.skip(size)
     write(out)
     out.clear()
+    if input.position() >= enough_bytes and input.buffered().is_empty() { return cursor }
   }
 
   if output is :final_columns and cursor.unfinished_line() is some(column) {
     columns.report(column, edit out)
     write(out)
   }
+
+  none
 }
 
 // Returns how many of the buffered bytes to expand next, or none at the end of the input. A piece

@@ -50,3 +50,10 @@ test "matches the model, however the input arrives" (
 
   expect written(output).join([]) == model.expansion(pieces, [], 4).printed(output)
 }
+
+test "it can stop early, but not inside a character" with Stdin = trickle("a漢b") {
+  stops = Stops.of([], 4) else panic("an empty list is valid")
+  var input = io.stdin()
+  expect expand_start(edit input, 2, stops, :text, _ => {}) == Cursor { column: 3, last_byte: 0xa2 }
+  expect expand_start(edit input, 9, stops, :text, _ => {}) is none
+}

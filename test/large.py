@@ -71,10 +71,16 @@ def check_mixed_text():
 def check_open_pipes():
     pipes = {"stdin": subprocess.PIPE, "stdout": subprocess.PIPE, "bufsize": 0}
     with subprocess.Popen([PROGRAM], **pipes) as tool:
-        for _ in range(5):
-            tool.stdin.write(b"\na\tb")
-            assert select.select([tool.stdout], [], [], 30)[0], "output waits for more input"
-            assert tool.stdout.read(100) == b"\na       b"
+        # This is enough input for a second core to start, partway through a line.
+        for number in range(400):
+            tool.stdin.write(b"x" * 4001)
+            tool.stdin.write(b"\t" * (number % 2))
+            expected = b"x" * 4001 + b" " * (6 * (number % 2))
+            while expected:
+                assert select.select([tool.stdout], [], [], 30)[0], "output waits for more input"
+                arrived = tool.stdout.read(len(expected))
+                assert arrived and expected.startswith(arrived), "the text differs"
+                expected = expected[len(arrived) :]
         tool.stdout.close()
         tool.stdin.write(b"\n")
         assert tool.wait(30) == 141, "a core that waits for input keeps the program running"
