@@ -55,7 +55,7 @@ fn Expander.write_batches(edit self, text: [u8], stops: Stops, edit out: List<u8
     }
 
     if text.size - at < group + margin { return at }
-    size = @marks.find(text[at..text.size - margin + widths.overhang], next_tab - at, edit @edge)
+    size = @marks.find(text[at..text.size - margin + widths.overhang], @output, edit @edge)
     @write_batch(text[at..], stops, edit out)
     at += size
   }

@@ -119,3 +119,12 @@ test "a line may have more tabs than there are passes to settle them" {
     expect_plain_results(("\t".repeat(tabs) + "\n").repeat(5), stops, output)
   }
 }
+
+test "an uncommon character counts if a tab follows it, however many blocks later" {
+  stops = Stops.of([], 7) else panic("an empty list is valid")
+  output = each(Output.all)
+  for gap in [0, 1, 50, 64, 130, 600, 9000] {
+    line = "क😀\u{94d}" + "x".repeat(gap)
+    expect_plain_results("\t{line}\n{line}\t{line}\r{line}\t\n{line}".repeat(3), stops, output)
+  }
+}

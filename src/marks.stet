@@ -1,6 +1,7 @@
 // Cuts a batch of text into tab-free runs, and adds up each run's width, with no branch per run.
 // A run ends at a *mark*, which is a tab, a line ending or the end of a block.
 import masks
+import ./columns { Output }
 import ./widths { Spill, block }
 
 // A group's blocks are searched side by side, one in each lane of a vector.
@@ -37,6 +38,7 @@ data Blocks {
   marks: [u64; max_blocks] = [0; max_blocks],
   columns: [u64; max_blocks] = [0; max_blocks],
   first_marks: [Count; max_blocks + 1] = [0; max_blocks + 1],
+  beyond_ascii: u64 = 0,  // This has a bit for each group.
 }
 
 // What a batch needs to know about the text before it.
@@ -46,24 +48,27 @@ pub inline fn Marks.new() -> Marks { Marks {} }
 
 pub inline fn Marks.rows(self) -> Size { @count.ceil_div(row) }
 
-// Finds the marks in one or more whole groups at the start of the text, and returns their size. It
-// stops early after a group that has no tabs, if that ends beyond `tabs_expected_from`.
-pub fn Marks.find(edit self, text: [u8], tabs_expected_from: Int, edit edge: Edge) -> Size {
+// Finds the marks in one or more whole groups at the start of the text, and returns their size. If
+// the output is text, a width may be wrong where it can't affect a tab or the batch's last column.
+pub fn Marks.find(edit self, text: [u8], output: Output, edit edge: Edge) -> Size {
   require text.size >= group + widths.overhang
 
-  groups = @blocks.fill(text, tabs_expected_from, edit edge)
+  groups = @blocks.fill(text, edge.is_after_cr)
+  if @blocks.beyond_ascii != 0 { @blocks.measure(text, groups, output, edit edge.spill) }
   @list(groups)
+  edge.is_after_cr = text[groups * group - 1] == '\r'
   groups * group
 }
 
-simd fn Blocks.fill(edit self, text: [u8], tabs_expected_from: Int, edit edge: Edge) -> Size {
-  var groups = 0, count: Count = 0, after_cr = u64(edge.is_after_cr), spill = edge.spill
-  while groups < max_groups
-      and count <= enough_marks
-      and (groups + 1) * group + widths.overhang <= text.size {
-    source = text[groups * group..(groups + 1) * group + widths.overhang]
-    first = groups * lanes
-    var all_bytes = [u8(0); block], all_tabs: u64 = 0
+// Fills in the masks as if the text were ASCII, and returns how many groups it took.
+simd fn Blocks.fill(edit self, text: [u8], is_after_cr: Bool) -> Size {
+  var count: Count = 0, after_cr = u64(is_after_cr)
+  groups = min((text.size - widths.overhang) / group, max_groups)
+  @beyond_ascii = 0
+  for number in 0..groups {
+    source = text[number * group..(number + 1) * group]
+    first = number * lanes
+    var all_bytes = [u8(0); block]
     for lane in 0..lanes {
       var bytes = [u8(0); block]
       for k in 0..block { bytes[k] = source[lane * block + k] }
@@ -74,7 +79,6 @@ simd fn Blocks.fill(edit self, text: [u8], tabs_expected_from: Int, edit edge: E
       // The LF of a CR LF isn't a mark. It's copied with the next run, and has no width.
       marks = tabs | crs | masks.bitmask_x64(k => bytes[k] == '\n') & ~(crs <<% 1 | after_cr)
       after_cr = crs >> 63
-      all_tabs |= tabs
       count += marks.count_ones() + 1
       @tabs[first + lane] = tabs
       @marks[first + lane] = marks
@@ -82,18 +86,45 @@ simd fn Blocks.fill(edit self, text: [u8], tabs_expected_from: Int, edit edge: E
       @first_marks[first + lane + 1] = count
     }
 
-    if masks.bitmask_x64(k => all_bytes[k] >= 0x80) != 0 {
-      for lane in 0..lanes {
-        @columns[first + lane] = widths.column_bits(source[lane * block..], edit spill)
-      }
-    }
-
-    groups += 1
-    if all_tabs == 0 and groups * group > tabs_expected_from { break }
+    @beyond_ascii |= u64(masks.bitmask_x64(k => all_bytes[k] >= 0x80) != 0) << number
+    if count > enough_marks { return number + 1 }
   }
 
-  edge = Edge { is_after_cr: after_cr == 1, spill }
   groups
+}
+
+// Corrects the masks of columns in the groups that aren't ASCII.
+simd fn Blocks.measure(edit self, text: [u8], groups: Size, output: Output, edit spill: Spill) {
+  require groups <= max_groups
+
+  var left = @beyond_ascii, carried = spill
+  while left != 0 {
+    first = masks.first_set_bit(left) * lanes
+    source = text[first * block..first * block + group + widths.overhang]
+    for lane in 0..lanes {
+      @columns[first + lane] = widths.column_bits(source[lane * block..], edit carried, () => {
+        if output is :text { @before_tabs(first + lane, groups * lanes) } else { u64.max_value() }
+      })
+    }
+
+    left = masks.clear_first_set_bit(left)
+  }
+
+  spill = carried
+}
+
+// Returns a mask that has at least those of a block's bytes that come before a tab on their line,
+// or are on the batch's last line.
+fn Blocks.before_tabs(self, at: Size, end: Size) -> u64 {
+  tabs = @tabs[at]
+  to_last_tab = if tabs == 0 { 0 } else { u64.max_value() >> tabs.leading_zeros() }
+  var next = at + 1
+  while next < end and @marks[next] == 0 { next += 1 }
+  if next < end and (@tabs[next] >> masks.first_set_bit(@marks[next])) & 1 == 0 {
+    return to_last_tab
+  }
+
+  u64.max_value()
 }
 
 // Turns the blocks' masks into a list of marks.

@@ -33,7 +33,7 @@ fn expect_plain_marks(take text: List<u8>) {
   text.grow_by(widths.overhang, 0)
   var found = List<Mark>(), marks = Marks {}, edge = Edge { is_after_cr: false }, at = 0
   while at + group < text.size {
-    at += marks.find(text[at..], 0, edit edge)
+    at += marks.find(text[at..], :final_columns, edit edge)
     for index in row..row + marks.count {
       found.push(Mark { place: marks.places[index], width: marks.widths[index] })
     }
@@ -57,12 +57,4 @@ test "batches may be full, and may end inside a character or a CR LF" {
   expect_plain_marks(
     each("\t", "\r\n\t", "漢\t\t", "😀x", "\t漢字かな\u{301} and text").bytes.repeat(1500)
   )
-}
-
-test "a batch ends at a group with no tabs, once tabs are expected" {
-  text = "x".repeat(4 * group + widths.overhang)
-  var marks = Marks {}, edge = Edge { is_after_cr: false }
-  expect marks.find(text, 0, edit edge) == group
-  expect marks.find(text, 2 * group, edit edge) == 3 * group
-  expect marks.find(text, text.size, edit edge) == 4 * group
 }

@@ -13,7 +13,7 @@ fn fast_bits(text: [u8]) -> List<Bool> {
   var padded = copy text, bits = List<Bool>(), spill = Spill {}
   padded.grow_by(block + overhang, 0)
   for at in 0..text.size by block {
-    mask = column_bits(padded[at..], edit spill)
+    mask = column_bits(padded[at..], edit spill, () => u64.max_value())
     for k in 0..block { bits.push((mask >> k) & 1 == 1) }
   }
 
@@ -52,8 +52,9 @@ test "every character of up to three bytes, and every near miss, has its width" 
 
 test "common characters needn't be decoded one at a time" {
   for character in "±éñŁơαЖя“…│ｱｶﾅ一龍。「ぁんァー가한（Ａ\u{308}\u{309a}".char_list() {
-    text = concat(["{character}", [u8(0); block + overhang]])
+    var bytes = [[u8(0); block]; 3]
+    for offset, byte in "{character}".bytes { bytes[offset][0] = byte }
     all = [empty_families, narrow_families, wide_families]
-    expect all.any(families => families.members(text) & 1 == 1)
+    expect all.any(families => families.members(bytes) & 1 == 1)
   }
 }
