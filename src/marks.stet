@@ -48,6 +48,9 @@ pub inline fn Marks.new() -> Marks { Marks {} }
 
 pub inline fn Marks.rows(self) -> Size { @count.ceil_div(row) }
 
+// Returns how many marks are in the row that starts at this index.
+pub inline fn Marks.used_in_row(self, at: Size) -> u8 { u8(min(row + @count - at, row)) }
+
 // Finds the marks in one or more whole groups at the start of the text, and returns their size. If
 // the output is text, a width may be wrong where it can't affect a tab or the batch's last column.
 pub fn Marks.find(edit self, text: [u8], output: Output, edit edge: Edge) -> Size {

@@ -69,35 +69,40 @@ pub simd fn Layout.settle(edit self, found: Marks, stops: NearStops, start: u8) 
 
 // Appends the expanded text of a batch that has been settled.
 pub simd fn Layout.copy_runs(edit self, text: [u8], found: Marks, edit out: List<u8>) {
-  var total: u32 = 0, longest = [u8(0); row]
+  var total: Size = 0, longest = [u8(0); row]
   for number in 1..=found.rows() {
     at = number * row
-    var copied = [u8(0); row], given = [u8(0); row]
+    used = found.used_in_row(at)
+    var copied = [u8(0); row], given = [u8(0); row], row_total: u32 = 0
     for k in 0..row {
       (place, previous) = (found.places[at + k], found.places[at + k - 1])
       start = if previous == block_end { 0 } else { (previous & 63) + 1 }
-      size = (place & ~tab) -% start
-      spaces = @after[at + k] -% @after[at + k - 1] -% found.widths[at + k]
-      is_mark = u8(k) < u8(min(row + found.count - at, row))
-      copied[k] = if not is_mark { 0 } else if place < block_end { size +% 1 } else { size }
-      given[k] = if place >= tab { copied[k] +% spaces } else { copied[k] }
-      @taken[at + k] = if place >= tab { copied[k] +% 1 } else { copied[k] }
+      end = if place < block_end { place + 1 } else { place & ~tab }
+      copied[k] = if u8(k) < used { end - start } else { 0 }
+    }
+
+    for k in 0..row {
+      is_tab = found.places[at + k] >= tab
+      spaces = if is_tab { @after[at + k] - @after[at + k - 1] - found.widths[at + k] } else { 0 }
+      given[k] = copied[k] + spaces
+      @taken[at + k] = copied[k] + u8(is_tab)
     }
 
     for k in 0..row { (@copied[at + k], @given[at + k]) = (copied[k], given[k]) }
     for k in 0..row { longest[k] = max(longest[k], copied[k]) }
-    for k in 0..row { total +%= u32(given[k]) }
+    for k in 0..row { row_total += u32(given[k]) }
+    total += row_total
   }
 
   start = out.size
-  out.grow_by(Int(total) + margin, ' ')
+  out.grow_by(total + margin, ' ')
   if masks.bitmask_x64(k => longest[k] > 16) == 0 {
     @copy_padded<16>(text, found.count, edit out[start..])
   } else {
     @copy_padded<block>(text, found.count, edit out[start..])
   }
 
-  out.truncate(start + Int(total))
+  out.truncate(start + total)
 }
 
 // Copies each run over a background of spaces. Each is padded to `size` bytes with more of them, so
@@ -141,8 +146,8 @@ pub simd fn Layout.report(self, found: Marks, edit out: List<u8>) {
   edit target = out[..]
   for number in 1..=found.rows() {
     at = number * row
-    left = u8(min(row + found.count - at, row))
-    var endings = masks.bitmask_x64(k => (found.places[at + k] < block_end) & (u8(k) < left))
+    used = found.used_in_row(at)
+    var endings = masks.bitmask_x64(k => (found.places[at + k] < block_end) & (u8(k) < used))
     while endings != 0 {
       index = at + masks.first_set_bit(endings)
       line = report_lines[Int(@after[index - 1] + found.widths[index])]
