@@ -1,6 +1,5 @@
 // Measures 64 bytes of text at once. The result is a mask with one bit for each column that the
 // text takes, so that the width of any run is a count of bits.
-import hint
 import masks
 import ./columns { Character, character_at }
 
@@ -43,7 +42,6 @@ pub inline fn column_bits(text: [u8], edit spill: Spill, wanted: fn() -> u64) ->
   known = empty | wide | whole & narrow_families.members(bytes)
   var found = Found { empty, wide, two_or_more: known, three_or_more: known & is_long, four: 0 }
   if starts & has_second & ~known != 0 {
-    hint.cold_path()
     found = found.with_decoded(text, starts & has_second & ~known & wanted())
   }
 
@@ -62,7 +60,6 @@ data Found { empty: u64, wide: u64, two_or_more: u64, three_or_more: u64, four: 
 
 // Adds the characters at these starts, one at a time.
 simd fn Found.with_decoded(self, text: [u8], starts: u64) -> Found {
-  hint.no_inline()
   var sizes = [u8(0); block], widths = [u8(1); block], left = starts
   while left != 0 {
     at = masks.first_set_bit(left)
