@@ -23,15 +23,15 @@ def width(char):
     return 2 if unicodedata.east_asian_width(char) in "WF" else 1
 
 
-def reference(data):
+def reference(data, stops=STOPS, interval=INTERVAL):
     out, report = [], []
     for line in data.splitlines(keepends=True):  # Bytes split at LF, CR LF and CR.
         column = 0
         for char in line.decode(errors="surrogateescape"):
             if char == "\t":
-                stop = next((stop for stop in STOPS if stop > column), STOPS[-1])
+                stop = next((stop for stop in stops if stop > column), stops[-1])
                 while stop <= column:
-                    stop += INTERVAL
+                    stop += interval
                 out.append(" " * (stop - column))
                 column = stop
             else:
@@ -68,6 +68,26 @@ def check_mixed_text():
         assert rest == text * (copies - 1), "a partly read file differs"
 
 
+def check_tables():
+    # These columns fit in a byte, so they take the vector code, as the processor really runs it.
+    rng = random.Random(2)
+    numbers = [str(rng.randrange(10**digits)) for digits in range(1, 7) for _ in range(9)]
+    words = ["", "MOV", "a longer field, with spaces", "café", "e\u0301", "東京", "か\u3099", "ｶﾅ", "😀"]
+    for fields, count, ending, stops, interval in [
+        (numbers, 10, "\n", [12, 24], 10),
+        (words, 4, "\r\n", [10, 16, 35], 8),
+        (["", "", "", "x" * 70], 3, "\n", [8], 8),
+    ]:
+        data = "".join("\t".join(rng.choices(fields, k=count)) + ending for _ in range(5000)).encode()
+        options = ["--stops", ",".join(map(str, stops)), "--every", str(interval)]
+        copies = 20
+        with open("table", "wb") as file:
+            file.write(data * copies)
+        for flags, expected in zip([[], ["--columns"]], reference(data, stops, interval)):
+            assert run([*options, *flags, "table"]) == expected * copies, (stops, flags)
+            assert run([*options, *flags], data * copies) == expected * copies, (stops, flags)
+
+
 def check_open_pipes():
     pipes = {"stdin": subprocess.PIPE, "stdout": subprocess.PIPE, "bufsize": 0}
     with subprocess.Popen([PROGRAM], **pipes) as tool:
@@ -101,6 +121,7 @@ def check_wide_tabs():
 
 
 check_mixed_text()
+check_tables()
 check_open_pipes()
 check_line_past_32_bits()
 check_wide_tabs()
