@@ -9,6 +9,12 @@ import ./widths { block }
 // Less text than this takes longer to set up for than to expand a character at a time.
 const shortest_text = 128
 
+// Tabs that are this far apart are quicker to take one at a time than in a batch.
+const long_run = 128
+
+// Each of these takes one column.
+const printable = ascii_set_where(byte => byte is ' '..='~')
+
 const spaces = [u8(' '); 32]
 
 pub fn write(text: [u8], stops: Stops, output: Output, edit cursor: Cursor, edit out: List<u8>) {
@@ -19,6 +25,7 @@ pub fn write(text: [u8], stops: Stops, output: Output, edit cursor: Cursor, edit
     return
   }
 
+  // The LF of a CR LF isn't a mark, so it's here that one at the start resets the column.
   edge = Edge { is_after_cr: cursor.last_byte == '\r' }
   column = if edge.is_after_cr and text[0] == '\n' { 0 } else { cursor.column }
   var expander = Expander { output, column, edge }
@@ -44,14 +51,9 @@ type Expander {
 fn Expander.write_batches(edit self, text: [u8], stops: Stops, edit out: List<u8>) -> Size {
   var at: Size = 0, next_tab = if @output is :text { -1 } else { text.size }
   loop {
-    // Only a run's last line can affect a tab, so the others are only measured to be reported.
-    if next_tab < at {
+    while next_tab < at {
       next_tab = at + text[at..].find_or_end('\t')
-      if text[at..next_tab].find_last('\n') is some(offset) {
-        out.extend(text[at..=at + offset])
-        at += offset + 1
-        (@column, @edge) = (0, Edge { is_after_cr: false })
-      }
+      at = @skip_lines(text, at, next_tab, stops, edit out)
     }
 
     if text.size - at < group + margin { return at }
@@ -59,6 +61,29 @@ fn Expander.write_batches(edit self, text: [u8], stops: Stops, edit out: List<u8
     @write_batch(text[at..], stops, edit out)
     at += size
   }
+}
+
+// Copies the run `text[start..end]` up to its last line, which is all of it that can affect a tab.
+// After a long run it also expands that line and the tab, if it can. Returns how far it got.
+fn Expander.skip_lines(
+  edit self,
+  text: [u8],
+  start: Size,
+  end: Size,
+  stops: Stops,
+  edit out: List<u8>,
+) -> Size {
+  line = start + 1 + (text[start..end].find_last('\n') else return start)
+  (@column, @edge) = (0, Edge { is_after_cr: false })
+  if end - start >= long_run and end < text.size and text.skip(line, printable) == end {
+    out.extend(text[start..end])
+    @column = stops.next_after(end - line)
+    append_spaces(edit out, @column - (end - line))
+    return end + 1
+  }
+
+  out.extend(text[start..line])
+  line
 }
 
 // Expands the batch whose marks have been found. Far columns are followed one mark at a time.

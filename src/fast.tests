@@ -128,3 +128,14 @@ test "an uncommon character counts if a tab follows it, however many blocks late
     expect_plain_results("\t{line}\n{line}\t{line}\r{line}\t\n{line}".repeat(3), stops, output)
   }
 }
+
+test "a tab after many lines without one, with any piece on its line" {
+  stops = Stops.of([], 7) else panic("an empty list is valid")
+  odd_one = each(Piece.all).bytes
+  copies = each(1, 12)
+  for lines in 10..16 {
+    run = "some text\n".repeat(lines)
+    text = concat([run, "ab\t", odd_one, "\t", run, odd_one, "c\t", run, "d\t"])
+    expect_plain_results(text.repeat(copies), stops, :text)
+  }
+}
