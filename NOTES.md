@@ -30,5 +30,7 @@
 - Form feed, vertical tab, U+0085, U+2028 and U+2029 don't end a line.
 - A stop or an interval is from 1 to 2^56, the largest size of a list. If a tab's spaces don't fit in
   memory, the program runs out of it, even with `--columns`.
+- A file is read up to the size that it had at the start. If it shrinks meanwhile, that's an error.
+- Output keeps up with a slow pipe or a terminal, and doesn't wait for a line to end.
 - Spaces around a column in `--stops` are ignored.
 - If the output's reader goes away, the program ends quietly with 141.

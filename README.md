@@ -35,24 +35,48 @@ any stops and any starting column, unless a column overflows 64 bits or memory r
 - The output has no tabs, and every other byte passes through unchanged and in order.
 - A line ending resets the column to zero.
 
+The command copies tab-free runs whole instead (src/fast.stet). The tables that it looks stops up in
+are proved to give the right stop, whenever they give one. The rest of it is only tested.
+
 ## What's only tested
 
-- That copying tab-free runs whole (src/fast.stet), as the command does, gives the same output and
-  the same final columns as expanding one character at a time.
+- That copying tab-free runs whole gives the same output and the same final columns as expanding one
+  character at a time.
 - The widths of characters beyond printable ASCII, which come from Unicode 17's tables, and that the
   column is the sum of the widths.
 - That each line's final column is reported once, including after CR LF or with no line ending.
-- That cutting the input into pieces changes nothing.
+- That cutting the input into pieces, and sharing them among cores, changes nothing.
 - Reading the options and the input, and writing the output.
 
 ## Speed
 
-bench/bench.stet times both expanders on 16 MB files in memory. On one x86-64 machine:
+A file of 1 MiB or more is expanded on up to eight cores, and a long pipe on two. Set `STET_CORES` to
+use fewer.
 
-| File | By character | By run | By run, with final columns |
+bench/load.py times the command on 1 GB files that are in the page cache, and discards the output. On
+four x86-64 cores with AVX-512, each run takes under 5 MB of memory, and:
+
+| File | From the file | From a pipe | With `--columns` |
 |-|-:|-:|-:|
-| Prose with few tabs | 450 MB/s | 19 GB/s | 3.0 GB/s |
-| Indented source code | 420 MB/s | 2.5 GB/s | 920 MB/s |
-| Assembler listing | 370 MB/s | 2.1 GB/s | 1.1 GB/s |
-| Table of numbers | 220 MB/s | 670 MB/s | 510 MB/s |
-| Japanese | 470 MB/s | 2.1 GB/s | 590 MB/s |
+| Indented source code | 0.10 s | 0.3 s | 0.08 s |
+| Assembler listing | 0.09 s | 0.3 s | 0.07 s |
+| Table of numbers | 0.14 s | 0.3 s | 0.09 s |
+| Japanese and accented Latin | 0.11 s | 0.3 s | 0.08 s |
+| Terminal capture with few tabs | 0.05 s | 0.3 s | 0.05 s |
+
+It takes about 0.3 s just to read that much from a pipe. With only AVX2, the runs take up to four
+times as long.
+
+bench/bench.stet times both expanders on 16 MB files in memory, on one of those cores:
+
+| File | By character | By run | By run, for final columns |
+|-|-:|-:|-:|
+| Prose with few tabs | 450 MB/s | 8.5 GB/s | 9.9 GB/s |
+| Indented source code | 380 MB/s | 3.4 GB/s | 6.1 GB/s |
+| Assembler listing | 330 MB/s | 3.1 GB/s | 6.5 GB/s |
+| Table of numbers | 210 MB/s | 2.0 GB/s | 4.1 GB/s |
+| Japanese | 500 MB/s | 3.7 GB/s | 5.4 GB/s |
+
+src/fast.stet works on a few kilobytes at a time. src/marks.stet lists their tabs and line endings,
+src/widths.stet measures the runs between those, and src/near.stet works out the columns and copies
+the runs. src/relay.stet deals a large input out to the cores, in pieces (src/pieces.stet).

@@ -7,7 +7,7 @@ import /src/plain
 import /src/stops { Stops }
 
 const file_bytes = 16 << 20
-const piece_bytes = 1 << 16  // The command reads this much at a time.
+const piece_bytes = 1 << 16  // The command reads this much at a time on one core.
 
 type Sample = prose | source_code | assembler | table_of_numbers | japanese
 
