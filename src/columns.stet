@@ -19,6 +19,9 @@ pub fn character_at(text: [u8], at: Size) -> Character {
   require at < text.size
   claim 1 <= result.size <= text.size - at and 0 <= result.width <= 2
   claim if text[at] is ' '..='~' { result.width == 1 }
+  claim result.size == size_at(text, at) and result.width == width_at(text, at) by {
+    unfold width_at(text, at)
+  }
 
   // Tabs, line endings and other ASCII bytes are never part of a longer character.
   claim if text[at] < 128 { result.size == 1 }
@@ -26,6 +29,34 @@ pub fn character_at(text: [u8], at: Size) -> Character {
 
   (char, size) = text.decode_char(at) else return Character { size: 1, width: 1 }
   Character { size, width: unicode.char_width(char) }
+}
+
+pub spec fn byte_at(text: [u8], at: Int) -> u8 {
+  if 0 <= at < text.size { text[at] } else { 0 }
+}
+
+// The size of the character that starts here, by UTF-8's rules.
+pub spec fn size_at(text: [u8], at: Int) -> Int {
+  opaque
+
+  claim 1 <= result <= 4
+  claim if result > 1 { 0 <= at <= text.size - result and text[at] >= 0xc0 }
+  claim if result > 1 { 0x80 <= byte_at(text, at + 1) < 0xc0 }
+  claim if result > 2 { 0x80 <= byte_at(text, at + 2) < 0xc0 }
+  claim if result > 3 { 0x80 <= byte_at(text, at + 3) < 0xc0 }
+
+  if 0 <= at < text.size and utf8_whole(text, at) { utf8_width(text[at]) } else { 1 }
+}
+
+// The width of the character that starts here, by the tables in `unicode`.
+pub spec fn width_at(text: [u8], at: Int) -> Int {
+  opaque
+
+  claim 0 <= result <= 2
+  claim if size_at(text, at) == 1 { result == Int(byte_at(text, at) is ' '..='~' | 0x80..=0xff) }
+
+  bytes = [byte_at(text, at), byte_at(text, at + 1), byte_at(text, at + 2), byte_at(text, at + 3)]
+  if bytes[..].decode_char(0) is some((char, _)) { unicode.char_width(char) } else { 1 }
 }
 
 pub fn is_line_ending(byte: u8) -> Bool { byte == '\n' or byte == '\r' }
@@ -42,6 +73,8 @@ pub fn Cursor.unfinished_line(self) -> Column? {
 
 // Appends one line of the report of final columns.
 pub fn report(column: Column, edit out: List<u8>) {
+  claim out == old out + signed_decimal(column) + ['\n']
+
   out.extend_number(column, 10)
   out.push('\n')
 }

@@ -46,6 +46,17 @@ pub spec fn Stops.is_next_after(self, column: Int, stop: Int) -> Bool {
   is_next_stop(@listed, @interval, column, stop)
 }
 
+// The first stop that's strictly beyond the column.
+pub spec fn Stops.stop_after(self, column: Int) -> Int {
+  opaque
+
+  claim @is_next_after(column, result)
+
+  last = @listed.last() else 0
+  if @listed.find_where(stop => stop > column) is some(at) { return @listed[at] }
+  if column < last { last + @interval } else { column + @interval - (column - last) % @interval }
+}
+
 // Returns none unless each listed stop is beyond the one before it.
 pub fn Stops.of(listed: [Distance], interval: Distance) -> Stops? {
   claim (result is not none) == is_rising(listed)
@@ -62,6 +73,7 @@ pub fn Stops.of(listed: [Distance], interval: Distance) -> Stops? {
 pub inline fn Stops.next_after(self, column: Int) -> Int {
   require column >= 0
   claim @is_next_after(column, result)
+  claim result == @stop_after(column)
 
   @next_stops.get(column) else find_next_stop(@listed, @interval, column)
 }
