@@ -59,6 +59,20 @@ pub spec fn width_at(text: [u8], at: Int) -> Int {
   if bytes[..].decode_char(0) is some((char, _)) { unicode.char_width(char) } else { 1 }
 }
 
+// A character depends only on its own bytes.
+pub proof fn same_bytes_same_character(a: [u8], i: Int, b: [u8], j: Int) {
+  require byte_at(a, i) == byte_at(b, j)
+  require every k in 1..size_at(a, i) { byte_at(a, i + k) == byte_at(b, j + k) }
+  require size_at(a, i) > 1
+    or every k in 1..size_at(b, j) { byte_at(a, i + k) == byte_at(b, j + k) }
+  claim size_at(a, i) == size_at(b, j) and width_at(a, i) == width_at(b, j)
+
+  unfold size_at(a, i)
+  unfold size_at(b, j)
+  unfold width_at(a, i)
+  unfold width_at(b, j)
+}
+
 pub fn is_line_ending(byte: u8) -> Bool { byte == '\n' or byte == '\r' }
 
 // CR LF is one line ending, so its LF doesn't end a second line.

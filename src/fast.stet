@@ -1,6 +1,8 @@
 // The expander that the command uses. It copies each tab-free run whole.
 import ./columns { Column, Cursor, Output }
 import ./marks { Edge, Marks, block_end, group, row, tab }
+import ./meaning
+import ./views { View }
 import ./near { Layout, margin }
 import ./plain
 import ./stops { Stops, far }
@@ -28,13 +30,19 @@ pub fn write(text: [u8], stops: Stops, output: Output, edit cursor: Cursor, edit
   // The LF of a CR LF isn't a mark, so it's here that one at the start resets the column.
   edge = Edge { is_after_cr: cursor.last_byte == '\r' }
   column = if edge.is_after_cr and text[0] == '\n' { 0 } else { cursor.column }
+  spec view = View {
+    input: meaning.input_of(text, stops, output, Cursor { ..cursor, column }),
+    at: 0,
+  }
+
   var expander = Expander { output, column, edge }
-  rest = text[expander.write_batches(text, stops, edit out)..]
+  rest = text[expander.write_batches(text, stops, edit out, proof_only(view))..]
 
   // The rest is padded with NULs, which take no columns, so that a batch can reach its last byte.
   var padded = copy rest
   padded.grow_by(group - 1 + margin, 0)
-  written = expander.write_batches(padded, stops, edit out)
+  written =
+    expander.write_batches(padded, stops, edit out, proof_only(view.after(text.size - rest.size)))
   if output is :text { out.truncate(out.size - (written - rest.size)) }
   cursor = Cursor { column: expander.column, last_byte: text[text.size - 1] }
 }
@@ -48,7 +56,13 @@ type Expander {
 }
 
 // Expands the text until less than a group and a margin is left, and returns how far it got.
-fn Expander.write_batches(edit self, text: [u8], stops: Stops, edit out: List<u8>) -> Size {
+fn Expander.write_batches(
+  edit self,
+  text: [u8],
+  stops: Stops,
+  edit out: List<u8>,
+  view: ProofOnly<View>,
+) -> Size {
   var at: Size = 0, next_tab = if @output is :text { -1 } else { text.size }
   loop {
     while next_tab < at {
@@ -57,7 +71,12 @@ fn Expander.write_batches(edit self, text: [u8], stops: Stops, edit out: List<u8
     }
 
     if text.size - at < group + margin { return at }
-    size = @marks.find(text[at..text.size - margin + widths.overhang], @output, edit @edge)
+    size = @marks.find(
+      text[at..text.size - margin + widths.overhang],
+      @output,
+      edit @edge,
+      proof_only(view.after(at)),
+    )
     @write_batch(text[at..], stops, edit out)
     at += size
   }

@@ -2,6 +2,7 @@
 // A run ends at a *mark*, which is a tab, a line ending or the end of a block.
 import masks
 import ./columns { Output }
+import ./views { Scope, View }
 import ./widths { Spill, block }
 
 // A group's blocks are searched side by side, one in each lane of a vector.
@@ -53,11 +54,17 @@ pub inline fn Marks.used_in_row(self, at: Size) -> u8 { u8(min(row + @count - at
 
 // Finds the marks in one or more whole groups at the start of the text, and returns their size. If
 // the output is text, a width may be wrong where it can't affect a tab or the batch's last column.
-pub fn Marks.find(edit self, text: [u8], output: Output, edit edge: Edge) -> Size {
+pub fn Marks.find(
+  edit self,
+  text: [u8],
+  output: Output,
+  edit edge: Edge,
+  view: ProofOnly<View>,
+) -> Size {
   require text.size >= group + widths.overhang
 
   groups = @blocks.fill(text, edge.is_after_cr)
-  if @blocks.beyond_ascii != 0 { @blocks.measure(text, groups, output, edit edge.spill) }
+  if @blocks.beyond_ascii != 0 { @blocks.measure(text, groups, output, edit edge.spill, view) }
   @list(groups)
   edge.is_after_cr = text[groups * group - 1] == '\r'
   groups * group
@@ -97,7 +104,14 @@ simd fn Blocks.fill(edit self, text: [u8], is_after_cr: Bool) -> Size {
 }
 
 // Corrects the masks of columns in the groups that aren't ASCII.
-simd fn Blocks.measure(edit self, text: [u8], groups: Size, output: Output, edit spill: Spill) {
+simd fn Blocks.measure(
+  edit self,
+  text: [u8],
+  groups: Size,
+  output: Output,
+  edit spill: Spill,
+  view: ProofOnly<View>,
+) {
   require groups <= max_groups
 
   var left = @beyond_ascii, carried = spill
@@ -105,9 +119,14 @@ simd fn Blocks.measure(edit self, text: [u8], groups: Size, output: Output, edit
     first = masks.first_set_bit(left) * lanes
     source = text[first * block..first * block + group + widths.overhang]
     for lane in 0..lanes {
-      @columns[first + lane] = widths.column_bits(source[lane * block..], edit carried, () => {
-        if output is :text { @before_tabs(first + lane, groups * lanes) } else { u64.max_value() }
-      })
+      @columns[first + lane] = widths.column_bits(
+        source[lane * block..],
+        edit carried,
+        proof_only(scope_of(view, groups, first + lane)),
+        () => {
+          if output is :text { @before_tabs(first + lane, groups * lanes) } else { u64.max_value() }
+        },
+      )
     }
 
     left = masks.clear_first_set_bit(left)
@@ -203,4 +222,8 @@ inline fn Search.next_eight(edit self) {
       @marks[lane] &= less_one
     }
   }
+}
+
+spec fn scope_of(view: View, groups: Int, number: Int) -> Scope {
+  Scope { view: view.after(number * block), end: view.at + groups * group }
 }

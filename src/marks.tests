@@ -33,7 +33,7 @@ fn expect_plain_marks(take text: List<u8>) {
   text.grow_by(widths.overhang, 0)
   var found = List<Mark>(), marks = Marks {}, edge = Edge { is_after_cr: false }, at = 0
   while at + group < text.size {
-    at += marks.find(text[at..], :final_columns, edit edge)
+    at += marks.find(text[at..], :final_columns, edit edge, proof_only(model.view_at(text, at)))
     for index in row..row + marks.count {
       found.push(Mark { place: marks.places[index], width: marks.widths[index] })
     }

@@ -1,5 +1,8 @@
 // Pieces of text for generated inputs, and a model of the spec that calls none of the program.
-import ./columns { Output }
+import ./columns { Cursor, Output }
+import ./meaning
+import ./stops { Stops }
+import ./views { View }
 
 // `width` was looked up by hand. No two pieces join into one character, but CR and LF join into one
 // line ending.
@@ -63,4 +66,10 @@ pub fn Expansion.printed(self, output: Output) -> List<u8> {
     :text => @text
     :final_columns => @final_columns.map(column => "{column}\n").join("").into_bytes()
   }
+}
+
+// The fast expander's stages take this for their proofs. It's never worked out.
+pub spec fn view_at(text: [u8], at: Int) -> View {
+  stops = Stops.of([], 8) else never
+  View { input: meaning.input_of(text, stops, :final_columns, Cursor {}), at }
 }

@@ -1,3 +1,5 @@
+import ./model
+
 // Takes one character at a time, and says for each byte whether it stands for a column.
 fn plain_bits(text: [u8]) -> List<Bool> {
   var bits = List<Bool>()
@@ -9,11 +11,16 @@ fn plain_bits(text: [u8]) -> List<Bool> {
   bits
 }
 
+spec fn scope_at(text: [u8], at: Int) -> Scope {
+  Scope { view: model.view_at(text, at), end: text.size }
+}
+
 fn fast_bits(text: [u8]) -> List<Bool> {
   var padded = copy text, bits = List<Bool>(), spill = Spill {}
   padded.grow_by(block + overhang, 0)
   for at in 0..text.size by block {
-    mask = column_bits(padded[at..], edit spill, () => u64.max_value())
+    mask =
+      column_bits(padded[at..], edit spill, proof_only(scope_at(text, at)), () => u64.max_value())
     for k in 0..block { bits.push((mask >> k) & 1 == 1) }
   }
 

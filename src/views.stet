@@ -1,0 +1,36 @@
+// Ties the slices that the fast expander works on to the whole input. Only proofs use this.
+import ./meaning { Input }
+
+// A position in the input.
+pub spec data View { input: Input, at: Int }
+
+// Whether `text` is what the input has from here on, with NULs past its end.
+pub spec fn View.shows(self, text: [u8]) -> Bool {
+  @at >= 0 and every k in 0..text.size { text[k] == @input.byte(@at + k) }
+}
+
+pub spec fn View.after(self, size: Int) -> View { View { input: @input, at: @at + size } }
+
+// A position in a batch, and where that batch ends.
+pub spec data Scope { view: View, end: Int }
+
+// Whether the column at `at` makes no difference. That's so if columns aren't reported, and the
+// line ends before there's a tab, and before `end`.
+pub spec fn is_moot(input: Input, at: Int, end: Int) -> Bool {
+  decreases end - at
+
+  input.output is :text
+    and at < end
+    and input.byte(at) != '\t'
+    and (input.ends_line(at) or is_moot(input, at + 1, end))
+}
+
+pub spec fn Scope.is_moot(self, k: Int) -> Bool { is_moot(@view.input, @view.at + k, @end) }
+
+// Whether a mask has a bit for each column of the block here, wherever that makes a difference.
+pub spec fn Scope.has_columns(self, mask: u64) -> Bool {
+  every k in 0..64 {
+    has_bit(mask, k) == meaning.takes_column(@view.input.text, @view.at + k)
+      or @view.input.byte(@view.at + k) >= 128 and @is_moot(k)
+  }
+}
