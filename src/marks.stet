@@ -1,8 +1,11 @@
 // Cuts a batch of text into tab-free runs, and adds up each run's width, with no branch per run.
 // A run ends at a *mark*, which is a tab, a line ending or the end of a block.
+part proofs/blocks
+
 import masks
 import ./columns { Output }
-import ./views { Scope, View }
+import ./meaning { Input }
+import ./views { Scope, View, has_no_tab, is_moot }
 import ./widths { Spill, block }
 
 // A group's blocks are searched side by side, one in each lane of a vector.
@@ -45,6 +48,12 @@ data Blocks {
 // What a batch needs to know about the text before it.
 pub data Edge { is_after_cr: Bool, spill: Spill = Spill {} }
 
+pub spec fn Edge.is_right(self, view: View) -> Bool {
+  @is_after_cr == (view.input.byte_before(view.at) == '\r') and @spill.is_right(view)
+}
+
+pub spec fn is_mark(input: Input, at: Int) -> Bool { input.byte(at) == '\t' or input.ends_line(at) }
+
 pub inline fn Marks.new() -> Marks { Marks {} }
 
 pub inline fn Marks.rows(self) -> Size { @count.ceil_div(row) }
@@ -62,8 +71,13 @@ pub fn Marks.find(
   view: ProofOnly<View>,
 ) -> Size {
   require text.size >= group + widths.overhang
+  proved require view.shows(text) and edge.is_right(view) and output == view.input.output
+  claim group <= result <= text.size - widths.overhang
+  claim edge.is_right(view.after(result))
 
-  groups = @blocks.fill(text, edge.is_after_cr)
+  groups = @blocks.fill(text, edge.is_after_cr, view)
+  proof ascii_is_measured(@blocks, view, groups)
+  proof if @blocks.beyond_ascii == 0 { spill_skips_ascii(edge.spill, view, groups, 0, 0, groups) }
   if @blocks.beyond_ascii != 0 { @blocks.measure(text, groups, output, edit edge.spill, view) }
   @list(groups)
   edge.is_after_cr = text[groups * group - 1] == '\r'
@@ -71,24 +85,40 @@ pub fn Marks.find(
 }
 
 // Fills in the masks as if the text were ASCII, and returns how many groups it took.
-simd fn Blocks.fill(edit self, text: [u8], is_after_cr: Bool) -> Size {
+simd fn Blocks.fill(edit self, text: [u8], is_after_cr: Bool, view: ProofOnly<View>) -> Size {
+  proved require text.size >= group + widths.overhang and view.shows(text)
+  proved require is_after_cr == (view.input.byte_before(view.at) == '\r')
+  claim 1 <= result <= max_groups and result * group <= text.size - widths.overhang
+  claim @have_marks(view, result * lanes) and @are_counted(result * lanes)
+  claim @have_printable(view, result * lanes) and shows_ascii(@beyond_ascii, view, result)
+
   var count: Count = 0, after_cr = u64(is_after_cr)
   groups = min((text.size - widths.overhang) / group, max_groups)
-  @beyond_ascii = 0
+  (@first_marks[0], @beyond_ascii) = (0, 0)
   for number in 0..groups {
+    invariant @have_marks(view, number * lanes) and @are_counted(number * lanes)
+    invariant @have_printable(view, number * lanes) and shows_ascii(@beyond_ascii, view, number)
+    invariant count == @first_marks[number * lanes] and count <= enough_marks
+    invariant after_cr == Int(view.input.byte_before(view.at + number * group) == '\r')
+
     source = text[number * group..(number + 1) * group]
     first = number * lanes
     var all_bytes = [u8(0); block]
     for lane in 0..lanes {
+      spec here = view.after((first + lane) * block)
+
+      invariant @have_marks(view, first + lane) and @are_counted(first + lane)
+      invariant @have_printable(view, first + lane) and shows_ascii(@beyond_ascii, view, number)
+      invariant count == @first_marks[first + lane] and count <= enough_marks + lane * (block + 1)
+      invariant after_cr == Int(view.input.byte_before(here.at) == '\r')
+      invariant (any k in 0..block { all_bytes[k] >= 0x80 })
+        or is_ascii(view.input, view.at + number * group, here.at)
+
       var bytes = [u8(0); block]
       for k in 0..block { bytes[k] = source[lane * block + k] }
-      for k in 0..block { all_bytes[k] |= bytes[k] }
-      tabs = masks.bitmask_x64(k => bytes[k] == '\t')
-      crs = masks.bitmask_x64(k => bytes[k] == '\r')
-
-      // The LF of a CR LF isn't a mark. It's copied with the next run, and has no width.
-      marks = tabs | crs | masks.bitmask_x64(k => bytes[k] == '\n') & ~(crs <<% 1 | after_cr)
-      after_cr = crs >> 63
+      prove here.shows(bytes)
+      note_high_bits(edit all_bytes, bytes, proof_only(here))
+      (tabs, marks) = find_marks(bytes, edit after_cr, proof_only(here))
       count += marks.count_ones() + 1
       @tabs[first + lane] = tabs
       @marks[first + lane] = marks
@@ -103,6 +133,39 @@ simd fn Blocks.fill(edit self, text: [u8], is_after_cr: Bool) -> Size {
   groups
 }
 
+inline fn note_high_bits(edit all_bytes: [u8; block], bytes: [u8; block], view: ProofOnly<View>) {
+  proved require view.shows(bytes)
+  claim every k in 0..block {
+    if (old all_bytes)[k] >= 0x80 { all_bytes[k] >= 0x80 }
+  }
+
+  claim (any k in 0..block { all_bytes[k] >= 0x80 })
+    or is_ascii(view.input, view.at, view.at + block)
+
+  for k in 0..block { all_bytes[k] |= bytes[k] }
+  prove every at in view.at..view.at + block {
+    view.input.byte(at) < 0x80 or all_bytes[at - view.at] >= 0x80
+  }
+}
+
+// Returns the masks of a block's tabs and of its marks.
+inline fn find_marks(bytes: [u8; block], edit after_cr: u64, view: ProofOnly<View>) -> (u64, u64) {
+  proved require view.shows(bytes) and after_cr == Int(view.input.byte_before(view.at) == '\r')
+  claim are_marks(view, result.0, result.1)
+  claim after_cr == Int(view.input.byte_before(view.at + block) == '\r')
+
+  tabs = masks.bitmask_x64(k => bytes[k] == '\t')
+  crs = masks.bitmask_x64(k => bytes[k] == '\r')
+  prove every k in 0..block {
+    has_bit(crs <<% 1 | after_cr, k) == (view.input.byte_before(view.at + k) == '\r')
+  }
+
+  // The LF of a CR LF isn't a mark. It's copied with the next run, and has no width.
+  marks = tabs | crs | masks.bitmask_x64(k => bytes[k] == '\n') & ~(crs <<% 1 | after_cr)
+  after_cr = crs >> 63
+  (tabs, marks)
+}
+
 // Corrects the masks of columns in the groups that aren't ASCII.
 simd fn Blocks.measure(
   edit self,
@@ -113,36 +176,89 @@ simd fn Blocks.measure(
   view: ProofOnly<View>,
 ) {
   require groups <= max_groups
+  proved require groups * group <= text.size - widths.overhang and view.shows(text)
+  proved require output == view.input.output and spill.is_right(view)
+  proved require @have_marks(view, groups * lanes) and shows_ascii(@beyond_ascii, view, groups)
+  proved require @have_columns(view, groups, @beyond_ascii)
+  claim @have_columns(view, groups, 0) and spill.is_right(view.after(groups * group))
+  claim @tabs == old @tabs and @marks == old @marks and @first_marks == old @first_marks
 
   var left = @beyond_ascii, carried = spill
+  spec var from = 0
   while left != 0 {
+    invariant 0 <= from <= groups and carried.will_do(scope_of(view, groups, from * lanes))
+    invariant every k in 0..64 {
+      has_bit(left, k) == (k >= from and has_bit(@beyond_ascii, k))
+    }
+
+    invariant @have_columns(view, groups, left)
+    decreases groups - from
+
     first = masks.first_set_bit(left) * lanes
+    spec number = masks.first_set_bit(left)
+    proof spill_skips_ascii(carried, view, groups, @beyond_ascii, from, number)
     source = text[first * block..first * block + group + widths.overhang]
     for lane in 0..lanes {
+      invariant carried.will_do(scope_of(view, groups, first + lane))
+      invariant @have_columns(view, groups, left)
+      invariant every at in first..first + lane {
+        scope_of(view, groups, at).has_columns(@columns[at])
+      }
+
       @columns[first + lane] = widths.column_bits(
         source[lane * block..],
         edit carried,
         proof_only(scope_of(view, groups, first + lane)),
         () => {
-          if output is :text { @before_tabs(first + lane, groups * lanes) } else { u64.max_value() }
+          if output is :text {
+            @before_tabs(first + lane, groups * lanes, view)
+          } else {
+            u64.max_value()
+          }
         },
       )
     }
 
     left = masks.clear_first_set_bit(left)
+    spec from += number + 1 - from
   }
 
+  proof spill_skips_ascii(carried, view, groups, @beyond_ascii, from, groups)
   spill = carried
 }
 
 // Returns a mask that has at least those of a block's bytes that come before a tab on their line,
 // or are on the batch's last line.
-fn Blocks.before_tabs(self, at: Size, end: Size) -> u64 {
+fn Blocks.before_tabs(self, at: Size, end: Size, view: ProofOnly<View>) -> u64 {
+  spec start = view.at + at * block
+  require at < end <= max_blocks
+  spec applies = @have_marks(view, end) and view.input.output is :text
+  claim never panics
+  claim terminates
+  claim if applies {
+    every k in 0..block {
+      has_bit(result, k) or is_moot(view.input, start + k, view.at + end * block)
+    }
+  }
+
   tabs = @tabs[at]
   to_last_tab = if tabs == 0 { 0 } else { u64.max_value() >> tabs.leading_zeros() }
   var next = at + 1
-  while next < end and @marks[next] == 0 { next += 1 }
+  while next < end and @marks[next] == 0 {
+    invariant if applies {
+      has_no_tab(view.input, start + block, view.at + next * block)
+    }
+
+    proof if applies {
+      has_no_tabs(view.after(next * block), @tabs[next], @marks[next], 0, block)
+    }
+
+    next += 1
+  }
+
   if next < end and (@tabs[next] >> masks.first_set_bit(@marks[next])) & 1 == 0 {
+    prove every k in 0..block { has_bit(to_last_tab, k) or tabs >> k == 0 }
+    proof if applies { line_ends_first(self, view, at, next, end) }
     return to_last_tab
   }
 
@@ -222,8 +338,4 @@ inline fn Search.next_eight(edit self) {
       @marks[lane] &= less_one
     }
   }
-}
-
-spec fn scope_of(view: View, groups: Int, number: Int) -> Scope {
-  Scope { view: view.after(number * block), end: view.at + groups * group }
 }

@@ -34,3 +34,16 @@ pub spec fn Scope.has_columns(self, mask: u64) -> Bool {
       or @view.input.byte(@view.at + k) >= 128 and @is_moot(k)
   }
 }
+
+pub spec fn has_no_tab(input: Input, start: Int, end: Int) -> Bool {
+  every at in start..end { input.byte(at) != '\t' }
+}
+
+// If the column makes no difference at the end of a run, it makes none anywhere in it.
+pub proof fn run_is_moot(input: Input, start: Int, at: Int, end: Int) {
+  require start <= at, has_no_tab(input, start, at), is_moot(input, at, end)
+  claim is_moot(input, start, end)
+  decreases at - start
+
+  if start < at { run_is_moot(input, start + 1, at, end) }
+}
