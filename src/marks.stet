@@ -1,6 +1,6 @@
 // Cuts a batch of text into tab-free runs, and adds up each run's width, with no branch per run.
 // A run ends at a *mark*, which is a tab, a line ending or the end of a block.
-part proofs/blocks
+part proofs/blocks, proofs/listing
 
 import masks
 import ./columns { Output }
@@ -53,6 +53,14 @@ pub spec fn Edge.is_right(self, view: View) -> Bool {
 }
 
 pub spec fn is_mark(input: Input, at: Int) -> Bool { input.byte(at) == '\t' or input.ends_line(at) }
+
+pub spec fn Marks.place(self, n: Int) -> u8 { @places.get(row + n) else 0 }
+
+pub spec fn Marks.width(self, n: Int) -> u8 { @widths.get(row + n) else 0 }
+
+pub spec fn Marks.is_padded(self) -> Bool {
+  @place(-1) == block_end and every n in @count..@count + row { @place(n) == 0 and @width(n) == 0 }
+}
 
 pub inline fn Marks.new() -> Marks { Marks {} }
 
@@ -268,49 +276,132 @@ fn Blocks.before_tabs(self, at: Size, end: Size, view: ProofOnly<View>) -> u64 {
 // Turns the blocks' masks into a list of marks.
 simd fn Marks.list(edit self, groups: Size) {
   require groups <= max_groups
+  spec original = old @blocks
+  spec size = groups * lanes
+  proved require original.are_counted(size)
+  claim @count == original.first_mark(size) and @is_padded()
+  claim every n in 0..@count { @lists(original, n) }
 
   // Marks are written eight at a time, which can run over into later blocks' first eight. So those
   // are written last, and in order. Until then they're kept in place of the masks that are used up.
-  for first in 0..groups * lanes by lanes {
-    var search = Search {}, most: u64 = 0
-    for lane in 0..lanes {
-      search.tabs[lane] = @blocks.tabs[first + lane]
-      search.marks[lane] = @blocks.marks[first + lane]
-      search.columns[lane] = @blocks.columns[first + lane]
-    }
+  for number in 0..groups {
+    invariant @blocks.hold_first_eights(original, number * lanes)
+    invariant @lists_later(
+      size,
+      Progress { blocks: original, first: number * lanes, done: 8 },
+      number * lanes,
+    )
 
-    for lane in 0..lanes { most = max(most, u64(search.marks[lane].count_ones())) }
-    search.next_eight()
-    for lane in 0..lanes {
-      @blocks.marks[first + lane] = search.places[lane]
-      @blocks.columns[first + lane] = search.widths[lane]
-    }
-
-    for done in 8..=Int(most) by 8 {
-      search.next_eight()
-      for lane in 0..lanes {
-        number =
-          min(@blocks.first_marks[first + lane] + done, @blocks.first_marks[first + lane + 1])
-        @put_eight(number, search.places[lane], search.widths[lane])
-      }
-    }
+    @list_later(number * lanes, proof_only(size), proof_only(original))
   }
 
-  for first in 0..groups * lanes by lanes {
-    for at in first..first + lanes {
+  prove every n in 0..original.first_mark(size) { original.owner(n) < size } by {
+    is_in_owner(original, size, n)
+  }
+
+  for number in 0..groups {
+    invariant @lists_up_to(size, original, number * lanes)
+
+    for at in number * lanes..(number + 1) * lanes {
+      invariant @lists_up_to(size, original, at)
+
+      spec before = self
       @put_eight(@blocks.first_marks[at], @blocks.marks[at], @blocks.columns[at])
+      proof puts_first(before, self, size, original, at, @blocks.marks[at], @blocks.columns[at])
     }
   }
 
-  @count = @blocks.first_marks[groups * lanes]
-  @places[row - 1] = block_end
-  for k in 0..row { @places[row + @count + k] = 0 }
-  for k in 0..row { @widths[row + @count + k] = 0 }
+  @pad(@blocks.first_marks[groups * lanes])
+}
+
+// Lists all but the first eight marks of each block in a group.
+inline fn Marks.list_later(
+  edit self,
+  first: Size,
+  size: ProofOnly<Int>,
+  original: ProofOnly<Blocks>,
+) {
+  proved require original.are_counted(size) and first + lanes <= size
+  proved require @blocks.hold_first_eights(original, first)
+  proved require @lists_later(size, Progress { blocks: original, first, done: 8 }, first)
+  claim @blocks.hold_first_eights(original, first + lanes)
+  claim @lists_later(
+    size,
+    Progress { blocks: original, first: first + lanes, done: 8 },
+    first + lanes,
+  )
+
+  var search = Search {}, most: u64 = 0
+  for lane in 0..lanes {
+    search.tabs[lane] = @blocks.tabs[first + lane]
+    search.marks[lane] = @blocks.marks[first + lane]
+    search.columns[lane] = @blocks.columns[first + lane]
+  }
+
+  spec var progress = Progress { blocks: original, first, done: 0 }
+  prove search.is_at(progress)
+  for lane in 0..lanes { most = max(most, u64(search.marks[lane].count_ones())) }
+  prove most <= block
+      and every at in first..first + lanes { original.lane(at).marks.count_ones() <= most } by {
+    prove every at in first..first + lanes { search.marks[at - first] == original.lane(at).marks }
+  }
+
+  search.next_eight(proof_only(progress))
+  spec progress.done += 8
+  for lane in 0..lanes {
+    invariant @blocks.hold_first_eights(original, first + lane)
+
+    @blocks.marks[first + lane] = search.places[lane]
+    @blocks.columns[first + lane] = search.widths[lane]
+  }
+
+  for turn in 1..Int(most) / 8 + 1 {
+    invariant progress == Progress { blocks: original, first, done: 8 * turn }
+    invariant search.is_at(progress) and @lists_later(size, progress, first)
+
+    search.next_eight(proof_only(progress))
+    for lane in 0..lanes {
+      invariant @lists_later(size, progress, first + lane)
+
+      spec before = self
+      number =
+        min(@blocks.first_marks[first + lane] + 8 * turn, @blocks.first_marks[first + lane + 1])
+      @put_eight(number, search.places[lane], search.widths[lane])
+      proof puts_later(
+        before,
+        self,
+        size,
+        progress,
+        first + lane,
+        search.places[lane],
+        search.widths[lane],
+      )
+    }
+
+    spec progress.done += 8
+  }
+
+  proof group_is_listed(self, size, progress)
 }
 
 inline fn Marks.put_eight(edit self, number: Count, places: u64, run_widths: u64) {
+  claim @has_put(old self, number, places, run_widths)
+
   @places[..].store_le64(row + number, places)
   @widths[..].store_le64(row + number, run_widths)
+}
+
+// Ends the list after this many marks, and fills in the spare rows.
+inline fn Marks.pad(edit self, count: Count) {
+  claim @count == count and @is_padded()
+  claim every n in 0..count {
+    @place(n) == (old self).place(n) and @width(n) == (old self).width(n)
+  }
+
+  @count = count
+  @places[row - 1] = block_end
+  for k in 0..row { @places[row + count + k] = 0 }
+  for k in 0..row { @widths[row + count + k] = 0 }
 }
 
 // A search through each block of a group. `places` and `widths` have a byte for each mark found.
@@ -323,19 +414,64 @@ data Search {
 }
 
 // Takes eight marks from each block. Once a block's mask is empty, it gives `block_end`.
-inline fn Search.next_eight(edit self) {
-  for _ in 0..8 {
-    for lane in 0..lanes {
-      less_one = @marks[lane] -% 1
-      before = less_one & ~@marks[lane]
-      offset = u64(before.count_ones())
-      is_tab = @marks[lane] & ~less_one & @tabs[lane] != 0
-      place = if is_tab { offset | u64(tab) } else { offset }
-      width = u64((before & @columns[lane]).count_ones())
-      @places[lane] = @places[lane] >> 8 | place <<% 56
-      @widths[lane] = @widths[lane] >> 8 | width <<% 56
-      @columns[lane] &= ~before
-      @marks[lane] &= less_one
+inline fn Search.next_eight(edit self, progress: ProofOnly<Progress>) {
+  proved require @is_at(progress)
+  claim @is_at(Progress { ..progress, done: progress.done + 8 })
+  claim every lane in 0..lanes {
+    progress.blocks.lane(progress.first + lane)
+      .has_given(progress.done, 8, @places[lane], @widths[lane])
+  }
+
+  for count in 0..8 {
+    invariant @is_at(Progress { ..progress, done: progress.done + count })
+    invariant every lane in 0..lanes {
+      progress.blocks.lane(progress.first + lane)
+        .has_given(progress.done, count, @places[lane], @widths[lane])
+    }
+
+    spec before = self
+    @next()
+    prove every lane in 0..lanes {
+      progress.blocks.lane(progress.first + lane)
+        .has_given(progress.done, count + 1, @places[lane], @widths[lane])
+    } by {
+      gives_one_more(
+        progress.blocks.lane(progress.first + lane),
+        progress.done,
+        count,
+        before.places[lane],
+        before.widths[lane],
+      )
+    }
+  }
+}
+
+inline fn Search.next(edit self) {
+  claim every lane in 0..lanes { @has_moved(old self, lane) }
+
+  for lane in 0..lanes {
+    invariant every done in 0..lane { @has_moved(old self, done) }
+    invariant every later in lane..lanes {
+      @lane(later) == (old self).lane(later)
+        and @places[later] == (old self).places[later]
+        and @widths[later] == (old self).widths[later]
+    }
+
+    spec was = @lane(lane)
+    less_one = @marks[lane] -% 1
+    before = less_one & ~@marks[lane]
+    offset = u64(before.count_ones())
+    is_tab = @marks[lane] & ~less_one & @tabs[lane] != 0
+    place = if is_tab { offset | u64(tab) } else { offset }
+    width = u64((before & @columns[lane]).count_ones())
+    @places[lane] = @places[lane] >> 8 | place <<% 56
+    @widths[lane] = @widths[lane] >> 8 | width <<% 56
+    @columns[lane] &= ~before
+    @marks[lane] &= less_one
+    prove place == was.place() and width == was.width() and @lane(lane) == was.next() by {
+      unfold was.place()
+      unfold was.width()
+      unfold was.next()
     }
   }
 }
