@@ -1,11 +1,11 @@
 // Cuts a batch of text into tab-free runs, and adds up each run's width, with no branch per run.
 // A run ends at a *mark*, which is a tab, a line ending or the end of a block.
-part proofs/blocks, proofs/listing
+part proofs/blocks, proofs/listing, proofs/runs
 
 import masks
 import ./columns { Output }
 import ./meaning { Input }
-import ./views { Scope, View, has_no_tab, is_moot }
+import ./views { Scope, View, has_no_mark, has_no_tab, is_mark, is_moot, width_of }
 import ./widths { Spill, block }
 
 // A group's blocks are searched side by side, one in each lane of a vector.
@@ -52,14 +52,61 @@ pub spec fn Edge.is_right(self, view: View) -> Bool {
   @is_after_cr == (view.input.byte_before(view.at) == '\r') and @spill.is_right(view)
 }
 
-pub spec fn is_mark(input: Input, at: Int) -> Bool { input.byte(at) == '\t' or input.ends_line(at) }
-
 pub spec fn Marks.place(self, n: Int) -> u8 { @places.get(row + n) else 0 }
 
 pub spec fn Marks.width(self, n: Int) -> u8 { @widths.get(row + n) else 0 }
 
 pub spec fn Marks.is_padded(self) -> Bool {
   @place(-1) == block_end and every n in @count..@count + row { @place(n) == 0 and @width(n) == 0 }
+}
+
+// Where run number `n` starts in its block.
+pub spec fn Marks.offset(self, n: Int) -> Int {
+  if @place(n - 1) == block_end { 0 } else { @place(n - 1) % 64 + 1 }
+}
+
+// The size of the run before mark number `n`.
+pub spec fn Marks.run_size(self, n: Int) -> Int { @place(n) % 128 - @offset(n) }
+
+// Where run number `n` starts in the batch.
+pub spec fn Marks.start(self, n: Int) -> Int {
+  decreases n
+
+  if n <= 0 {
+    0
+  } else {
+    @start(n - 1) + @run_size(n - 1) + Int(@place(n - 1) != block_end)
+  }
+}
+
+pub spec fn Marks.is_valid(self, n: Int) -> Bool {
+  (@place(n) <= block_end or tab <= @place(n) < tab + block)
+    and @run_size(n) >= 0
+    and @width(n) <= block
+}
+
+// Whether these could be the marks of a batch of this size.
+pub spec fn Marks.span(self, size: Int) -> Bool {
+  @count > 0
+    and @is_padded()
+    and @place(@count - 1) == block_end
+    and @start(@count) == size
+    and every n in 0..@count { @is_valid(n) }
+}
+
+// Whether mark number `n` is what the input has after a run with no marks, and has that run's
+// width.
+pub spec fn Marks.is_run(self, batch: Scope, n: Int) -> Bool {
+  (input, start) = (batch.view.input, batch.view.at + @start(n))
+  end = start + @run_size(n)
+  has_no_mark(input, start, end)
+    and (@place(n) < tab or input.byte(end) == '\t')
+    and (@place(n) >= block_end or input.ends_line(end))
+    and (@width(n) == width_of(input.text, start, end) or is_moot(input, start, batch.end))
+}
+
+pub spec fn Marks.describe(self, view: View, size: Int) -> Bool {
+  @span(size) and every n in 0..@count { @is_run(Scope { view, end: view.at + size }, n) }
 }
 
 pub inline fn Marks.new() -> Marks { Marks {} }
@@ -81,13 +128,15 @@ pub fn Marks.find(
   require text.size >= group + widths.overhang
   proved require view.shows(text) and edge.is_right(view) and output == view.input.output
   claim group <= result <= text.size - widths.overhang
-  claim edge.is_right(view.after(result))
+  claim @describe(view, result) and edge.is_right(view.after(result))
 
   groups = @blocks.fill(text, edge.is_after_cr, view)
   proof ascii_is_measured(@blocks, view, groups)
   proof if @blocks.beyond_ascii == 0 { spill_skips_ascii(edge.spill, view, groups, 0, 0, groups) }
   if @blocks.beyond_ascii != 0 { @blocks.measure(text, groups, output, edit edge.spill, view) }
+  spec blocks = @blocks
   @list(groups)
+  proof first_runs(self, blocks, view, groups, @count)
   edge.is_after_cr = text[groups * group - 1] == '\r'
   groups * group
 }

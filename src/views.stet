@@ -47,3 +47,20 @@ pub proof fn run_is_moot(input: Input, start: Int, at: Int, end: Int) {
 
   if start < at { run_is_moot(input, start + 1, at, end) }
 }
+
+pub spec fn is_mark(input: Input, at: Int) -> Bool { input.byte(at) == '\t' or input.ends_line(at) }
+
+pub spec fn has_no_mark(input: Input, start: Int, end: Int) -> Bool {
+  every at in start..end { not is_mark(input, at) }
+}
+
+// How many of these bytes take a column.
+pub spec fn width_of(text: [u8], start: Int, end: Int) -> Int {
+  decreases end - start
+
+  if end <= start {
+    0
+  } else {
+    width_of(text, start, end - 1) + Int(meaning.takes_column(text, end - 1))
+  }
+}
