@@ -107,7 +107,7 @@ fn Expander.skip_lines(
 
 // Expands the batch whose marks have been found. Far columns are followed one mark at a time.
 fn Expander.write_batch(edit self, text: [u8], stops: Stops, edit out: List<u8>) {
-  if @column < far and @layout.settle(@marks, stops.near, u8(@column)) is some(column) {
+  if @column < far and @layout.settle(@marks, stops, u8(@column)) is some(column) {
     @column = column
     match @output {
       :text => @layout.copy_runs(text, @marks, edit out)

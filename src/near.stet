@@ -1,8 +1,11 @@
 // Works out a batch's columns 64 marks at a time, for the usual case where each fits in a byte.
+part proofs/near
+
 import masks
+import ./batches { Batch }
 import ./columns
 import ./marks { Marks, block_end, capacity, row, tab }
-import ./stops { NearStops, far }
+import ./stops { Stops, far, widest_near_tab }
 import ./widths { block }
 
 // A line with more tabs than this is quicker to follow one mark at a time.
@@ -24,47 +27,100 @@ pub type Layout {
 
 pub inline fn Layout.new() -> Layout { Layout {} }
 
+// Whether the layout has the right column after each of the batch's marks, and they're all near.
+pub spec fn Layout.is_settled(self, batch: Batch) -> Bool {
+  every n in 0..batch.marks.count { @has_settled(batch, n) }
+}
+
+spec fn Layout.has_settled(self, batch: Batch, n: Int) -> Bool {
+  @column(n) == batch.column(n)
+    and @column(n + 1) == batch.column(n + 1)
+    and batch.reached(n) < far
+    and batch.spaces(n) <= widest_near_tab
+}
+
 // Finds the column after each mark, and returns the last, or none if a column is too far or a line
 // has too many tabs.
 //
 // Each pass works out every column from what the last pass left for the mark before it. Whatever
 // they start as, those after line endings are right after one pass, those after a line's first tab
 // are right after two, and so on. When a pass changes nothing, they're all right.
-pub simd fn Layout.settle(edit self, found: Marks, stops: NearStops, start: u8) -> u8? {
+pub simd fn Layout.settle(edit self, found: Marks, stops: Stops, start: u8) -> u8? {
+  spec batch = Batch { marks: found, stops, start }
+  claim if result is some(column) { @is_settled(batch) and column == batch.column(found.count) }
+
   @after[row - 1] = start
   for _ in 0..max_passes {
+    invariant @column(0) == start
+
     var changes = [u8(0); row], furthest = [u8(0); row]
 
     // Going backward, a pass doesn't have to wait for its own stores.
-    for number in reverse 1..=found.rows() {
-      at = number * row
-      var before = [u8(0); row], after = [u8(0); row]
-      for k in 0..row {
-        before[k] = @after[at + k - 1].saturating_add(found.widths[at + k])
+    for number in reverse 1..found.rows() + 1 {
+      invariant @column(0) == start
+      invariant if is_calm(changes, furthest) {
+        every n in (number - 1) * row..found.count { @is_stable(found, stops, n) }
       }
 
-      for k in 0..row {
-        place = found.places[at + k]
-        stop = stops.next_after(before[k])
-        after[k] = if place >= tab { stop } else if place == block_end { before[k] } else { 0 }
-      }
-
-      for k in 0..row { changes[k] |= after[k] ^ @after[at + k] }
-      for k in 0..row { furthest[k] = max(furthest[k], before[k]) }
-      for k in 0..row { @after[at + k] = after[k] }
+      @settle_row(found, stops, number * row, edit changes, edit furthest)
     }
 
     if masks.bitmask_x64(k => changes[k] != 0) == 0 {
       last = @after[row + found.count - 1]
-      return if last == far or masks.bitmask_x64(k => furthest[k] == far) != 0 {
-        none
-      } else {
-        last
-      }
+      if last == far or masks.bitmask_x64(k => furthest[k] == far) != 0 { return none }
+      prove is_calm(changes, furthest)
+      proof stable_columns_are_right(self, batch, found.count)
+      return last
     }
   }
 
   none
+}
+
+// Makes one pass over the row of marks that starts at this index.
+inline fn Layout.settle_row(
+  edit self,
+  found: Marks,
+  stops: Stops,
+  at: Size,
+  edit changes: [u8; row],
+  edit furthest: [u8; row],
+) {
+  proved require row <= at <= capacity - row
+  claim @column(0) == (old self).column(0)
+  claim if is_calm(changes, furthest) {
+    is_calm(old changes, old furthest)
+      and @after == old @after
+      and every n in at - row..at { @is_stable(found, stops, n) }
+  }
+
+  var before = [u8(0); row], after = [u8(0); row]
+  for k in 0..row {
+    before[k] = @after[at + k - 1].saturating_add(found.widths[at + k])
+  }
+
+  for k in 0..row {
+    place = found.places[at + k]
+    stop = stops.near.next_after(before[k])
+    after[k] = if place >= tab { stop } else if place == block_end { before[k] } else { 0 }
+  }
+
+  for k in 0..row { changes[k] |= after[k] ^ @after[at + k] }
+  for k in 0..row { furthest[k] = max(furthest[k], before[k]) }
+  prove every k in 0..row {
+    if changes[k] == 0 { (old changes)[k] == 0 and after[k] == @after[at + k] }
+  }
+
+  prove if is_calm(changes, furthest) {
+    every n in at - row..at { @is_stable(found, stops, n) }
+  } by {
+    prove every n in at - row..at { @is_stable(found, stops, n) } by {
+      prove changes[n + row - at] == 0 and before[n + row - at] < far
+      prove after[n + row - at] == @column(n + 1)
+    }
+  }
+
+  for k in 0..row { @after[at + k] = after[k] }
 }
 
 // Appends the expanded text of a batch that has been settled.

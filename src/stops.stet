@@ -106,7 +106,7 @@ pub fn Stops.widest_tab(self) -> Distance {
 pub const far: u8 = 255
 
 // A run of up to 64 bytes and a tab this wide still have a size that fits in a byte.
-const widest_near_tab = 255 - 64
+pub const widest_near_tab = 255 - 64
 
 // The next stop after each column that fits in a byte, in tables that a vector can look up.
 pub type NearStops { quarters: [[u8; 64]; 4] }
@@ -120,6 +120,13 @@ fn NearStops.of(next_stops: [Int]) -> NearStops {
   }
 
   NearStops { quarters }
+}
+
+pub proof fn near_stop_is_next(stops: Stops, column: u8) {
+  spec stop = stops.near.next_after(column)
+  claim stop == far or stop == stops.stop_after(column) and stop - column <= widest_near_tab
+
+  prove is_near_stop(stops.listed, stops.interval, column, stop)
 }
 
 // Returns `far` if the column or the stop is far, or the tab is very wide.
