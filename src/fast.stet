@@ -1,4 +1,5 @@
 // The expander that the command uses. It copies each tab-free run whole.
+import ./batches { Batch }
 import ./columns { Column, Cursor, Output }
 import ./marks { Edge, Marks, block_end, group, row, tab }
 import ./meaning
@@ -107,10 +108,11 @@ fn Expander.skip_lines(
 
 // Expands the batch whose marks have been found. Far columns are followed one mark at a time.
 fn Expander.write_batch(edit self, text: [u8], stops: Stops, edit out: List<u8>) {
+  spec batch = Batch { marks: @marks, stops, start: @column }
   if @column < far and @layout.settle(@marks, stops, u8(@column)) is some(column) {
     @column = column
     match @output {
-      :text => @layout.copy_runs(text, @marks, edit out)
+      :text => @layout.copy_runs(text, @marks, edit out, proof_only(batch))
       :final_columns => @layout.report(@marks, edit out)
     }
   } else {

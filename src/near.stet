@@ -124,66 +124,212 @@ inline fn Layout.settle_row(
 }
 
 // Appends the expanded text of a batch that has been settled.
-pub simd fn Layout.copy_runs(edit self, text: [u8], found: Marks, edit out: List<u8>) {
+pub simd fn Layout.copy_runs(
+  edit self,
+  text: [u8],
+  found: Marks,
+  edit out: List<u8>,
+  batch: ProofOnly<Batch>,
+) {
+  proved require identical(batch.marks, found) and is_batch(batch, text) and @is_settled(batch)
+  claim out == old out + batch.expanded(text, found.count)
+
   var total: Size = 0, longest = [u8(0); row]
-  for number in 1..=found.rows() {
-    at = number * row
-    used = found.used_in_row(at)
-    var copied = [u8(0); row], given = [u8(0); row], row_total: u32 = 0
-    for k in 0..row {
-      (place, previous) = (found.places[at + k], found.places[at + k - 1])
-      start = if previous == block_end { 0 } else { (previous & 63) + 1 }
-      end = if place < block_end { place + 1 } else { place & ~tab }
-      copied[k] = if u8(k) < used { end - start } else { 0 }
-    }
+  for number in 1..found.rows() + 1 {
+    spec done = (number - 1) * row
 
-    for k in 0..row {
-      is_tab = found.places[at + k] >= tab
-      spaces = if is_tab { @after[at + k] - @after[at + k - 1] - found.widths[at + k] } else { 0 }
-      given[k] = copied[k] + spaces
-      @taken[at + k] = copied[k] + u8(is_tab)
-    }
+    invariant @after == old @after and total == given_by(batch, done) and total <= 255 * done
+    invariant every n in 0..done { @has_sizes(batch, n) and @copied[row + n] <= block }
+    invariant (any k in 0..row { longest[k] > 16 }) or every n in 0..done { @copied[row + n] <= 16 }
 
-    for k in 0..row { (@copied[at + k], @given[at + k]) = (copied[k], given[k]) }
-    for k in 0..row { longest[k] = max(longest[k], copied[k]) }
-    for k in 0..row { row_total += u32(given[k]) }
-    total += row_total
+    total += @size_row(found, number * row, edit longest, batch)
   }
 
+  spec copying = Copying { batch, text, expanded: batch.expanded(text, found.count) }
+  proof given_rises(batch, found.count, found.rows() * row)
+  proof expanded_size(batch, text, found.count)
   start = out.size
   out.grow_by(total + margin, ' ')
   if masks.bitmask_x64(k => longest[k] > 16) == 0 {
-    @copy_padded<16>(text, found.count, edit out[start..])
+    @copy_padded<16>(text, found.count, edit out[start..], proof_only(copying))
   } else {
-    @copy_padded<block>(text, found.count, edit out[start..])
+    @copy_padded<block>(text, found.count, edit out[start..], proof_only(copying))
   }
 
   out.truncate(start + total)
 }
 
-// Copies each run over a background of spaces. Each is padded to `size` bytes with more of them, so
-// that it takes one store, and leaves the spaces after it as they should be.
-inline fn Layout.copy_padded<size>(self, text: [u8], count: marks.Count, edit out: [u8]) {
-  var from: Size = 0, to: Size = 0
-  for first in row..row + count by burst {
-    source = text[from..from + margin]
-    edit target = out[to..to + margin]
-    var taken = 0, given = 0
-    for index in first..first + burst {
-      var run = [u8(0); size]
-      for k in 0..size { run[k] = source[taken + k] }
-      for k in 0..size {
-        run[k] = if u8(k) < @copied[index] { run[k] } else { ' ' }
-      }
+// Works out the sizes for the row of marks that starts at this index, and returns its output's
+// size.
+inline fn Layout.size_row(
+  edit self,
+  found: Marks,
+  at: Size,
+  edit longest: [u8; row],
+  batch: ProofOnly<Batch>,
+) -> u32 {
+  spec first = at - row
+  proved require identical(batch.marks, found) and found.span(found.start(found.count))
+  proved require @is_settled(batch) and 0 <= first < found.count
+  claim result == given_by(batch, at) - given_by(batch, first) and result <= 255 * row
+  claim every n in first..at {
+    @has_sizes(batch, n) and @copied[row + n] <= min(block, longest[n - first])
+  }
 
-      for k in 0..size { target[given + k] = run[k] }
-      taken += @taken[index]
-      given += @given[index]
+  claim every k in 0..row { longest[k] >= (old longest)[k] }
+  claim every i in 0..at {
+    @copied[i] == (old @copied)[i] and @taken[i] == (old @taken)[i] and @given[i] == (old @given)[i]
+  }
+
+  used = found.used_in_row(at)
+  var copied = [u8(0); row], given = [u8(0); row], row_total: u32 = 0
+  for k in 0..row {
+    invariant every j in 0..k {
+      copied[j] == if j < used { batch.copied(first + j) } else { 0 }
     }
 
+    (place, previous) = (found.places[at + k], found.places[at + k - 1])
+    prove place == found.place(first + k) and previous == found.place(first + k - 1)
+    prove if k < used { found.is_valid(first + k) }
+    start = if previous == block_end { 0 } else { (previous & 63) + 1 }
+    end = if place < block_end { place + 1 } else { place & ~tab }
+    copied[k] = if u8(k) < used { end - start } else { 0 }
+  }
+
+  for k in 0..row {
+    invariant every j in 0..k { given[j] == given_for(batch, first + j) }
+    invariant every n in first..first + k {
+      @taken[row + n] == taken_by(batch, n + 1) - taken_by(batch, n)
+    }
+
+    invariant every i in 0..at { @taken[i] == (old @taken)[i] }
+
+    prove if k < used {
+      found.is_valid(first + k) and (old self).has_settled(batch, first + k)
+    } else {
+      found.place(first + k) == 0
+    }
+
+    is_tab = found.places[at + k] >= tab
+    spaces = if is_tab { @after[at + k] - @after[at + k - 1] - found.widths[at + k] } else { 0 }
+    given[k] = copied[k] + spaces
+    @taken[at + k] = copied[k] + u8(is_tab)
+  }
+
+  for k in 0..row { (@copied[at + k], @given[at + k]) = (copied[k], given[k]) }
+  for k in 0..row { longest[k] = max(longest[k], copied[k]) }
+  for k in 0..row {
+    invariant row_total == given_by(batch, first + k) - given_by(batch, first)
+      and row_total <= 255 * k
+
+    row_total += u32(given[k])
+  }
+
+  prove every n in first..at {
+    @copied[row + n] == copied[n - first]
+      and @given[row + n] == given[n - first]
+      and copied[n - first] <= block
+  }
+
+  row_total
+}
+
+// Copies each run over a background of spaces. Each is padded to `size` bytes with more of them, so
+// that it takes one store, and leaves the spaces after it as they should be.
+inline fn Layout.copy_padded<size>(
+  self,
+  text: [u8],
+  count: marks.Count,
+  edit out: [u8],
+  copying: ProofOnly<Copying>,
+) {
+  spec batch = copying.batch
+  proved require @is_ready(copying, size) and copying.text == text and count == batch.marks.count
+  proved require out.size == given_by(batch, count) + margin and copying.fills(out, 0, 0)
+  claim copying.fills(out, 0, given_by(batch, count))
+
+  var from: Size = 0, to: Size = 0
+  for number in 0..count.ceil_div(burst) {
+    invariant from == taken_by(batch, number * burst) and to == given_by(batch, number * burst)
+    invariant copying.fills(out, 0, to)
+
+    proof stays_inside(batch, text, number * burst)
+    proof stays_inside(batch, text, number * burst + burst)
+    spec before = out
+    (taken, given) = @copy_burst<size>(
+      text[from..from + margin],
+      row + number * burst,
+      edit out[to..to + margin],
+      copying,
+    )
+    prove every i in to..to + margin { out[i] == out[to..to + margin][i - to] }
     from += taken
     to += given
   }
+
+  proof given_rises(batch, count, count.ceil_div(burst) * burst)
+}
+
+// Copies a burst of runs, from the one at this index on. Returns how much they took and gave.
+inline fn Layout.copy_burst<size>(
+  self,
+  source: [u8],
+  first: Size,
+  edit target: [u8],
+  copying: ProofOnly<Copying>,
+) -> (Int, Int) {
+  spec batch = copying.batch
+  spec from = taken_by(batch, first - row)
+  spec to = given_by(batch, first - row)
+  proved require @is_ready(copying, size) and row <= first <= batch.marks.rows() * row + row - burst
+  proved require source.size == margin
+    and every i in 0..margin { copying.text.get(from + i) == source[i] }
+  proved require target.size == margin and copying.fills(target, to, 0)
+  claim result.0 == taken_by(batch, first - row + burst) - from
+  claim result.1 == given_by(batch, first - row + burst) - to
+  claim 0 <= result.0 and 0 <= result.1 and copying.fills(target, to, result.1)
+  claim every i in margin..result.1 { copying.expanded.get(to + i) == ' ' }
+
+  var taken = 0, given = 0
+  for index in first..first + burst {
+    spec n = index - row
+
+    invariant taken == taken_by(batch, n) - from and given == given_by(batch, n) - to
+    invariant 0 <= taken <= 255 * (index - first) and 0 <= given <= 255 * (index - first)
+    invariant copying.fills(target, to, given)
+    invariant every i in margin..given { copying.expanded.get(to + i) == ' ' }
+
+    prove @has_sizes(batch, n) and @copied[index] <= size
+    proof if n < batch.marks.count { expanded_has_run(batch, copying.text, n, batch.marks.count) }
+    prove has_run(copying.expanded, batch, copying.text, n)
+    spec before = target
+    var run = [u8(0); size]
+    for k in 0..size { run[k] = source[taken + k] }
+    for k in 0..size {
+      run[k] = if u8(k) < @copied[index] { run[k] } else { ' ' }
+    }
+
+    for k in 0..size { target[given + k] = run[k] }
+    prove every i in 0..margin {
+      target[i] == if given <= i < given + size { run[i - given] } else { before[i] }
+    }
+
+    prove every i in given..given + @given[index] {
+      copying.expanded.get(to + i) == if i - given < size { run[i - given] } else { ' ' }
+    } by {
+      prove copying.expanded.get(given_by(batch, n) + (i - given))
+        == if i - given < batch.copied(n) {
+          copying.text.get(from + (taken + i - given))
+        } else {
+          some(' ')
+        }
+    }
+
+    taken += @taken[index]
+    given += @given[index]
+  }
+
+  (taken, given)
 }
 
 // Each column's line of the report, padded to four bytes.

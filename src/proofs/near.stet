@@ -39,3 +39,111 @@ proof fn stable_columns_are_right(layout: Layout, batch: Batch, count: Int) {
     prove layout.has_settled(batch, count - 1)
   }
 }
+
+// The size of run number `n` with its line ending or its spaces, or 0 past the last mark.
+spec fn given_for(batch: Batch, n: Int) -> Int {
+  if n < batch.marks.count { max(batch.copied(n), 0) + batch.spaces(n) } else { 0 }
+}
+
+// How much output the first `count` marks give.
+spec fn given_by(batch: Batch, count: Int) -> Int {
+  claim result >= 0
+  decreases count
+
+  if count <= 0 { 0 } else { given_by(batch, count - 1) + given_for(batch, count - 1) }
+}
+
+// How much input they take.
+spec fn taken_by(batch: Batch, count: Int) -> Int {
+  batch.marks.start(min(count, batch.marks.count))
+}
+
+spec fn Layout.has_sizes(self, batch: Batch, n: Int) -> Bool {
+  0 <= n < capacity - row
+    and @copied[row + n] == (if n < batch.marks.count { batch.copied(n) } else { 0 })
+    and @taken[row + n] == taken_by(batch, n + 1) - taken_by(batch, n)
+    and @given[row + n] == given_for(batch, n)
+}
+
+spec fn is_batch(batch: Batch, text: [u8]) -> Bool {
+  size = batch.marks.start(batch.marks.count)
+  batch.marks.span(size) and size + margin <= text.size
+}
+
+proof fn given_rises(batch: Batch, earlier: Int, later: Int) {
+  require 0 <= earlier <= later
+  claim given_by(batch, earlier) <= given_by(batch, later)
+  claim if earlier >= batch.marks.count { given_by(batch, earlier) == given_by(batch, later) }
+  decreases later
+
+  if earlier < later { given_rises(batch, earlier, later - 1) }
+}
+
+proof fn stays_inside(batch: Batch, text: [u8], n: Int) {
+  spec count = batch.marks.count
+
+  require is_batch(batch, text), n >= 0
+
+  claim 0 <= taken_by(batch, n) <= text.size - margin
+    and given_by(batch, n) <= given_by(batch, count)
+
+  if n < count {
+    batches.run_is_inside(batch.marks, batch.marks.start(count), n)
+    given_rises(batch, n, count)
+  } else {
+    batches.starts_rise(batch.marks, batch.marks.start(count), 0, count)
+    given_rises(batch, count, n)
+  }
+}
+
+proof fn expanded_size(batch: Batch, text: [u8], count: Int) {
+  require is_batch(batch, text), 0 <= count <= batch.marks.count
+  claim batch.expanded(text, count).size == given_by(batch, count)
+  decreases count
+
+  if count > 0 {
+    expanded_size(batch, text, count - 1)
+    batches.run_is_inside(batch.marks, batch.marks.start(batch.marks.count), count - 1)
+  }
+}
+
+// Says where run number `n` and its spaces are in the expanded text.
+spec fn has_run(expanded: [u8], batch: Batch, text: [u8], n: Int) -> Bool {
+  (from, to) = (taken_by(batch, n), given_by(batch, n))
+  every k in 0..given_for(batch, n) {
+    expanded.get(to + k) == if k < batch.copied(n) { text.get(from + k) } else { some(' ') }
+  }
+}
+
+proof fn expanded_has_run(batch: Batch, text: [u8], n: Int, count: Int) {
+  require is_batch(batch, text), 0 <= n < count <= batch.marks.count
+  claim has_run(batch.expanded(text, count), batch, text, n)
+  decreases count
+
+  expanded_size(batch, text, count - 1)
+  if n < count - 1 {
+    expanded_has_run(batch, text, n, count - 1)
+    given_rises(batch, n + 1, count - 1)
+  } else {
+    batches.run_is_inside(batch.marks, batch.marks.start(batch.marks.count), n)
+  }
+}
+
+// What's being copied, and what it should come to.
+spec data Copying { batch: Batch, text: List<u8>, expanded: List<u8> }
+
+spec fn Layout.is_ready(self, copying: Copying, longest: Int) -> Bool {
+  batch = copying.batch
+  is_batch(batch, copying.text)
+    and copying.expanded == batch.expanded(copying.text, batch.marks.count)
+    and every n in 0..batch.marks.rows() * row {
+      @has_sizes(batch, n) and @copied[row + n] <= longest
+    }
+}
+
+// `out` has `size` bytes of the expanded text from `at` on, and then only spaces.
+spec fn Copying.fills(self, out: [u8], at: Int, size: Int) -> Bool {
+  every i in 0..out.size {
+    if i < size { @expanded.get(at + i) == out[i] } else { out[i] == ' ' }
+  }
+}
