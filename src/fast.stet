@@ -113,7 +113,7 @@ fn Expander.write_batch(edit self, text: [u8], stops: Stops, edit out: List<u8>)
     @column = column
     match @output {
       :text => @layout.copy_runs(text, @marks, edit out, proof_only(batch))
-      :final_columns => @layout.report(@marks, edit out)
+      :final_columns => @layout.report(@marks, edit out, proof_only(batch))
     }
   } else {
     @column = match @output {

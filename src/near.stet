@@ -5,6 +5,7 @@ import masks
 import ./batches { Batch }
 import ./columns
 import ./marks { Marks, block_end, capacity, row, tab }
+import ./meaning { report_line }
 import ./stops { Stops, far, widest_near_tab }
 import ./widths { block }
 
@@ -335,28 +336,73 @@ inline fn Layout.copy_burst<size>(
 // Each column's line of the report, padded to four bytes.
 data ReportLine { bytes: u32, size: u8 }
 
-const report_lines: List<ReportLine> = List.filled_by(256, column => {
+type ReportLines { by_column: List<ReportLine> }
+  claim @by_column.size == 256 and every column, line in @by_column { line.is_for(column) }
+
+const report_lines = ReportLines.new()
+
+fn ReportLines.new() -> ReportLines {
+  ReportLines { by_column: List.filled_by(256, column => ReportLine.of(u8(column))) }
+}
+
+fn ReportLine.of(column: u8) -> ReportLine {
+  claim result.is_for(column)
+
   var line = List<u8>()
   columns.report(column, edit line)
   ReportLine { bytes: u32(line.load_le64_padded()), size: u8(line.size) }
-})
+}
 
 // Appends the final column of each line that ends in a batch that has been settled.
-pub simd fn Layout.report(self, found: Marks, edit out: List<u8>) {
+pub simd fn Layout.report(self, found: Marks, edit out: List<u8>, batch: ProofOnly<Batch>) {
+  proved require identical(batch.marks, found) and @is_settled(batch)
+  claim out == old out + batch.reported(found.count)
+
   var end = out.size
   out.grow_by(4 * found.count, 0)
   edit target = out[..]
-  for number in 1..=found.rows() {
+  for number in 1..found.rows() + 1 {
+    spec first = (number - 1) * row
+
+    invariant 0 <= end <= (old out).size + 4 * min(first, found.count)
+    invariant target[..end] == old out + batch.reported(min(first, found.count))
+
     at = number * row
     used = found.used_in_row(at)
     var endings = masks.bitmask_x64(k => (found.places[at + k] < block_end) & (u8(k) < used))
+    spec var done = first
     while endings != 0 {
+      invariant first <= done <= first + used and 0 <= end <= (old out).size + 4 * done
+      invariant every k in 0..row {
+        has_bit(endings, k)
+          == (done <= first + k and k < used and found.place(first + k) < block_end)
+      }
+
+      invariant target[..end] == old out + batch.reported(done)
+      decreases first + row - done
+
       index = at + masks.first_set_bit(endings)
-      line = report_lines[Int(@after[index - 1] + found.widths[index])]
+      prove every n in done..index - row { found.place(n) >= block_end } by {
+        prove not has_bit(endings, n - first)
+      }
+
+      proof reports_nothing(batch, done, index - row)
+      prove @has_settled(batch, index - row)
+      line = report_lines.by_column[Int(@after[index - 1] + found.widths[index])]
+      prove line.is_for(batch.reached(index - row))
+      spec before = target[..end]
       target.store_le32(end, line.bytes)
       end += line.size
+      prove target[..end] == before + report_line(batch.reached(index - row))
       endings = masks.clear_first_set_bit(endings)
+      spec done += index - row + 1 - done
     }
+
+    prove every n in done..first + used { found.place(n) >= block_end } by {
+      prove not has_bit(endings, n - first)
+    }
+
+    proof reports_nothing(batch, done, first + used)
   }
 
   out.truncate(end)

@@ -147,3 +147,17 @@ spec fn Copying.fills(self, out: [u8], at: Int, size: Int) -> Bool {
     if i < size { @expanded.get(at + i) == out[i] } else { out[i] == ' ' }
   }
 }
+
+spec fn ReportLine.is_for(self, column: Int) -> Bool {
+  line = report_line(column)
+  @size <= 4 and @size == line.size and every k in 0..@size { byte_of(@bytes, k) == line[k] }
+}
+
+// Marks that don't end a line add nothing to the report.
+proof fn reports_nothing(batch: Batch, from: Int, to: Int) {
+  require 0 <= from <= to, every n in from..to { batch.marks.place(n) >= block_end }
+  claim batch.reported(to) == batch.reported(from)
+  decreases to
+
+  if from < to { reports_nothing(batch, from, to - 1) }
+}
