@@ -1,12 +1,14 @@
 // The expander that the command uses. It copies each tab-free run whole.
+part proofs/fast
+
 import ./batches { Batch }
 import ./columns { Column, Cursor, Output }
 import ./marks { Edge, Marks, block_end, group, row, tab }
-import ./meaning
-import ./views { View }
+import ./meaning { Input, input_of }
 import ./near { Layout, margin }
 import ./plain
 import ./stops { Stops, far }
+import ./views { View }
 import ./widths { block }
 
 // Less text than this takes longer to set up for than to expand a character at a time.
@@ -21,7 +23,10 @@ const printable = ascii_set_where(byte => byte is ' '..='~')
 const spaces = [u8(' '); 32]
 
 pub fn write(text: [u8], stops: Stops, output: Output, edit cursor: Cursor, edit out: List<u8>) {
+  spec input = input_of(text, stops, output, old cursor)
   tested claim same as plain.write
+  claim out == old out + input.printed(text.size)
+  claim input.is_cursor(text.size, cursor)
 
   if text.size < shortest_text {
     plain.write(text, stops, output, edit cursor, edit out)
@@ -31,19 +36,18 @@ pub fn write(text: [u8], stops: Stops, output: Output, edit cursor: Cursor, edit
   // The LF of a CR LF isn't a mark, so it's here that one at the start resets the column.
   edge = Edge { is_after_cr: cursor.last_byte == '\r' }
   column = if edge.is_after_cr and text[0] == '\n' { 0 } else { cursor.column }
-  spec view = View {
-    input: meaning.input_of(text, stops, output, Cursor { ..cursor, column }),
-    at: 0,
-  }
+  spec view = View { input: Input { ..input, start: column }, at: 0 }
+  proof if column != cursor.column { line_feed_resets(input, text.size) }
 
-  var expander = Expander { output, column, edge }
+  var expander = Expander { output, column, edge, printed_before: proof_only(out) }
   rest = text[expander.write_batches(text, stops, edit out, proof_only(view))..]
 
   // The rest is padded with NULs, which take no columns, so that a batch can reach its last byte.
   var padded = copy rest
   padded.grow_by(group - 1 + margin, 0)
-  written =
-    expander.write_batches(padded, stops, edit out, proof_only(view.after(text.size - rest.size)))
+  spec done = text.size - rest.size
+  written = expander.write_batches(padded, stops, edit out, proof_only(view.after(done)))
+  proof passes_padding(view.input, done + written)
   if output is :text { out.truncate(out.size - (written - rest.size)) }
   cursor = Cursor { column: expander.column, last_byte: text[text.size - 1] }
 }
@@ -54,6 +58,7 @@ type Expander {
   edge: Edge,
   marks: Marks = Marks.new(),
   layout: Layout = Layout.new(),
+  printed_before: ProofOnly<List<u8>>,
 }
 
 // Expands the text until less than a group and a margin is left, and returns how far it got.
@@ -64,11 +69,27 @@ fn Expander.write_batches(
   edit out: List<u8>,
   view: ProofOnly<View>,
 ) -> Size {
+  proved require view.shows(text) and @is_at(view, stops, out) and @edge.is_right(view)
+  claim text.size - (group + margin) < result <= text.size
+  claim @is_at(view.after(result), stops, out) and @edge.is_right(view.after(result))
+  claim @printed_before == old @printed_before
+
   var at: Size = 0, next_tab = if @output is :text { -1 } else { text.size }
   loop {
+    invariant at <= text.size and (@output is :text or next_tab == text.size)
+    invariant @is_at(view.after(at), stops, out) and @edge.is_right(view.after(at))
+    invariant @printed_before == old @printed_before
+    decreases text.size - at
+
+    spec start = at
     while next_tab < at {
+      invariant start <= at <= text.size and (@output is :text or next_tab == text.size)
+      invariant @is_at(view.after(at), stops, out) and @edge.is_right(view.after(at))
+      invariant @printed_before == old @printed_before
+      decreases text.size - next_tab
+
       next_tab = at + text[at..].find_or_end('\t')
-      at = @skip_lines(text, at, next_tab, stops, edit out)
+      at = @skip_lines(text, at, next_tab, stops, edit out, view)
     }
 
     if text.size - at < group + margin { return at }
@@ -78,7 +99,7 @@ fn Expander.write_batches(
       edit @edge,
       proof_only(view.after(at)),
     )
-    @write_batch(text[at..], stops, edit out)
+    @write_batch(text[at..], stops, edit out, proof_only(view.after(at)), proof_only(size))
     at += size
   }
 }
@@ -92,23 +113,50 @@ fn Expander.skip_lines(
   end: Size,
   stops: Stops,
   edit out: List<u8>,
+  view: ProofOnly<View>,
 ) -> Size {
+  proved require view.shows(text) and @output is :text and start <= end <= text.size
+  proved require (every k in start..end { text[k] != '\t' })
+    and (end == text.size or text[end] == '\t')
+  proved require @is_at(view.after(start), stops, out) and @edge.is_right(view.after(start))
+  claim start <= result <= text.size
+  claim @is_at(view.after(result), stops, out) and @edge.is_right(view.after(result))
+  claim @printed_before == old @printed_before
+
   line = start + 1 + (text[start..end].find_last('\n') else return start)
   (@column, @edge) = (0, Edge { is_after_cr: false })
+  prove view.input.byte(view.at + line - 1) == '\n' and view.input.column(view.at + line) == 0
   if end - start >= long_run and end < text.size and text.skip(line, printable) == end {
+    proof prints_run(view, text, start, end)
+    proof measures_printable(view, text, line, end)
+    prove view.input.byte(view.at + end) == '\t'
     out.extend(text[start..end])
     @column = stops.next_after(end - line)
     append_spaces(edit out, @column - (end - line))
     return end + 1
   }
 
+  proof prints_run(view, text, start, line)
   out.extend(text[start..line])
   line
 }
 
 // Expands the batch whose marks have been found. Far columns are followed one mark at a time.
-fn Expander.write_batch(edit self, text: [u8], stops: Stops, edit out: List<u8>) {
+fn Expander.write_batch(
+  edit self,
+  text: [u8],
+  stops: Stops,
+  edit out: List<u8>,
+  view: ProofOnly<View>,
+  size: ProofOnly<Size>,
+) {
+  proved require view.shows(text) and size + margin <= text.size
+  proved require @is_at(view, stops, out) and @marks.describe(view, size)
+  claim @is_at(view.after(size), stops, out)
+  claim @printed_before == old @printed_before
+
   spec batch = Batch { marks: @marks, stops, start: @column }
+  proof batches.marks_give_expansion(batch, view, text, size, @marks.count)
   if @column < far and @layout.settle(@marks, stops, u8(@column)) is some(column) {
     @column = column
     match @output {
@@ -131,8 +179,24 @@ simd fn copy_runs(
   start: Column,
   edit out: List<u8>,
 ) -> Column {
+  spec batch = Batch { marks: found, stops, start }
+  spec size = found.start(found.count)
+  proved require found.span(size) and size + block <= text.size
+  claim result == batch.column(found.count) and out == old out + batch.expanded(text, found.count)
+
   var column = start, block_start: Size = 0, from: Size = 0
   for index in row..row + found.count {
+    spec n = index - row
+
+    invariant column == batch.column(n) and found.start(n) == block_start + found.offset(n)
+    invariant block_start <= from <= found.start(n) <= size
+
+    // A line ending waits to be copied with the next run.
+    invariant out + text[from..found.start(n)] == old out + batch.expanded(text, n)
+
+    proof batches.run_is_inside(found, size, n)
+    prove text[from..found.start(n)] + batch.run(text, n)
+      == text[from..found.start(n) + batch.copied(n)]
     place = found.places[index]
     column += found.widths[index]
     if place >= tab {
@@ -155,8 +219,15 @@ simd fn copy_runs(
 
 // Appends the final column of each line that ends in a batch, and returns the column at its end.
 fn report_lines(found: Marks, stops: Stops, start: Column, edit out: List<u8>) -> Column {
+  spec batch = Batch { marks: found, stops, start }
+  proved require found.span(found.start(found.count))
+  claim result == batch.column(found.count) and out == old out + batch.reported(found.count)
+
   var column = start
   for index in row..row + found.count {
+    invariant column == batch.column(index - row) and out == old out + batch.reported(index - row)
+
+    prove found.is_valid(index - row)
     place = found.places[index]
     column += found.widths[index]
     if place >= tab {
@@ -171,12 +242,18 @@ fn report_lines(found: Marks, stops: Stops, start: Column, edit out: List<u8>) -
 }
 
 inline fn append_spaces(edit out: List<u8>, count: Int) {
+  proved require count >= 0
+  claim out == old out + repeated_byte(' ', count)
+
   if count <= spaces.size { append_first(edit out, count, spaces) } else { out.grow_by(count, ' ') }
 }
 
 // Appends the first `count` of the bytes. If their size is fixed, copying them all takes one or two
 // instructions, where copying just those would take a call and some hard-to-predict branches.
 inline fn append_first(edit out: List<u8>, count: Int, bytes: [u8]) {
+  proved require 0 <= count <= bytes.size
+  claim out == old out + bytes[..count]
+
   end = out.size + count
   out.extend(bytes)
   out.truncate(end)
