@@ -17,6 +17,10 @@ const shortest_text = 128
 // Tabs that are this far apart are quicker to take one at a time than in a batch.
 const long_run = 128
 
+const max_start = 1 << 60
+const max_size = 1 << 40
+const max_tab = 1 << 20
+
 // Each of these takes one column.
 const printable = ascii_set_where(byte => byte is ' '..='~')
 
@@ -24,11 +28,11 @@ const spaces = [u8(' '); 32]
 
 pub fn write(text: [u8], stops: Stops, output: Output, edit cursor: Cursor, edit out: List<u8>) {
   spec input = input_of(text, stops, output, old cursor)
-  tested claim same as plain.write
+  claim same as plain.write
   claim out == old out + input.printed(text.size)
   claim input.is_cursor(text.size, cursor)
 
-  if text.size < shortest_text {
+  if text.size < shortest_text or not has_headroom(text, stops, cursor) {
     plain.write(text, stops, output, edit cursor, edit out)
     return
   }
@@ -52,6 +56,12 @@ pub fn write(text: [u8], stops: Stops, output: Output, edit cursor: Cursor, edit
   cursor = Cursor { column: expander.column, last_byte: text[text.size - 1] }
 }
 
+// A width that makes no difference may be counted too high, which mustn't overflow the column. The
+// command's pieces are far inside these limits, unless a line has passed 2^60 columns.
+fn has_headroom(text: [u8], stops: Stops, cursor: Cursor) -> Bool {
+  cursor.column <= max_start and text.size <= max_size and stops.widest_tab() <= max_tab
+}
+
 type Expander {
   output: Output,
   column: Column,
@@ -70,6 +80,7 @@ fn Expander.write_batches(
   view: ProofOnly<View>,
 ) -> Size {
   proved require view.shows(text) and @is_at(view, stops, out) and @edge.is_right(view)
+  proved require view.at + text.size <= 2 * max_size
   claim text.size - (group + margin) < result <= text.size
   claim @is_at(view.after(result), stops, out) and @edge.is_right(view.after(result))
   claim @printed_before == old @printed_before
@@ -152,10 +163,12 @@ fn Expander.write_batch(
 ) {
   proved require view.shows(text) and size + margin <= text.size
   proved require @is_at(view, stops, out) and @marks.describe(view, size)
+  proved require view.at <= 2 * max_size
   claim @is_at(view.after(size), stops, out)
   claim @printed_before == old @printed_before
 
   spec batch = Batch { marks: @marks, stops, start: @column }
+  proof column_is_bounded(view.input, view.at)
   proof batches.marks_give_expansion(batch, view, text, size, @marks.count)
   if @column < far and @layout.settle(@marks, stops, u8(@column)) is some(column) {
     @column = column
@@ -181,7 +194,7 @@ simd fn copy_runs(
 ) -> Column {
   spec batch = Batch { marks: found, stops, start }
   spec size = found.start(found.count)
-  proved require found.span(size) and size + block <= text.size
+  proved require found.span(size) and size + block <= text.size and cannot_overflow(batch)
   claim result == batch.column(found.count) and out == old out + batch.expanded(text, found.count)
 
   var column = start, block_start: Size = 0, from: Size = 0
@@ -189,6 +202,7 @@ simd fn copy_runs(
     spec n = index - row
 
     invariant column == batch.column(n) and found.start(n) == block_start + found.offset(n)
+    invariant column <= start + n * 2 * max_tab
     invariant block_start <= from <= found.start(n) <= size
 
     // A line ending waits to be copied with the next run.
@@ -202,7 +216,7 @@ simd fn copy_runs(
     if place >= tab {
       at = block_start + (place - tab)
       append_first(edit out, at - from, text[from..from + block])
-      stop = stops.next_after(column)
+      stop = next_stop(stops, column)
       append_spaces(edit out, stop - column)
       (column, from) = (stop, at + 1)
     } else if place == block_end {
@@ -220,18 +234,19 @@ simd fn copy_runs(
 // Appends the final column of each line that ends in a batch, and returns the column at its end.
 fn report_lines(found: Marks, stops: Stops, start: Column, edit out: List<u8>) -> Column {
   spec batch = Batch { marks: found, stops, start }
-  proved require found.span(found.start(found.count))
+  proved require found.span(found.start(found.count)) and cannot_overflow(batch)
   claim result == batch.column(found.count) and out == old out + batch.reported(found.count)
 
   var column = start
   for index in row..row + found.count {
     invariant column == batch.column(index - row) and out == old out + batch.reported(index - row)
+    invariant column <= start + (index - row) * 2 * max_tab
 
     prove found.is_valid(index - row)
     place = found.places[index]
     column += found.widths[index]
     if place >= tab {
-      column = stops.next_after(column)
+      column = next_stop(stops, column)
     } else if place != block_end {
       columns.report(column, edit out)
       column = 0
@@ -239,6 +254,15 @@ fn report_lines(found: Marks, stops: Stops, start: Column, edit out: List<u8>) -
   }
 
   column
+}
+
+// A proof that nothing overflows can only use the claims of a call that's known not to.
+inline fn next_stop(stops: Stops, column: Int) -> Int {
+  proved require 0 <= column <= 5 * max_start
+  claim never panics
+  claim result == stops.stop_after(column)
+
+  stops.next_after(column)
 }
 
 inline fn append_spaces(edit out: List<u8>, count: Int) {

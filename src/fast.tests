@@ -139,3 +139,9 @@ test "a tab after many lines without one, with any piece on its line" {
     expect_plain_results(text.repeat(copies), stops, :text)
   }
 }
+
+test "a column may come as near to overflowing as it does in the plain expander" {
+  stops = Stops.of([], 8) else panic("an empty list is valid")
+  text = "😀\r" + "a\r".repeat(shortest_text)  // The emoji is left unmeasured, as four columns.
+  expect_plain_results(text, stops, each(Output.all), Cursor { column: Int.max_value() - 2 })
+}

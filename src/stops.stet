@@ -12,9 +12,11 @@ pub type Stops {
   listed: List<Distance>,
   interval: Distance,
   next_stops: List<Int>,
+  widest: Distance,
   pub readonly near: NearStops,
 }
   claim is_rising(@listed)
+  claim has_no_wider_gap(@listed, @widest) and @interval <= @widest
   claim every column, stop in @next_stops { is_next_stop(@listed, @interval, column, stop) }
   claim every column in 0..cached_columns {
     is_near_stop(@listed, @interval, column, @near.next_after(u8(column)))
@@ -24,6 +26,10 @@ spec fn is_rising(columns: [Distance]) -> Bool {
   every later in 0..columns.size {
     every earlier in 0..later { columns[earlier] < columns[later] }
   }
+}
+
+spec fn has_no_wider_gap(listed: [Distance], widest: Int) -> Bool {
+  every at, stop in listed { stop - (listed.get(at - 1) else 0) <= widest }
 }
 
 spec fn is_stop(listed: [Distance], interval: Distance, column: Int) -> Bool {
@@ -51,6 +57,7 @@ pub spec fn Stops.stop_after(self, column: Int) -> Int {
   opaque
 
   claim @is_next_after(column, result)
+  claim if column >= 0 { result - column <= @widest_tab() }
 
   last = @listed.last() else 0
   if @listed.find_where(stop => stop > column) is some(at) { return @listed[at] }
@@ -67,7 +74,13 @@ pub fn Stops.of(listed: [Distance], interval: Distance) -> Stops? {
   }
 
   next_stops = List.filled_by(cached_columns, column => find_next_stop(listed, interval, column))
-  Stops { listed: copy listed, interval, next_stops, near: NearStops.of(next_stops) }
+  Stops {
+    listed: copy listed,
+    interval,
+    next_stops,
+    widest: widest_gap(listed, interval),
+    near: NearStops.of(next_stops),
+  }
 }
 
 pub inline fn Stops.next_after(self, column: Int) -> Int {
@@ -92,9 +105,13 @@ fn find_next_stop(listed: [Distance], interval: Distance, column: Int) -> Int {
 }
 
 // Returns the most spaces that one tab can become.
-pub fn Stops.widest_tab(self) -> Distance {
-  var widest = @interval, before = 0
-  for stop in @listed {
+pub fn Stops.widest_tab(self) -> Distance { @widest }
+
+fn widest_gap(listed: [Distance], interval: Distance) -> Distance {
+  claim has_no_wider_gap(listed, result) and interval <= result
+
+  var widest = interval, before = 0
+  for stop in listed {
     widest = max(widest, stop - before)
     before = stop
   }

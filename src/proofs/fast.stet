@@ -5,6 +5,7 @@ part of fast
 spec fn Expander.is_at(self, view: View, stops: Stops, out: [u8]) -> Bool {
   input = view.input
   batches.starts_cleanly(input)
+    and is_modest(input)
     and identical(stops, input.stops)
     and @output == input.output
     and @column == input.column(view.at)
@@ -65,4 +66,20 @@ proof fn line_feed_resets(input: Input, size: Int) {
   decreases size
 
   if size > 1 { line_feed_resets(input, size - 1) }
+}
+
+spec fn is_modest(input: Input) -> Bool {
+  0 <= input.start <= max_start and input.stops.widest_tab() <= max_tab
+}
+
+spec fn cannot_overflow(batch: Batch) -> Bool {
+  batch.start <= 4 * max_start and batch.stops.widest_tab() <= max_tab
+}
+
+proof fn column_is_bounded(input: Input, size: Int) {
+  require is_modest(input), size >= 0
+  claim input.column(size) <= max_start + size * max_tab
+  decreases size
+
+  if size > 0 { column_is_bounded(input, size - 1) }
 }
