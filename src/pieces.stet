@@ -2,6 +2,7 @@
 // knowing what came before it. Only its first line depends on that, since a line ending resets the
 // column.
 import ./columns { Cursor, Output }
+import ./cuts
 import ./fast
 import ./stops { Stops }
 
@@ -67,7 +68,7 @@ fn Carry.expand(edit self, text: [u8], stops: Stops, output: Output, edit out: L
     return
   }
 
-  whole = text.trim_partial_char()
+  whole = text[..cuts.whole_size(text)]
   fast.write(whole, stops, output, edit @cursor, edit out)
   @partial_character.extend(text[whole.size..])
 }

@@ -1,6 +1,7 @@
 // Expands an input a piece at a time, so that memory doesn't grow with the input or its lines.
 import io
 import ./columns { Cursor, Output }
+import ./cuts
 import ./fast
 import ./stops { Stops }
 
@@ -54,8 +55,8 @@ fn next_piece_size(edit input: io.Reader, max_bytes: Size) -> Size? {
     available = input.fill(wanted)
     if available == 0 { return none }
     if available < wanted { return available }  // The input ends partway through a character.
-    whole = input.buffered().first_items(max_bytes).trim_partial_char()
-    if not whole.is_empty() { return whole.size }
+    size = cuts.whole_size(input.buffered().first_items(max_bytes))
+    if size > 0 { return size }
   }
 
   panic("four bytes can't be only part of a character")

@@ -1,0 +1,116 @@
+// Where an input can be cut, so that its parts can be expanded one after another.
+import ./columns { size_at }
+import ./meaning { Input, is_inside, takes_column }
+
+// Returns the size of the text without any start of a character that's cut off at its end.
+pub fn whole_size(text: [u8]) -> Size {
+  claim is_whole_part(text, result)
+
+  for at in max(text.size - 3, 0)..text.size {
+    invariant every earlier in max(text.size - 3, 0)..at { not is_cut_off(text, earlier) }
+
+    if starts_cut_off(text[at..]) { return at }
+  }
+
+  text.size
+}
+
+// Whether more bytes could make these into one character.
+fn starts_cut_off(bytes: [u8]) -> Bool {
+  require 1 <= bytes.size <= 3
+
+  lead = bytes[0]
+  size = if lead >= 0xf0 { 4 } else if lead >= 0xe0 { 3 } else { 2 }
+  lowest = if lead == 0xe0 { 0xa0 } else if lead == 0xf0 { 0x90 } else { 0x80 }
+  highest = if lead == 0xed { 0x9f } else if lead == 0xf4 { 0x8f } else { 0xbf }
+  0xc2 <= lead <= 0xf4
+    and bytes.size < size
+    and (bytes.size < 2 or lowest <= bytes[1] <= highest)
+    and (bytes.size < 3 or 0x80 <= bytes[2] <= 0xbf)
+}
+
+spec fn is_cut_off(text: [u8], at: Int) -> Bool {
+  max(text.size - 3, 0) <= at < text.size and starts_cut_off(text[at..])
+}
+
+// Whether the text can be cut after `size` bytes, whatever comes after it, and leave at most three.
+pub spec fn is_whole_part(text: [u8], size: Int) -> Bool {
+  if size == text.size {
+    every at in text.size - 3..text.size { not is_cut_off(text, at) }
+  } else {
+    is_cut_off(text, size)
+  }
+}
+
+// The part of an input between two cuts, which starts with the cursor that it has there.
+pub spec fn part_of(input: Input, from: Int, to: Int) -> Input {
+  require 0 <= from <= to <= input.text.size
+
+  Input {
+    ..input,
+    text: input.text[from..to],
+    start: input.column(from),
+    last_byte: input.byte_before(from),
+  }
+}
+
+pub proof fn cut_is_between_characters(text: [u8], from: Int, to: Int, size: Int) {
+  require 0 <= from <= to <= text.size, not is_inside(text, from)
+  require is_whole_part(text[from..to], size)
+  claim from <= from + size <= to and not is_inside(text, from + size)
+
+  if from + size == to {
+    unfold size_at(text, to - 1)
+    unfold size_at(text, to - 2)
+    unfold size_at(text, to - 3)
+    prove not is_cut_off(text[from..to], size - 1) and not is_cut_off(text[from..to], size - 2)
+    prove not is_cut_off(text[from..to], size - 3)
+  }
+}
+
+proof fn part_has_same_character(text: [u8], from: Int, to: Int, at: Int) {
+  spec part = text[from..to]
+
+  require 0 <= from <= to <= text.size, not is_inside(text, from), not is_inside(text, to)
+  require from <= at < to
+
+  claim size_at(part, at - from) == size_at(text, at)
+  claim columns.width_at(part, at - from) == columns.width_at(text, at)
+
+  prove at + size_at(text, at) <= to
+  columns.same_bytes_same_character(text, at, part, at - from)
+}
+
+proof fn part_has_same_column(text: [u8], from: Int, to: Int, at: Int) {
+  require 0 <= from <= at < to <= text.size, not is_inside(text, from), not is_inside(text, to)
+  claim takes_column(text[from..to], at - from) == takes_column(text, at)
+
+  part_has_same_character(text, from, to, at)
+  if at - 1 >= from { part_has_same_character(text, from, to, at - 1) }
+  if at - 2 >= from { part_has_same_character(text, from, to, at - 2) }
+  if at - 3 >= from { part_has_same_character(text, from, to, at - 3) }
+  unfold takes_column(text[from..to], at - from)
+  unfold takes_column(text, at)
+}
+
+// A part that's cut between characters expands by itself just as it does in the whole input.
+pub proof fn part_expands_alike(input: Input, from: Int, to: Int, size: Int) {
+  spec part = part_of(input, from, to)
+
+  require 0 <= from <= from + size <= to <= input.text.size
+  require not is_inside(input.text, from), not is_inside(input.text, to)
+
+  claim part.column(size) == input.column(from + size)
+  claim part.byte_before(size) == input.byte_before(from + size)
+  claim input.printed(from + size) == input.printed(from) + part.printed(size)
+
+  decreases size
+
+  if size > 0 {
+    part_expands_alike(input, from, to, size - 1)
+    part_has_same_column(input.text, from, to, from + size - 1)
+    prove part.byte(size - 1) == input.byte(from + size - 1)
+    prove part.column(size) == input.column(from + size)
+    prove part.printed_for(size - 1) == input.printed_for(from + size - 1)
+  }
+}
