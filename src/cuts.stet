@@ -9,28 +9,24 @@ pub fn whole_size(text: [u8]) -> Size {
   for at in max(text.size - 3, 0)..text.size {
     invariant every earlier in max(text.size - 3, 0)..at { not is_cut_off(text, earlier) }
 
-    if starts_cut_off(text[at..]) { return at }
+    if is_incomplete(text[at], text.get(at + 1), text.get(at + 2)) { return at }
   }
 
   text.size
 }
 
 // Whether more bytes could make these into one character.
-fn starts_cut_off(bytes: [u8]) -> Bool {
-  require 1 <= bytes.size <= 3
-
-  lead = bytes[0]
-  size = if lead >= 0xf0 { 4 } else if lead >= 0xe0 { 3 } else { 2 }
+fn is_incomplete(lead: u8, second: u8?, third: u8?) -> Bool {
   lowest = if lead == 0xe0 { 0xa0 } else if lead == 0xf0 { 0x90 } else { 0x80 }
   highest = if lead == 0xed { 0x9f } else if lead == 0xf4 { 0x8f } else { 0xbf }
   0xc2 <= lead <= 0xf4
-    and bytes.size < size
-    and (bytes.size < 2 or lowest <= bytes[1] <= highest)
-    and (bytes.size < 3 or 0x80 <= bytes[2] <= 0xbf)
+    and (if second is some(byte) { lead >= 0xe0 and lowest <= byte <= highest } else { true })
+    and (if third is some(byte) { lead >= 0xf0 and 0x80 <= byte <= 0xbf } else { true })
 }
 
 spec fn is_cut_off(text: [u8], at: Int) -> Bool {
-  max(text.size - 3, 0) <= at < text.size and starts_cut_off(text[at..])
+  max(text.size - 3, 0) <= at < text.size
+    and is_incomplete(text[at], text.get(at + 1), text.get(at + 2))
 }
 
 // Whether the text can be cut after `size` bytes, whatever comes after it, and leave at most three.
@@ -113,4 +109,11 @@ pub proof fn part_expands_alike(input: Input, from: Int, to: Int, size: Int) {
     prove part.column(size) == input.column(from + size)
     prove part.printed_for(size - 1) == input.printed_for(from + size - 1)
   }
+}
+
+pub proof fn whole_part_of_longer(text: [u8], from: Int, size: Int) {
+  require 0 < from <= text.size, text[from - 1] < 0x80, is_whole_part(text[from..], size)
+  claim is_whole_part(text, from + size)
+
+  prove every at in from..text.size { is_cut_off(text, at) == is_cut_off(text[from..], at - from) }
 }

@@ -70,6 +70,12 @@ pub spec fn Input.printed(self, size: Int) -> List<u8> {
   if size <= 0 { [] } else { @printed(size - 1) + @printed_for(size - 1) }
 }
 
+// All that's printed for an input that ends here. A last line is reported even if it has no ending.
+pub spec fn Input.all_printed(self) -> List<u8> {
+  is_unfinished = @output is :final_columns and @byte_before(@text.size) is not '\n' | '\r'
+  @printed(@text.size) + if is_unfinished { report_line(@column(@text.size)) } else { [] }
+}
+
 // The column that each line reached, of those that end in the first `size` bytes.
 pub spec fn Input.final_columns(self, size: Int) -> List<Int> {
   decreases size

@@ -1,9 +1,12 @@
 // Expands pieces of an input that were cut at any byte, and does most of each piece's work without
 // knowing what came before it. Only its first line depends on that, since a line ending resets the
 // column.
+part proofs/pieces
+
 import ./columns { Cursor, Output }
 import ./cuts
 import ./fast
+import ./meaning { Input, input_of, is_inside }
 import ./stops { Stops }
 
 const line_endings = ascii_set("\n\r")
@@ -13,6 +16,25 @@ const first_line_room = 1024
 
 // What a piece needs to know about those before it.
 pub data Carry { cursor: Cursor = Cursor {}, partial_character: List<u8> = [] }
+
+// Whether a piece takes this carry to `after`, and has this printed for it. That's the expansion of
+// what was held and then the piece, apart from any start of a character at the end.
+pub spec fn Carry.moves(
+  self,
+  piece: [u8],
+  stops: Stops,
+  output: Output,
+  after: Carry,
+  printed: [u8],
+) -> Bool {
+  joined = @partial_character + piece
+  size = joined.size - after.partial_character.size
+  size >= 0
+    and cuts.is_whole_part(joined, size)
+    and after.partial_character == joined[size..]
+    and printed == input_of(joined[..size], stops, output, @cursor).printed(size)
+    and input_of(joined[..size], stops, output, @cursor).is_cursor(size, after.cursor)
+}
 
 // A piece that has been expanded from the end of its first line. Its buffer is reused.
 pub type Draft { out: List<u8>, first_line_size: Size = 0, carry: Carry? = none }
@@ -25,7 +47,27 @@ pub fn Draft.new(expected_size: Size) -> Draft {
   Draft { out }
 }
 
+// Whether the draft has the expansion of all of this piece's lines but the first.
+pub spec fn Draft.is_of(self, piece: [u8], stops: Stops, output: Output) -> Bool {
+  @out.size >= first_line_room
+    and if @carry is some(after) {
+      0 < @first_line_size <= piece.size
+        and columns.is_line_ending(piece[@first_line_size - 1])
+        and Carry { cursor: Cursor { column: 0, last_byte: piece[@first_line_size - 1] } }.moves(
+          piece[@first_line_size..],
+          stops,
+          output,
+          after,
+          @out[first_line_room..],
+        )
+    } else {
+      @first_line_size == piece.size and @out.size == first_line_room
+    }
+}
+
 pub fn Draft.start(edit self, piece: [u8], stops: Stops, output: Output) {
+  claim @is_of(piece, stops, output)
+
   @out.clear()
   @out.grow_by(first_line_room, 0)
   if piece.find_in(line_endings) is some(ending) {
@@ -46,22 +88,63 @@ pub fn Draft.finish<E>(
   edit carry: Carry,
   write: fn([u8]) fails E,
 ) {
-  // The first line is expanded at the end of the buffer, and then moved if there's room for it.
+  proved require @is_of(piece, stops, output)
+
+  (start, end) = @add_first_line(piece, stops, output, edit carry)
+  if end < @out.size { write(@out[end..]) }
+  write(@out[start..end])
+}
+
+// Expands the first line at the end of the buffer, and then moves it if there's room for it. The
+// piece's output is then whatever is after `end`, followed by what's from `start` to `end`.
+fn Draft.add_first_line(
+  edit self,
+  piece: [u8],
+  stops: Stops,
+  output: Output,
+  edit carry: Carry,
+) -> (Size, Size) {
+  proved require @is_of(piece, stops, output)
+  claim result.0 <= result.1 <= @out.size
+  claim (old carry).moves(piece, stops, output, carry, @out[result.1..] + @out[result.0..result.1])
+
   end = @out.size
   carry.expand(piece[..@first_line_size], stops, output, edit @out)
-  if @carry is some(after) { carry = copy after }
-  size = @out.size - end
-  if size <= first_line_room {
-    @out.copy_items(end, first_line_room - size, size)
-    write(@out[first_line_room - size..end])
-  } else {
-    write(@out[end..])
-    write(@out[first_line_room..end])
+  spec (first, later) = (@out[end..], (old @out)[first_line_room..])
+  if @carry is some(after) {
+    proof line_ending_resets(old carry, piece[..@first_line_size], stops, output, carry, first)
+    proof two_moves_make_one(
+      old carry,
+      piece,
+      @first_line_size,
+      stops,
+      output,
+      carry,
+      after,
+      first,
+      later,
+    )
+    carry = copy after
   }
+
+  prove (old carry).moves(piece, stops, output, carry, first + later)
+  size = @out.size - end
+  if size > first_line_room {
+    prove @out[first_line_room..end] == later
+    return (first_line_room, end)
+  }
+
+  @out.copy_items(end, first_line_room - size, size)
+  @out.truncate(end)
+  prove @out[end..] + @out[first_line_room - size..end] == first + later
+  (first_line_room - size, end)
 }
 
 // Expands the text's whole characters, and keeps any part of one for the next piece.
 fn Carry.expand(edit self, text: [u8], stops: Stops, output: Output, edit out: List<u8>) {
+  claim (old out).size <= out.size and out[..(old out).size] == old out
+  claim (old self).moves(text, stops, output, self, out[(old out).size..])
+
   if not @partial_character.is_empty() {
     joined = concat([@partial_character.take(), text])
     @expand(joined, stops, output, edit out)
@@ -75,6 +158,8 @@ fn Carry.expand(edit self, text: [u8], stops: Stops, output: Output, edit out: L
 
 // Returns what's left to print once the input has ended.
 pub fn Carry.finish(self, stops: Stops, output: Output) -> List<u8> {
+  claim result == input_of(@partial_character, stops, output, @cursor).all_printed()
+
   var cursor = copy @cursor, out = List<u8>()
   fast.write(@partial_character, stops, output, edit cursor, edit out)
   if output is :final_columns and cursor.unfinished_line() is some(column) {
@@ -82,4 +167,57 @@ pub fn Carry.finish(self, stops: Stops, output: Output) -> List<u8> {
   }
 
   out
+}
+
+// States the rule that it makes no difference how an input is split, of the calls that each core
+// makes. Every piece is started before any is finished, so none can depend on those before it.
+pub fn expand_in_pieces(text: [u8], sizes: [Size], stops: Stops, output: Output) -> List<u8> {
+  spec input = input_of(text, stops, output, Cursor {})
+  claim result == input.all_printed()
+
+  var drafts = List<Started>(), at: Size = 0
+  while at < text.size {
+    invariant at <= text.size and are_in_order(drafts, text, at, stops, output)
+
+    end = min(at + max(sizes.get(drafts.size) else text.size, 1), text.size)
+    var draft = Draft.new(0)
+    draft.start(text[at..end], stops, output)
+    drafts.push(Started { draft, start: at, end })
+    at = end
+  }
+
+  var carry = Carry {}, out = List<u8>()
+  for number, started in drafts {
+    spec done = if number == 0 { 0 } else { drafts[number - 1].end }
+
+    invariant carry.is_at(input, done) and out == input.printed(done - carry.partial_character.size)
+
+    piece = text[started.start..started.end]
+    var draft = copy started.draft
+    spec (before, printed) = (carry, out)
+    draft.finish(piece, stops, output, edit carry, bytes => out.extend(bytes))
+    prove out[..printed.size] == printed
+      and before.moves(piece, stops, output, carry, out[printed.size..])
+    proof piece_continues(input, started.start, before, piece, carry, out[printed.size..])
+  }
+
+  proof carry_finishes(input, carry)
+  out + carry.finish(stops, output)
+}
+
+data Started { draft: Draft, start: Size, end: Size }
+
+spec fn are_in_order(
+  drafts: [Started],
+  text: [u8],
+  size: Int,
+  stops: Stops,
+  output: Output,
+) -> Bool {
+  size == (if drafts.size == 0 { 0 } else { drafts[drafts.size - 1].end })
+    and every number, started in drafts {
+      started.start == (if number == 0 { 0 } else { drafts[number - 1].end })
+        and started.start <= started.end <= text.size
+        and started.draft.is_of(text[started.start..started.end], stops, output)
+    }
 }

@@ -1,0 +1,90 @@
+// Why it makes no difference where the input is cut, or that later lines are expanded first.
+part of pieces
+
+// The carry has been given the first `at` bytes of the input, and holds any that it can't yet use.
+spec fn Carry.is_at(self, input: Input, at: Int) -> Bool {
+  done = at - @partial_character.size
+  0 <= done <= at <= input.text.size
+    and @partial_character == input.text[done..at]
+    and not is_inside(input.text, done)
+    and input.is_cursor(done, @cursor)
+}
+
+// If a piece is the next part of an input, expanding it prints the next part of that input's
+// output.
+proof fn piece_continues(
+  input: Input,
+  at: Int,
+  before: Carry,
+  piece: [u8],
+  after: Carry,
+  printed: [u8],
+) {
+  spec from = at - before.partial_character.size
+  spec to = at + piece.size - after.partial_character.size
+
+  require before.is_at(input, at), at + piece.size <= input.text.size
+  require piece == input.text[at..at + piece.size]
+  require before.moves(piece, input.stops, input.output, after, printed)
+
+  claim after.is_at(input, at + piece.size) and input.printed(to) == input.printed(from) + printed
+
+  prove before.partial_character + piece == input.text[from..at + piece.size]
+  cuts.cut_is_between_characters(input.text, from, at + piece.size, to - from)
+  prove (before.partial_character + piece)[..to - from] == input.text[from..to]
+  cuts.part_expands_alike(input, from, to, to - from)
+}
+
+// A piece's first line leaves the same carry whatever came before it. So the later lines can be
+// expanded without waiting for it.
+proof fn line_ending_resets(
+  before: Carry,
+  line: [u8],
+  stops: Stops,
+  output: Output,
+  after: Carry,
+  printed: [u8],
+) {
+  require line.size > 0, columns.is_line_ending(line[line.size - 1])
+  require before.moves(line, stops, output, after, printed)
+  claim after.partial_character.size == 0
+  claim after.cursor.column == 0 and after.cursor.last_byte == line[line.size - 1]
+}
+
+proof fn two_moves_make_one(
+  before: Carry,
+  piece: [u8],
+  size: Int,
+  stops: Stops,
+  output: Output,
+  middle: Carry,
+  after: Carry,
+  first: [u8],
+  second: [u8],
+) {
+  require 0 < size <= piece.size, middle.partial_character.size == 0, piece[size - 1] < 0x80
+  require before.moves(piece[..size], stops, output, middle, first)
+  require middle.moves(piece[size..], stops, output, after, second)
+  claim before.moves(piece, stops, output, after, first + second)
+
+  joined = before.partial_character + piece
+  input = input_of(joined, stops, output, before.cursor)
+  (held, whole) = (before.partial_character.size, joined.size - after.partial_character.size)
+  piece_continues(input, held, before, piece[..size], middle, first)
+  piece_continues(input, held + size, middle, piece[size..], after, second)
+  cuts.part_expands_alike(input, 0, whole, whole)
+  prove middle.partial_character + piece[size..] == joined[held + size..]
+  cuts.whole_part_of_longer(joined, held + size, whole - held - size)
+}
+
+proof fn carry_finishes(input: Input, carry: Carry) {
+  spec done = input.text.size - carry.partial_character.size
+
+  require carry.is_at(input, input.text.size)
+
+  claim input.all_printed()
+    == input.printed(done)
+      + input_of(carry.partial_character, input.stops, input.output, carry.cursor).all_printed()
+
+  cuts.part_expands_alike(input, done, input.text.size, carry.partial_character.size)
+}
