@@ -1,6 +1,7 @@
 import cli
 import io
 import ./columns { Output }
+import ./printing { WriteFailed, write }
 import ./relay
 import ./stops { Distance, Stops }
 import ./stream
@@ -38,12 +39,6 @@ fn read_stops(options: Options) -> Stops {
 
 fn parse_stop(word: Str) -> Distance? { Distance.of(try word.trim().parse_digits(10)) }
 
-type WriteFailed { error: io.Error }
-
-fn write(bytes: [u8]) {
-  io.write_stdout(bytes) catch error { fail WriteFailed { error } }
-}
-
 // A core's piece and its output should fit in that core's cache. Much smaller pieces, which very
 // wide tabs call for, aren't worth taking turns over.
 const best_piece_bytes = 128 << 10
@@ -69,7 +64,7 @@ fn run(options: Options, stops: Stops) {
   }
 
   if useful_cores <= 1 or piece_bytes < least_piece_bytes {
-    stream.expand(input, stops, output, write)
+    stream.expand(input, stops, output)
     return
   }
 
@@ -79,7 +74,7 @@ fn run(options: Options, stops: Stops) {
   }
 
   // A pipe's size isn't known, so it only gets another core once it has turned out to be long.
-  cursor = stream.expand_start(edit input, least_bytes_per_core, stops, output, write) else return
+  cursor = stream.expand_start(edit input, least_bytes_per_core, stops, output) else return
   job = relay.Job.new(stops, output, piece_bytes, useful_cores)
   relay.expand_stdin(input.name, cursor, job, write)
 }
@@ -96,8 +91,8 @@ fn main() -> u8 {
     return match failure {
       io.Error(error) => io.report(2, "tabstops: {error}")
       // The reader has all that it wants, as after `| head`. 141 is the code for SIGPIPE.
-      WriteFailed(write) if write.error.reason is :closed => 141
-      WriteFailed(write) => io.report(3, "tabstops: the output is incomplete: {write.error}")
+      WriteFailed(lost) if lost.error.reason is :closed => 141
+      WriteFailed(lost) => io.report(3, "tabstops: the output is incomplete: {lost.error}")
     }
   }
 

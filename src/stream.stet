@@ -1,8 +1,13 @@
 // Expands an input a piece at a time, so that memory doesn't grow with the input or its lines.
+part proofs/stream
+
 import io
+import system
 import ./columns { Cursor, Output }
 import ./cuts
 import ./fast
+import ./meaning { Input, input_of, is_inside }
+import ./printing
 import ./stops { Stops }
 
 const max_character_bytes = 4
@@ -15,47 +20,129 @@ pub fn max_piece_bytes(stops: Stops) -> Size {
   max(max_expanded_bytes / stops.widest_tab(), max_character_bytes)
 }
 
-pub fn expand<E>(take input: io.Reader, stops: Stops, output: Output, write: fn([u8]) fails E) {
-  _ = expand_start(edit input, Int.max_value(), stops, output, write)
+// However the input arrives, this prints the expansion of all of it.
+pub fn expand(take input: io.Reader, stops: Stops, output: Output) {
+  proved require input.position() == 0 and input.end == system.no_limit
+  claim every contents: List<u8> {
+    if succeeds and io.holds(input.name, contents) {
+      io.printed() == input_of(contents, stops, output, Cursor {}).all_printed()
+    }
+  }
+
+  _ = expand_start(edit input, none, stops, output)
 }
 
 // Stops early and returns the cursor, once it has expanded `enough_bytes` and has none buffered.
 // Returns none if the input ends first.
-pub fn expand_start<E>(
+pub fn expand_start(
   edit input: io.Reader,
-  enough_bytes: Int,
+  enough_bytes: Int?,
   stops: Stops,
   output: Output,
-  write: fn([u8]) fails E,
 ) -> Cursor? {
+  proved require input.position() == 0 and input.end == system.no_limit
+  claim never uses files except [files.read]
+  claim if succeeds and result is not none {
+    enough_bytes is not none and input.buffered().is_empty()
+  }
+
+  claim every contents: List<u8> {
+    if succeeds and io.holds(old input.name, contents) {
+      if result is some(cursor) {
+        has_printed(input_of(contents, stops, output, Cursor {}), input.position(), cursor)
+      } else {
+        io.printed() == input_of(contents, stops, output, Cursor {}).all_printed()
+      }
+    }
+  }
+
   max_bytes = max_piece_bytes(stops)
   var cursor = Cursor {}, out = List<u8>()
-  while next_piece_size(edit input, max_bytes) is some(size) {
+  loop {
+    invariant input.name == old input.name and input.end == system.no_limit and out.is_empty()
+    invariant every contents: List<u8> {
+      if io.holds(old input.name, contents) {
+        has_printed(input_of(contents, stops, output, Cursor {}), input.position(), cursor)
+      }
+    }
+
+    spec from = input.position()
+    size = next_piece_size(edit input, max_bytes) else break
+    spec (piece, before) = (input.buffered()[..size], cursor)
     fast.write(input.buffered()[..size], stops, output, edit cursor, edit out)
+    prove every contents: List<u8> {
+      if io.holds(old input.name, contents) {
+        continues(input_of(contents, stops, output, Cursor {}), from, from + size, cursor, out)
+      }
+    } by {
+      piece_continues(input_of(contents, stops, output, Cursor {}), from, before, piece)
+    }
+
     input.skip(size)
-    write(out)
+    printing.write(out)
     out.clear()
-    if input.position() >= enough_bytes and input.buffered().is_empty() { return cursor }
+    if enough_bytes is some(enough) and input.position() >= enough and input.buffered().is_empty() {
+      return cursor
+    }
   }
 
   if output is :final_columns and cursor.unfinished_line() is some(column) {
     columns.report(column, edit out)
-    write(out)
+    printing.write(out)
   }
 
   none
 }
 
+// The output so far is that of the input's first `size` bytes, which end between characters.
+spec fn has_printed(input: Input, size: Int, cursor: Cursor) -> Bool {
+  0 <= size <= input.text.size
+    and not is_inside(input.text, size)
+    and input.is_cursor(size, cursor)
+    and io.printed() == input.printed(size)
+}
+
 // Returns how many of the buffered bytes to expand next, or none at the end of the input. A piece
 // never splits a character, and only waits for more input if it would otherwise be empty.
-fn next_piece_size(edit input: io.Reader, max_bytes: Size) -> Size? {
+inline fn next_piece_size(edit input: io.Reader, max_bytes: Size) -> Size? {
+  spec from = (old input).position()
   require max_bytes >= max_character_bytes
+  proved require input.end == system.no_limit
+  claim input.position() == from and input.name == old input.name and input.end == old input.end
+  claim if succeeds and result is some(size) { 0 < size <= input.buffered().size }
+  claim every contents: List<u8> {
+    if succeeds
+        and io.holds(input.name, contents)
+        and from <= contents.size
+        and not is_inside(contents, from) {
+      if result is some(size) {
+        from + size <= contents.size
+          and input.buffered()[..size] == contents[from..from + size]
+          and not is_inside(contents, from + size)
+      } else {
+        from == contents.size
+      }
+    }
+  }
 
   for wanted in 1..=max_character_bytes {
+    invariant input.position() == from
+      and input.name == old input.name
+      and input.end == old input.end
+
     available = input.fill(wanted)
     if available == 0 { return none }
     if available < wanted { return available }  // The input ends partway through a character.
-    size = cuts.whole_size(input.buffered().first_items(max_bytes))
+    piece = input.buffered().first_items(max_bytes)
+    size = cuts.whole_size(piece)
+    prove every contents: List<u8> {
+      if io.holds(input.name, contents) and not is_inside(contents, from) {
+        not is_inside(contents, from + size)
+      }
+    } by {
+      cuts.cut_is_between_characters(contents, from, from + piece.size, size)
+    }
+
     if size > 0 { return size }
   }
 

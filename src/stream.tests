@@ -1,11 +1,12 @@
-import system { FakeStdin }
+import system { FakeStdin, FakeStdout }
 import ./model { Piece }
+
+with Stdout = FakeStdout.new()
 
 fn written(output: Output, interval: Int = 4) -> List<List<u8>> {
   stops = Stops.of([], interval) else panic("an empty list is valid")
-  var writes = List<List<u8>>()
-  expand(io.stdin(), stops, output, bytes => writes.push(copy bytes))
-  writes
+  expand(io.stdin(), stops, output)
+  Stdout.write_unbuffered.calls.map(call => copy call.args.data)
 }
 
 // Each byte arrives a second after the one before it.
@@ -54,6 +55,6 @@ test "matches the model, however the input arrives" (
 test "it can stop early, but not inside a character" with Stdin = trickle("a漢b") {
   stops = Stops.of([], 4) else panic("an empty list is valid")
   var input = io.stdin()
-  expect expand_start(edit input, 2, stops, :text, _ => {}) == Cursor { column: 3, last_byte: 0xa2 }
-  expect expand_start(edit input, 9, stops, :text, _ => {}) is none
+  expect expand_start(edit input, 2, stops, :text) == Cursor { column: 3, last_byte: 0xa2 }
+  expect expand_start(edit input, 9, stops, :text) is none
 }
