@@ -20,14 +20,27 @@ pub fn Job.new(take stops: Stops, output: Output, piece_bytes: Size, max_cores: 
 pub fn expand_file<E: Copy>(file: io.File, job: Job, write: concurrent fn([u8]) fails E) {
   size = file.size()
   with Turns = TurnKeeper {} {
-    job.run(write, (number, edit buffer) => {
-      at = number * buffer.size
-      if at >= size { return 0 }
-      wanted = min(buffer.size, size - at)
-      if file.read_at(at, edit buffer[..wanted]) < wanted { fail file.error(:busy) }
-      wanted
-    })
+    job.run(write, (number, edit buffer) => read_piece(file, size, number, edit buffer))
   }
+}
+
+// Reads the piece with this number from a file of this size, and returns the piece's size.
+fn read_piece(file: io.File, size: Size, number: Size, edit buffer: [u8]) -> Size {
+  // Each piece starts where the one before it ends, and only those past the end are empty.
+  spec start = min(number * (old buffer).size, size)
+  spec end = min((number + 1) * (old buffer).size, size)
+  claim if succeeds { result == end - start }
+  claim every contents: List<u8> {
+    if succeeds and io.holds(file.name, contents) and contents.size == size {
+      buffer[..result] == contents[start..end]
+    }
+  }
+
+  at = number * buffer.size
+  if at >= size { return 0 }
+  wanted = min(buffer.size, size - at)
+  if file.read_at(at, edit buffer[..wanted]) < wanted { fail file.error(:busy) }
+  wanted
 }
 
 // Expands the rest of standard input, for which the cores take turns to read too. A piece is
@@ -59,31 +72,50 @@ pub fn expand_stdin<E: Copy>(
 fn Job.run<E: Copy>(
   self,
   write: concurrent fn([u8]) fails E,
-  read: concurrent fn(Int, edit [u8]) -> Size fails io.Error,
+  read: concurrent fn(Size, edit [u8]) -> Size fails io.Error,
 ) {
-  cores.each(@cores, core => {
-    var buffer = List.filled(@piece_bytes, u8(0))
-    var draft = Draft.new(4 * @piece_bytes)
-    var number = core
-    loop {
-      size = read(number, edit buffer) catch error {
-        // The pieces before this one are still written.
-        @wait_for(number, () => Turns.may_write(number))
-        fail error
-      }
+  cores.each(@cores, core => @run_core(core, write, read))
+  write(Turns.last_carry().finish(@stops, @output))
+}
 
-      if size == 0 { break }
-      draft.start(buffer[..size], @stops, @output)
+fn Job.run_core<E: Copy>(
+  self,
+  core: Size,
+  write: concurrent fn([u8]) fails E,
+  read: concurrent fn(Size, edit [u8]) -> Size fails io.Error,
+) {
+  // A piece is only written in its turn, and with the carry that the piece before it left.
+  claim before Draft.finish(carry: carry) {
+    last Turns.begin_write returned given and given == carry
+  } except [write, read]
+
+  // The turn only passes on once the piece has been written, and with the carry that it left.
+  claim before Turns.end_write(number, carry) {
+    last Turns.begin_write(begun) returned _
+      and begun == number
+      and last Draft.finish(carry: left) returned _
+      and left == carry
+  } except [write, read]
+
+  var buffer = List.filled(@piece_bytes, u8(0))
+  var draft = Draft.new(4 * @piece_bytes)
+  var number = core
+  loop {
+    size = read(number, edit buffer) catch error {
+      // The pieces before this one are still written.
       @wait_for(number, () => Turns.may_write(number))
-      var carry = Turns.carry()
-      draft.finish(buffer[..size], @stops, @output, edit carry, write)
-      Turns.end_write(carry)
-      @key(number + 1).wake_all()
-      number += @cores
+      fail error
     }
-  })
 
-  write(Turns.carry().finish(@stops, @output))
+    if size == 0 { break }
+    draft.start(buffer[..size], @stops, @output)
+    @wait_for(number, () => Turns.may_write(number))
+    var carry = Turns.begin_write(number)
+    draft.finish(buffer[..size], @stops, @output, edit carry, write)
+    Turns.end_write(number, carry)
+    @key(number + 1).wake_all()
+    number += @cores
+  }
 }
 
 // Fails if another core has failed, which cancels the wait.
@@ -102,6 +134,7 @@ port type TurnKeeper {
   pieces_read: Int = 0,
   is_at_end: Bool = false,
   pieces_written: Int = 0,
+  is_writing: Bool = false,
   carry: Carry = Carry {},
 }
 
@@ -116,9 +149,23 @@ pub fn TurnKeeper.end_read(edit self, was_last: Bool) {
 
 pub fn TurnKeeper.may_write(self, number: Int) -> Bool { @pieces_written == number }
 
-pub fn TurnKeeper.carry(self) -> Carry { @carry }
+// Every write checks that it's in its turn, so a slip in the waiting can't put pieces out of order.
+pub fn TurnKeeper.begin_write(edit self, number: Int) -> Carry {
+  claim number == old @pieces_written and not old @is_writing and @is_writing
+  claim result == old @carry and @pieces_written == old @pieces_written
 
-pub fn TurnKeeper.end_write(edit self, take carry: Carry) {
-  @carry = carry
+  if number != @pieces_written or @is_writing { panic("a piece was written out of its turn") }
+  @is_writing = true
+  @carry
+}
+
+pub fn TurnKeeper.end_write(edit self, number: Int, take carry: Carry) {
+  claim number == old @pieces_written and old @is_writing and not @is_writing
+  claim @carry == carry and @pieces_written == number + 1
+
+  if number != @pieces_written or not @is_writing { panic("a turn was ended that hadn't begun") }
+  (@carry, @is_writing) = (carry, false)
   @pieces_written += 1
 }
+
+pub fn TurnKeeper.last_carry(self) -> Carry { @carry }

@@ -1,5 +1,6 @@
 import system { FakeDisk, FakeStdin, FakeStdout }
 import ./model { Piece }
+import ./stream
 
 with Stdout = FakeStdout.new(), Fs, Disk, FileInfo, FileControl = FakeDisk.new()
 
@@ -81,6 +82,22 @@ test "standard input matches the model, however it arrives" (
   }
 
   expand_stdin("input", Cursor {}, job_of(output, 50, 1 + core_count % 4), write)
+  expect Stdout.out == model.expansion(parts, [], 4).printed(output)
+}
+
+test "the cores may take standard input over from the stream at any point" (
+  parts: List<Piece>,
+  enough_bytes: u8,
+  output: Output,
+) with Stdin = FakeStdin.new("") {
+  text = model.joined(parts)
+  for at in 0..text.size by 3 { Stdin.after(1s * (at + 1), text[at..].first_items(3)) }
+  job = job_of(output, 50, 2)
+  var input = io.stdin()
+  if stream.expand_start(edit input, enough_bytes % 32, job.stops, output) is some(cursor) {
+    expand_stdin("input", cursor, job, bytes => io.write_stdout(bytes))
+  }
+
   expect Stdout.out == model.expansion(parts, [], 4).printed(output)
 }
 
