@@ -88,6 +88,24 @@ def check_tables():
             assert run([*options, *flags], data * copies) == expected * copies, (stops, flags)
 
 
+def check_every_width():
+    # Python's tables may be older than Unicode 17, which has since changed only U+1171E of these.
+    widths = {}
+    for char in map(chr, range(0x20, 0x110000)):
+        category, east_asian = unicodedata.category(char), unicodedata.east_asian_width(char)
+        if category in ("Cs", "Cn", "Cf") or char == "\U0001171e":
+            continue
+        if category in ("Mn", "Me") or east_asian != "N":
+            widths[char] = width(char)
+    data = "".join(f"{char}\t|\n" for char in widths).encode()
+    lines = run(["--every", "4"], data).split(b"\n")[:-1]
+    columns = run(["--columns"], data.replace(b"\t", b"")).split()
+    assert len(lines) == len(columns) == len(widths) > 200_000
+    for (char, expected), line, column in zip(widths.items(), lines, columns):
+        assert line == f"{char}{' ' * (4 - expected)}|".encode(), f"U+{ord(char):X} before a tab"
+        assert int(column) == expected + 1, f"U+{ord(char):X} in a report"
+
+
 def check_open_pipes():
     pipes = {"stdin": subprocess.PIPE, "stdout": subprocess.PIPE, "bufsize": 0}
     with subprocess.Popen([PROGRAM], **pipes) as tool:
@@ -122,6 +140,7 @@ def check_wide_tabs():
 
 check_mixed_text()
 check_tables()
+check_every_width()
 check_open_pipes()
 check_line_past_32_bits()
 check_wide_tabs()
