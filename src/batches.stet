@@ -57,7 +57,7 @@ pub spec fn Batch.printed(self, text: [u8], input: Input, count: Int) -> List<u8
   if input.output is :text { @expanded(text, count) } else { @reported(count) }
 }
 
-pub proof fn starts_rise(found: Marks, size: Int, earlier: Int, later: Int) {
+proof fn starts_rise(found: Marks, size: Int, earlier: Int, later: Int) {
   require found.span(size), 0 <= earlier <= later <= found.count
   claim found.start(earlier) <= found.start(later)
   decreases later
@@ -70,6 +70,7 @@ pub proof fn run_is_inside(found: Marks, size: Int, n: Int) {
   claim found.is_valid(n) and 0 <= found.start(n) <= found.start(n + 1) <= size
   claim found.start(n + 1) == found.start(n) + found.run_size(n) + Int(found.place(n) != block_end)
 
+  // No run starts before an earlier one, and the last ends where the batch does.
   starts_rise(found, size, 0, n)
   starts_rise(found, size, n + 1, found.count)
 }
@@ -93,11 +94,7 @@ proof fn passes_run(view: View, text: [u8], from: Int, to: Int, end: Int) {
 
   decreases to
 
-  if from < to {
-    passes_run(view, text, from, to - 1, end)
-    prove not views.is_mark(input, at + to - 1) and text[to - 1] == input.byte(at + to - 1)
-    prove if text[to - 1] == '\n' { input.column(at + to - 1) == 0 }
-  }
+  if from < to { passes_run(view, text, from, to - 1, end) }
 }
 
 // Following the marks gives what's meant. A column may be wrong on the way, but only where a line
@@ -127,7 +124,6 @@ pub proof fn marks_give_expansion(batch: Batch, view: View, text: [u8], size: In
     if batch.marks.place(n) >= tab {
       prove batch.reached(n) == input.column(view.at + to)
         and batch.column(count) == input.column(at)
-      prove batch.run(text, n) == text[from..to]
       prove input.printed(at) == input.printed(view.at + to) + input.printed_for(view.at + to)
     } else if batch.marks.place(n) < block_end {
       prove text[to] == input.byte(view.at + to)

@@ -19,9 +19,7 @@ pub fn character_at(text: [u8], at: Size) -> Character {
   require at < text.size
   claim 1 <= result.size <= text.size - at and 0 <= result.width <= 2
   claim if text[at] is ' '..='~' { result.width == 1 }
-  claim result.size == size_at(text, at) and result.width == width_at(text, at) by {
-    unfold width_at(text, at)
-  }
+  claim result.size == size_at(text, at) and result.width == width_at(text, at)
 
   // Tabs, line endings and other ASCII bytes are never part of a longer character.
   claim if text[at] < 128 { result.size == 1 }
@@ -67,8 +65,6 @@ pub proof fn same_bytes_same_character(a: [u8], i: Int, b: [u8], j: Int) {
     or every k in 1..size_at(b, j) { byte_at(a, i + k) == byte_at(b, j + k) }
   claim size_at(a, i) == size_at(b, j) and width_at(a, i) == width_at(b, j)
 
-  unfold size_at(a, i)
-  unfold size_at(b, j)
   unfold width_at(a, i)
   unfold width_at(b, j)
 }

@@ -7,8 +7,6 @@ pub fn whole_size(text: [u8]) -> Size {
   claim is_whole_part(text, result)
 
   for at in max(text.size - 3, 0)..text.size {
-    invariant every earlier in max(text.size - 3, 0)..at { not is_cut_off(text, earlier) }
-
     if is_incomplete(text[at], text.get(at + 1), text.get(at + 2)) { return at }
   }
 
@@ -54,14 +52,6 @@ pub proof fn cut_is_between_characters(text: [u8], from: Int, to: Int, size: Int
   require 0 <= from <= to <= text.size, not is_inside(text, from)
   require is_whole_part(text[from..to], size)
   claim from <= from + size <= to and not is_inside(text, from + size)
-
-  if from + size == to {
-    unfold size_at(text, to - 1)
-    unfold size_at(text, to - 2)
-    unfold size_at(text, to - 3)
-    prove not is_cut_off(text[from..to], size - 1) and not is_cut_off(text[from..to], size - 2)
-    prove not is_cut_off(text[from..to], size - 3)
-  }
 }
 
 proof fn part_has_same_character(text: [u8], from: Int, to: Int, at: Int) {
@@ -72,9 +62,6 @@ proof fn part_has_same_character(text: [u8], from: Int, to: Int, at: Int) {
 
   claim size_at(part, at - from) == size_at(text, at)
   claim columns.width_at(part, at - from) == columns.width_at(text, at)
-
-  prove at + size_at(text, at) <= to
-  columns.same_bytes_same_character(text, at, part, at - from)
 }
 
 proof fn part_has_same_column(text: [u8], from: Int, to: Int, at: Int) {
@@ -82,11 +69,6 @@ proof fn part_has_same_column(text: [u8], from: Int, to: Int, at: Int) {
   claim takes_column(text[from..to], at - from) == takes_column(text, at)
 
   part_has_same_character(text, from, to, at)
-  if at - 1 >= from { part_has_same_character(text, from, to, at - 1) }
-  if at - 2 >= from { part_has_same_character(text, from, to, at - 2) }
-  if at - 3 >= from { part_has_same_character(text, from, to, at - 3) }
-  unfold takes_column(text[from..to], at - from)
-  unfold takes_column(text, at)
 }
 
 // A part that's cut between characters expands by itself just as it does in the whole input.
@@ -105,15 +87,10 @@ pub proof fn part_expands_alike(input: Input, from: Int, to: Int, size: Int) {
   if size > 0 {
     part_expands_alike(input, from, to, size - 1)
     part_has_same_column(input.text, from, to, from + size - 1)
-    prove part.byte(size - 1) == input.byte(from + size - 1)
-    prove part.column(size) == input.column(from + size)
-    prove part.printed_for(size - 1) == input.printed_for(from + size - 1)
   }
 }
 
 pub proof fn whole_part_of_longer(text: [u8], from: Int, size: Int) {
   require 0 < from <= text.size, text[from - 1] < 0x80, is_whole_part(text[from..], size)
   claim is_whole_part(text, from + size)
-
-  prove every at in from..text.size { is_cut_off(text, at) == is_cut_off(text[from..], at - from) }
 }

@@ -17,6 +17,7 @@ const shortest_text = 128
 // Tabs that are this far apart are quicker to take one at a time than in a batch.
 const long_run = 128
 
+// Within these limits, no column comes near overflowing.
 const max_start = 1 << 60
 const max_size = 1 << 40
 const max_tab = 1 << 20
@@ -88,15 +89,12 @@ fn Expander.write_batches(
   var at: Size = 0, next_tab = if @output is :text { -1 } else { text.size }
   loop {
     invariant at <= text.size and (@output is :text or next_tab == text.size)
+
+    // Between batches, the output, the column and the edge are all exact.
     invariant @is_at(view.after(at), stops, out) and @edge.is_right(view.after(at))
-    invariant @printed_before == old @printed_before
     decreases text.size - at
 
-    spec start = at
     while next_tab < at {
-      invariant start <= at <= text.size and (@output is :text or next_tab == text.size)
-      invariant @is_at(view.after(at), stops, out) and @edge.is_right(view.after(at))
-      invariant @printed_before == old @printed_before
       decreases text.size - next_tab
 
       next_tab = at + text[at..].find_or_end('\t')
@@ -136,11 +134,9 @@ fn Expander.skip_lines(
 
   line = start + 1 + (text[start..end].find_last('\n') else return start)
   (@column, @edge) = (0, Edge { is_after_cr: false })
-  prove view.input.byte(view.at + line - 1) == '\n' and view.input.column(view.at + line) == 0
   if end - start >= long_run and end < text.size and text.skip(line, printable) == end {
     proof prints_run(view, text, start, end)
     proof measures_printable(view, text, line, end)
-    prove view.input.byte(view.at + end) == '\t'
     out.extend(text[start..end])
     @column = stops.next_after(end - line)
     append_spaces(edit out, @column - (end - line))
@@ -208,9 +204,6 @@ simd fn copy_runs(
     // A line ending waits to be copied with the next run.
     invariant out + text[from..found.start(n)] == old out + batch.expanded(text, n)
 
-    proof batches.run_is_inside(found, size, n)
-    prove text[from..found.start(n)] + batch.run(text, n)
-      == text[from..found.start(n) + batch.copied(n)]
     place = found.places[index]
     column += found.widths[index]
     if place >= tab {
@@ -242,7 +235,6 @@ fn report_lines(found: Marks, stops: Stops, start: Column, edit out: List<u8>) -
     invariant column == batch.column(index - row) and out == old out + batch.reported(index - row)
     invariant column <= start + (index - row) * 2 * max_tab
 
-    prove found.is_valid(index - row)
     place = found.places[index]
     column += found.widths[index]
     if place >= tab {

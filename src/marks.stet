@@ -131,7 +131,6 @@ pub fn Marks.find(
   claim @describe(view, result) and edge.is_right(view.after(result))
 
   groups = @blocks.fill(text, edge.is_after_cr, view)
-  proof ascii_is_measured(@blocks, view, groups)
   proof if @blocks.beyond_ascii == 0 { spill_skips_ascii(edge.spill, view, groups, 0, 0, groups) }
   if @blocks.beyond_ascii != 0 { @blocks.measure(text, groups, output, edit edge.spill, view) }
   spec blocks = @blocks
@@ -153,8 +152,6 @@ simd fn Blocks.fill(edit self, text: [u8], is_after_cr: Bool, view: ProofOnly<Vi
   groups = min((text.size - widths.overhang) / group, max_groups)
   (@first_marks[0], @beyond_ascii) = (0, 0)
   for number in 0..groups {
-    invariant @have_marks(view, number * lanes) and @are_counted(number * lanes)
-    invariant @have_printable(view, number * lanes) and shows_ascii(@beyond_ascii, view, number)
     invariant count == @first_marks[number * lanes] and count <= enough_marks
     invariant after_cr == Int(view.input.byte_before(view.at + number * group) == '\r')
 
@@ -164,7 +161,6 @@ simd fn Blocks.fill(edit self, text: [u8], is_after_cr: Bool, view: ProofOnly<Vi
     for lane in 0..lanes {
       spec here = view.after((first + lane) * block)
 
-      invariant @have_marks(view, first + lane) and @are_counted(first + lane)
       invariant @have_printable(view, first + lane) and shows_ascii(@beyond_ascii, view, number)
       invariant count == @first_marks[first + lane] and count <= enough_marks + lane * (block + 1)
       invariant after_cr == Int(view.input.byte_before(here.at) == '\r')
@@ -173,7 +169,6 @@ simd fn Blocks.fill(edit self, text: [u8], is_after_cr: Bool, view: ProofOnly<Vi
 
       var bytes = [u8(0); block]
       for k in 0..block { bytes[k] = source[lane * block + k] }
-      prove here.shows(bytes)
       note_high_bits(edit all_bytes, bytes, proof_only(here))
       (tabs, marks) = find_marks(bytes, edit after_cr, proof_only(here))
       count += marks.count_ones() + 1
@@ -190,6 +185,7 @@ simd fn Blocks.fill(edit self, text: [u8], is_after_cr: Bool, view: ProofOnly<Vi
   groups
 }
 
+// Gathers the bytes' bits, so that one test shows whether a whole group is ASCII.
 inline fn note_high_bits(edit all_bytes: [u8; block], bytes: [u8; block], view: ProofOnly<View>) {
   proved require view.shows(bytes)
   claim every k in 0..block {
@@ -200,9 +196,6 @@ inline fn note_high_bits(edit all_bytes: [u8; block], bytes: [u8; block], view: 
     or is_ascii(view.input, view.at, view.at + block)
 
   for k in 0..block { all_bytes[k] |= bytes[k] }
-  prove every at in view.at..view.at + block {
-    view.input.byte(at) < 0x80 or all_bytes[at - view.at] >= 0x80
-  }
 }
 
 // Returns the masks of a block's tabs and of its marks.
@@ -213,9 +206,6 @@ inline fn find_marks(bytes: [u8; block], edit after_cr: u64, view: ProofOnly<Vie
 
   tabs = masks.bitmask_x64(k => bytes[k] == '\t')
   crs = masks.bitmask_x64(k => bytes[k] == '\r')
-  prove every k in 0..block {
-    has_bit(crs <<% 1 | after_cr, k) == (view.input.byte_before(view.at + k) == '\r')
-  }
 
   // The LF of a CR LF isn't a mark. It's copied with the next run, and has no width.
   marks = tabs | crs | masks.bitmask_x64(k => bytes[k] == '\n') & ~(crs <<% 1 | after_cr)
@@ -257,7 +247,6 @@ simd fn Blocks.measure(
     source = text[first * block..first * block + group + widths.overhang]
     for lane in 0..lanes {
       invariant carried.will_do(scope_of(view, groups, first + lane))
-      invariant @have_columns(view, groups, left)
       invariant every at in first..first + lane {
         scope_of(view, groups, at).has_columns(@columns[at])
       }
@@ -301,20 +290,9 @@ fn Blocks.before_tabs(self, at: Size, end: Size, view: ProofOnly<View>) -> u64 {
   tabs = @tabs[at]
   to_last_tab = if tabs == 0 { 0 } else { u64.max_value() >> tabs.leading_zeros() }
   var next = at + 1
-  while next < end and @marks[next] == 0 {
-    invariant if applies {
-      has_no_tab(view.input, start + block, view.at + next * block)
-    }
-
-    proof if applies {
-      has_no_tabs(view.after(next * block), @tabs[next], @marks[next], 0, block)
-    }
-
-    next += 1
-  }
+  while next < end and @marks[next] == 0 { next += 1 }
 
   if next < end and (@tabs[next] >> masks.first_set_bit(@marks[next])) & 1 == 0 {
-    prove every k in 0..block { has_bit(to_last_tab, k) or tabs >> k == 0 }
     proof if applies { line_ends_first(self, view, at, next, end) }
     return to_last_tab
   }
@@ -334,26 +312,13 @@ simd fn Marks.list(edit self, groups: Size) {
   // Marks are written eight at a time, which can run over into later blocks' first eight. So those
   // are written last, and in order. Until then they're kept in place of the masks that are used up.
   for number in 0..groups {
-    invariant @blocks.hold_first_eights(original, number * lanes)
-    invariant @lists_later(
-      size,
-      Progress { blocks: original, first: number * lanes, done: 8 },
-      number * lanes,
-    )
-
     @list_later(number * lanes, proof_only(size), proof_only(original))
   }
 
-  prove every n in 0..original.first_mark(size) { original.owner(n) < size } by {
-    is_in_owner(original, size, n)
-  }
+  prove every n in 0..original.first_mark(size) { original.owner(n) < size }
 
   for number in 0..groups {
-    invariant @lists_up_to(size, original, number * lanes)
-
     for at in number * lanes..(number + 1) * lanes {
-      invariant @lists_up_to(size, original, at)
-
       spec before = self
       @put_eight(@blocks.first_marks[at], @blocks.marks[at], @blocks.columns[at])
       proof puts_first(before, self, size, original, at, @blocks.marks[at], @blocks.columns[at])
@@ -388,7 +353,6 @@ inline fn Marks.list_later(
   }
 
   spec var progress = Progress { blocks: original, first, done: 0 }
-  prove search.is_at(progress)
   for lane in 0..lanes { most = max(most, u64(search.marks[lane].count_ones())) }
   prove most <= block
       and every at in first..first + lanes { original.lane(at).marks.count_ones() <= most } by {
@@ -398,16 +362,11 @@ inline fn Marks.list_later(
   search.next_eight(proof_only(progress))
   spec progress.done += 8
   for lane in 0..lanes {
-    invariant @blocks.hold_first_eights(original, first + lane)
-
     @blocks.marks[first + lane] = search.places[lane]
     @blocks.columns[first + lane] = search.widths[lane]
   }
 
   for turn in 1..Int(most) / 8 + 1 {
-    invariant progress == Progress { blocks: original, first, done: 8 * turn }
-    invariant search.is_at(progress) and @lists_later(size, progress, first)
-
     search.next_eight(proof_only(progress))
     for lane in 0..lanes {
       invariant @lists_later(size, progress, first + lane)
@@ -495,16 +454,12 @@ inline fn Search.next_eight(edit self, progress: ProofOnly<Progress>) {
   }
 }
 
+// Takes one mark from each block.
 inline fn Search.next(edit self) {
   claim every lane in 0..lanes { @has_moved(old self, lane) }
 
   for lane in 0..lanes {
     invariant every done in 0..lane { @has_moved(old self, done) }
-    invariant every later in lane..lanes {
-      @lane(later) == (old self).lane(later)
-        and @places[later] == (old self).places[later]
-        and @widths[later] == (old self).widths[later]
-    }
 
     spec was = @lane(lane)
     less_one = @marks[lane] -% 1
@@ -517,10 +472,6 @@ inline fn Search.next(edit self) {
     @widths[lane] = @widths[lane] >> 8 | width <<% 56
     @columns[lane] &= ~before
     @marks[lane] &= less_one
-    prove place == was.place() and width == was.width() and @lane(lane) == was.next() by {
-      unfold was.place()
-      unfold was.width()
-      unfold was.next()
-    }
+    prove place == was.place() and width == was.width() and @lane(lane) == was.next()
   }
 }

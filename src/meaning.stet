@@ -103,10 +103,7 @@ pub proof fn character_moves_by_its_width(input: Input, at: Int) {
   claim input.final_columns(end) == input.final_columns(at)
   claim not is_inside(input.text, end)
 
-  cases size_at(input.text, at)
-  unfold input.column(end) 4
   unfold input.printed(end) 4
-  unfold input.final_columns(end) 4
 }
 
 // A report has one line for each line ending, with the column that its line reached.

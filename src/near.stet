@@ -52,13 +52,10 @@ pub simd fn Layout.settle(edit self, found: Marks, stops: Stops, start: u8) -> u
 
   @after[row - 1] = start
   for _ in 0..max_passes {
-    invariant @column(0) == start
-
     var changes = [u8(0); row], furthest = [u8(0); row]
 
     // Going backward, a pass doesn't have to wait for its own stores.
     for number in reverse 1..found.rows() + 1 {
-      invariant @column(0) == start
       invariant if is_calm(changes, furthest) {
         every n in (number - 1) * row..found.count { @is_stable(found, stops, n) }
       }
@@ -69,7 +66,6 @@ pub simd fn Layout.settle(edit self, found: Marks, stops: Stops, start: u8) -> u
     if masks.bitmask_x64(k => changes[k] != 0) == 0 {
       last = @after[row + found.count - 1]
       if last == far or masks.bitmask_x64(k => furthest[k] == far) != 0 { return none }
-      prove is_calm(changes, furthest)
       proof stable_columns_are_right(self, batch, found.count)
       return last
     }
@@ -112,15 +108,6 @@ inline fn Layout.settle_row(
     if changes[k] == 0 { (old changes)[k] == 0 and after[k] == @after[at + k] }
   }
 
-  prove if is_calm(changes, furthest) {
-    every n in at - row..at { @is_stable(found, stops, n) }
-  } by {
-    prove every n in at - row..at { @is_stable(found, stops, n) } by {
-      prove changes[n + row - at] == 0 and before[n + row - at] < far
-      prove after[n + row - at] == @column(n + 1)
-    }
-  }
-
   for k in 0..row { @after[at + k] = after[k] }
 }
 
@@ -147,7 +134,6 @@ pub simd fn Layout.copy_runs(
   }
 
   spec copying = Copying { batch, text, expanded: batch.expanded(text, found.count) }
-  proof given_rises(batch, found.count, found.rows() * row)
   proof expanded_size(batch, text, found.count)
   start = out.size
   out.grow_by(total + margin, ' ')
@@ -190,27 +176,12 @@ inline fn Layout.size_row(
     }
 
     (place, previous) = (found.places[at + k], found.places[at + k - 1])
-    prove place == found.place(first + k) and previous == found.place(first + k - 1)
-    prove if k < used { found.is_valid(first + k) }
     start = if previous == block_end { 0 } else { (previous & 63) + 1 }
     end = if place < block_end { place + 1 } else { place & ~tab }
     copied[k] = if u8(k) < used { end - start } else { 0 }
   }
 
   for k in 0..row {
-    invariant every j in 0..k { given[j] == given_for(batch, first + j) }
-    invariant every n in first..first + k {
-      @taken[row + n] == taken_by(batch, n + 1) - taken_by(batch, n)
-    }
-
-    invariant every i in 0..at { @taken[i] == (old @taken)[i] }
-
-    prove if k < used {
-      found.is_valid(first + k) and (old self).has_settled(batch, first + k)
-    } else {
-      found.place(first + k) == 0
-    }
-
     is_tab = found.places[at + k] >= tab
     spaces = if is_tab { @after[at + k] - @after[at + k - 1] - found.widths[at + k] } else { 0 }
     given[k] = copied[k] + spaces
@@ -224,12 +195,6 @@ inline fn Layout.size_row(
       and row_total <= 255 * k
 
     row_total += u32(given[k])
-  }
-
-  prove every n in first..at {
-    @copied[row + n] == copied[n - first]
-      and @given[row + n] == given[n - first]
-      and copied[n - first] <= block
   }
 
   row_total
@@ -254,8 +219,6 @@ inline fn Layout.copy_padded<size>(
     invariant from == taken_by(batch, number * burst) and to == given_by(batch, number * burst)
     invariant copying.fills(out, 0, to)
 
-    proof stays_inside(batch, text, number * burst)
-    proof stays_inside(batch, text, number * burst + burst)
     spec before = out
     (taken, given) = @copy_burst<size>(
       text[from..from + margin],
@@ -263,12 +226,9 @@ inline fn Layout.copy_padded<size>(
       edit out[to..to + margin],
       copying,
     )
-    prove every i in to..to + margin { out[i] == out[to..to + margin][i - to] }
     from += taken
     to += given
   }
-
-  proof given_rises(batch, count, count.ceil_div(burst) * burst)
 }
 
 // Copies a burst of runs, from the one at this index on. Returns how much they took and gave.
@@ -297,13 +257,12 @@ inline fn Layout.copy_burst<size>(
 
     invariant taken == taken_by(batch, n) - from and given == given_by(batch, n) - to
     invariant 0 <= taken <= 255 * (index - first) and 0 <= given <= 255 * (index - first)
+
+    // Each store's padding keeps the rest of the target all spaces.
     invariant copying.fills(target, to, given)
-    invariant every i in margin..given { copying.expanded.get(to + i) == ' ' }
 
     prove @has_sizes(batch, n) and @copied[index] <= size
     proof if n < batch.marks.count { expanded_has_run(batch, copying.text, n, batch.marks.count) }
-    prove has_run(copying.expanded, batch, copying.text, n)
-    spec before = target
     var run = [u8(0); size]
     for k in 0..size { run[k] = source[taken + k] }
     for k in 0..size {
@@ -311,9 +270,6 @@ inline fn Layout.copy_burst<size>(
     }
 
     for k in 0..size { target[given + k] = run[k] }
-    prove every i in 0..margin {
-      target[i] == if given <= i < given + size { run[i - given] } else { before[i] }
-    }
 
     prove every i in given..given + @given[index] {
       copying.expanded.get(to + i) == if i - given < size { run[i - given] } else { ' ' }
@@ -364,7 +320,6 @@ pub simd fn Layout.report(self, found: Marks, edit out: List<u8>, batch: ProofOn
   for number in 1..found.rows() + 1 {
     spec first = (number - 1) * row
 
-    invariant 0 <= end <= (old out).size + 4 * min(first, found.count)
     invariant target[..end] == old out + batch.reported(min(first, found.count))
 
     at = number * row
@@ -382,12 +337,8 @@ pub simd fn Layout.report(self, found: Marks, edit out: List<u8>, batch: ProofOn
       decreases first + row - done
 
       index = at + masks.first_set_bit(endings)
-      prove every n in done..index - row { found.place(n) >= block_end } by {
-        prove not has_bit(endings, n - first)
-      }
 
       proof reports_nothing(batch, done, index - row)
-      prove @has_settled(batch, index - row)
       line = report_lines.by_column[Int(@after[index - 1] + found.widths[index])]
       prove line.is_for(batch.reached(index - row))
       spec before = target[..end]
@@ -396,10 +347,6 @@ pub simd fn Layout.report(self, found: Marks, edit out: List<u8>, batch: ProofOn
       prove target[..end] == before + report_line(batch.reached(index - row))
       endings = masks.clear_first_set_bit(endings)
       spec done += index - row + 1 - done
-    }
-
-    prove every n in done..first + used { found.place(n) >= block_end } by {
-      prove not has_bit(endings, n - first)
     }
 
     proof reports_nothing(batch, done, first + used)

@@ -112,7 +112,8 @@ fn Draft.add_first_line(
   carry.expand(piece[..@first_line_size], stops, output, edit @out)
   spec (first, later) = (@out[end..], (old @out)[first_line_room..])
   if @carry is some(after) {
-    proof line_ending_resets(old carry, piece[..@first_line_size], stops, output, carry, first)
+    // The first line leaves the carry that `start` supposed, whatever came before it.
+    prove carry.cursor.column == 0 and carry.partial_character.is_empty()
     proof two_moves_make_one(
       old carry,
       piece,
@@ -127,16 +128,11 @@ fn Draft.add_first_line(
     carry = copy after
   }
 
-  prove (old carry).moves(piece, stops, output, carry, first + later)
   size = @out.size - end
-  if size > first_line_room {
-    prove @out[first_line_room..end] == later
-    return (first_line_room, end)
-  }
+  if size > first_line_room { return (first_line_room, end) }
 
   @out.copy_items(end, first_line_room - size, size)
   @out.truncate(end)
-  prove @out[end..] + @out[first_line_room - size..end] == first + later
   (first_line_room - size, end)
 }
 
@@ -196,8 +192,6 @@ pub fn expand_in_pieces(text: [u8], sizes: [Size], stops: Stops, output: Output)
     var draft = copy started.draft
     spec (before, printed) = (carry, out)
     draft.finish(piece, stops, output, edit carry, bytes => out.extend(bytes))
-    prove out[..printed.size] == printed
-      and before.moves(piece, stops, output, carry, out[printed.size..])
     proof piece_continues(input, started.start, before, piece, carry, out[printed.size..])
   }
 

@@ -142,8 +142,6 @@ fn NearStops.of(next_stops: [Int]) -> NearStops {
 pub proof fn near_stop_is_next(stops: Stops, column: u8) {
   spec stop = stops.near.next_after(column)
   claim stop == far or stop == stops.stop_after(column) and stop - column <= widest_near_tab
-
-  prove is_near_stop(stops.listed, stops.interval, column, stop)
 }
 
 // Returns `far` if the column or the stop is far, or the tab is very wide.

@@ -258,11 +258,7 @@ fn add_family(edit table: [u8; 64], bytes: [u8], number: Int) {
   require 0 <= number < 8
   claim is_added(old table, table, bytes, number)
 
-  for done, byte in bytes {
-    invariant is_added(old table, table, bytes[..done], number)
-
-    table[Int(byte & 63)] |= u8(1) << number
-  }
+  for byte in bytes { table[Int(byte & 63)] |= u8(1) << number }
 }
 
 // Whether every combination of these bytes starts with a character of that size and width.

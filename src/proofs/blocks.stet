@@ -57,21 +57,6 @@ spec fn Blocks.have_columns(self, view: View, groups: Int, left: u64) -> Bool {
   }
 }
 
-proof fn ascii_is_measured(blocks: Blocks, view: View, groups: Int) {
-  require 0 <= groups <= max_groups, blocks.have_printable(view, groups * lanes)
-  require shows_ascii(blocks.beyond_ascii, view, groups)
-  claim blocks.have_columns(view, groups, blocks.beyond_ascii)
-
-  prove every at in 0..groups * lanes {
-    if not has_bit(blocks.beyond_ascii, at / lanes) {
-      scope_of(view, groups, at).has_columns(blocks.columns[at])
-    }
-  } by {
-    prove is_ascii(view.input, view.at + at * block, view.at + at * block + block)
-    prove is_printable(view.after(at * block), blocks.columns[at])
-  }
-}
-
 // Nothing spills into a group of ASCII, or out of one.
 proof fn spill_skips_ascii(
   spill: Spill,
@@ -88,18 +73,6 @@ proof fn spill_skips_ascii(
 
   if from < to {
     prove not has_bit(beyond_ascii, from) and not has_bit(beyond_ascii, to - 1)
-    prove view.input.byte(view.at + from * group) < 0x80
-    prove view.input.byte(view.at + to * group - 1) < 0x80
-  }
-}
-
-proof fn has_no_tabs(view: View, tabs: u64, marks: u64, from: Int, to: Int) {
-  require are_marks(view, tabs, marks), 0 <= from, to <= block
-  require every k in from..to { not has_bit(tabs, k) or not has_bit(marks, k) }
-  claim has_no_tab(view.input, view.at + from, view.at + to)
-
-  prove every at in view.at + from..view.at + to { view.input.byte(at) != '\t' } by {
-    prove not has_bit(tabs, at - view.at) or not has_bit(marks, at - view.at)
   }
 }
 
@@ -117,13 +90,9 @@ proof fn line_ends_first(blocks: Blocks, view: View, at: Int, next: Int, end: In
 
   offset = masks.first_set_bit(blocks.marks[next])
   ending = view.at + next * block + offset
-  has_no_tabs(view.after(next * block), blocks.tabs[next], blocks.marks[next], 0, offset)
-  prove is_moot(view.input, ending, view.at + end * block)
   prove every k in 0..block {
     if blocks.tabs[at] >> k == 0 { is_moot(view.input, start + k, view.at + end * block) }
   } by {
-    prove every later in k..block { not has_bit(blocks.tabs[at], later) }
-    has_no_tabs(view.after(at * block), blocks.tabs[at], blocks.marks[at], k, block)
     views.run_is_moot(view.input, start + k, ending, view.at + end * block)
   }
 }

@@ -141,7 +141,6 @@ proof fn owners_rise(blocks: Blocks, size: Int, at: Int, n: Int) {
   is_in_owner(blocks, size, n)
   owner = blocks.owner(n)
   if owner < at { first_marks_rise(blocks, size, owner + 1, at) }
-  if owner > at { first_marks_rise(blocks, size, at + 1, owner) }
 }
 
 // All but each block's first eight marks are listed, up to a point in the search through a group.

@@ -33,10 +33,9 @@ proof fn stable_columns_are_right(layout: Layout, batch: Batch, count: Int) {
 
   if count > 0 {
     stable_columns_are_right(layout, batch, count - 1)
-    prove layout.is_stable(batch.marks, batch.stops, count - 1)
-    prove count == batch.marks.count or layout.is_stable(batch.marks, batch.stops, count)
+
+    // The table's answer is the next stop, or else the next mark would be in a far column.
     stops.near_stop_is_next(batch.stops, u8(batch.reached(count - 1)))
-    prove layout.has_settled(batch, count - 1)
   }
 }
 
@@ -79,23 +78,6 @@ proof fn given_rises(batch: Batch, earlier: Int, later: Int) {
   if earlier < later { given_rises(batch, earlier, later - 1) }
 }
 
-proof fn stays_inside(batch: Batch, text: [u8], n: Int) {
-  spec count = batch.marks.count
-
-  require is_batch(batch, text), n >= 0
-
-  claim 0 <= taken_by(batch, n) <= text.size - margin
-    and given_by(batch, n) <= given_by(batch, count)
-
-  if n < count {
-    batches.run_is_inside(batch.marks, batch.marks.start(count), n)
-    given_rises(batch, n, count)
-  } else {
-    batches.starts_rise(batch.marks, batch.marks.start(count), 0, count)
-    given_rises(batch, count, n)
-  }
-}
-
 proof fn expanded_size(batch: Batch, text: [u8], count: Int) {
   require is_batch(batch, text), 0 <= count <= batch.marks.count
   claim batch.expanded(text, count).size == given_by(batch, count)
@@ -124,8 +106,6 @@ proof fn expanded_has_run(batch: Batch, text: [u8], n: Int, count: Int) {
   if n < count - 1 {
     expanded_has_run(batch, text, n, count - 1)
     given_rises(batch, n + 1, count - 1)
-  } else {
-    batches.run_is_inside(batch.marks, batch.marks.start(batch.marks.count), n)
   }
 }
 

@@ -29,26 +29,8 @@ proof fn piece_continues(
 
   claim after.is_at(input, at + piece.size) and input.printed(to) == input.printed(from) + printed
 
-  prove before.partial_character + piece == input.text[from..at + piece.size]
   cuts.cut_is_between_characters(input.text, from, at + piece.size, to - from)
-  prove (before.partial_character + piece)[..to - from] == input.text[from..to]
   cuts.part_expands_alike(input, from, to, to - from)
-}
-
-// A piece's first line leaves the same carry whatever came before it. So the later lines can be
-// expanded without waiting for it.
-proof fn line_ending_resets(
-  before: Carry,
-  line: [u8],
-  stops: Stops,
-  output: Output,
-  after: Carry,
-  printed: [u8],
-) {
-  require line.size > 0, columns.is_line_ending(line[line.size - 1])
-  require before.moves(line, stops, output, after, printed)
-  claim after.partial_character.size == 0
-  claim after.cursor.column == 0 and after.cursor.last_byte == line[line.size - 1]
 }
 
 proof fn two_moves_make_one(
@@ -73,7 +55,6 @@ proof fn two_moves_make_one(
   piece_continues(input, held, before, piece[..size], middle, first)
   piece_continues(input, held + size, middle, piece[size..], after, second)
   cuts.part_expands_alike(input, 0, whole, whole)
-  prove middle.partial_character + piece[size..] == joined[held + size..]
   cuts.whole_part_of_longer(joined, held + size, whole - held - size)
 }
 

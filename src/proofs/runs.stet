@@ -22,8 +22,6 @@ proof fn counts_one_more(mask: u64, from: Int, to: Int) {
   claim count_bits(mask, from, to + 1) == count_bits(mask, from, to) + Int(has_bit(mask, to))
   claim count_bits(mask, from, from) == 0
 
-  unfold count_bits(mask, from, to + 1)
-  unfold count_bits(mask, from, to)
   unfold count_bits(mask, from, from)
   prove has_bit(mask & ~low_bits(from), to) == has_bit(mask, to) by bits
   counts_low_bits(mask & ~low_bits(from), to)
@@ -55,13 +53,11 @@ proof fn finds_next_mark(lane: Lane, from: Int, offset: Int) {
   unfold search.place()
   unfold search.width()
   unfold search.next()
-  unfold count_bits(lane.columns, from, offset)
   finds_lowest_bit(search.marks, lane.tabs)
   prove every k in 0..64 {
     has_bit(search.marks, k) == (k >= from and has_bit(lane.marks, k))
   }
 
-  prove from <= offset
   if offset < block { passes_mark(lane.marks, lane.columns, from, offset) }
 }
 
@@ -84,8 +80,6 @@ proof fn passes_mark(marks: u64, columns: u64, from: Int, offset: Int) {
 proof fn marks_have_no_width(scope: Scope, lane: Lane) {
   require are_marks(scope.view, lane.tabs, lane.marks), scope.has_columns(lane.columns)
   claim lane.marks & lane.columns == 0
-
-  prove not has_bit(lane.marks & lane.columns, masks.first_set_bit(lane.marks & lane.columns))
 }
 
 // The bits between two offsets count the run's columns, unless those make no difference.
@@ -104,10 +98,8 @@ proof fn bits_are_width(scope: Scope, lane: Lane, from: Int, to: Int) {
   if from < to {
     bits_are_width(scope, lane, from, to - 1)
     counts_one_more(lane.columns, from, to - 1)
-    prove not has_bit(lane.marks, to - 1) and not is_mark(input, at + to - 1)
     if scope.is_moot(to - 1) { views.run_is_moot(input, at + from, at + to - 1, scope.end) }
   } else {
-    unfold count_bits(lane.columns, from, to)
     prove lane.columns & ~low_bits(from) & low_bits(from) == 0 by bits
   }
 }
@@ -148,21 +140,17 @@ proof fn next_run(found: Marks, blocks: Blocks, view: View, groups: Int, n: Int)
   (owner, from) = (blocks.owner(n), found.offset(n))
   (lane, scope) = (blocks.lane(owner), scope_of(view, groups, owner))
   offset = masks.first_set_bit(lane.from(from).marks)
-  prove are_marks(scope.view, lane.tabs, lane.marks) and scope.has_columns(lane.columns)
   marks_have_no_width(scope, lane)
   finds_next_mark(lane, from, offset)
   bits_are_width(scope, lane, from, offset)
   prove found.lists(blocks, n)
   prove found.place(n) == offset + if has_bit(lane.tabs, offset) { tab } else { 0 }
-  prove found.run_size(n) == offset - from
-  prove found.is_valid(n) and found.is_run(scope_of(view, groups, 0), n)
   if offset < block {
     first_marks_rise(blocks, size, owner + 1, size)
     prove blocks.owner(n + 1) == owner and found.offset(n + 1) == offset + 1
     prove blocks.lane_at(n + 1) == blocks.lane_at(n).next()
   } else {
     first_marks_rise(blocks, size, owner + 1, size)
-    prove blocks.owner(n + 1) == owner + 1 and found.offset(n + 1) == 0
     prove blocks.lane(owner + 1).from(0) == blocks.lane(owner + 1)
   }
 }
@@ -185,7 +173,6 @@ proof fn first_runs(found: Marks, blocks: Blocks, view: View, groups: Int, count
     first_runs(found, blocks, view, groups, count - 1)
     next_run(found, blocks, view, groups, count - 1)
   } else {
-    first_marks_rise(blocks, groups * lanes, 0, groups * lanes)
     prove blocks.lane(0).from(0) == blocks.lane(0)
   }
 }

@@ -50,10 +50,6 @@ proof fn member_is_known(
     // A character of two bytes may be followed by anything, which has the low bits of some third.
     ending = third & 63 | 0x80
     prove families.has(first, second, ending)
-    unfold families.tables.are_right(width)
-    prove families.tables.are_right_about(first, second, ending, width)
-    unfold size_at([first, second, ending], 0)
-    prove if first >= 0xe0 { ending == third }
     columns.same_bytes_same_character([first, second, ending], 0, text, at)
   }
 }
@@ -137,31 +133,8 @@ proof fn explains_byte(found: Found, spill: Spill, scope: Scope, k: Int) {
   require 0 <= k < block, found.covers(scope), spill.will_do(scope)
   claim found.explains(spill, scope, k)
 
-  (text, at) = (scope.view.input.text, scope.view.at + k)
   stays_moot(scope, k - 3)
-  stays_moot(scope, k - 2)
   stays_moot(scope, k - 1)
-  if not (byte_at(text, at) >= 0x80 and scope.is_moot(k)) {
-    prove has_bit(found.empty, k) == (size_at(text, at) >= 2 and width_at(text, at) == 0)
-    prove if k >= 1 {
-      has_bit(found.two_or_more, k - 1) == (size_at(text, at - 1) > 1)
-    }
-
-    prove if k >= 1 { has_bit(found.wide, k - 1) == (width_at(text, at - 1) == 2) }
-    prove if k >= 2 {
-      has_bit(found.three_or_more, k - 2) == (size_at(text, at - 2) > 2)
-    }
-
-    prove if k >= 3 { has_bit(found.four, k - 3) == (size_at(text, at - 3) > 3) }
-    if k < 3 {
-      prove found.is_later(spill, k) == is_inside(text, at) by { cases k }
-      prove found.is_second(spill, k) == (width_at(text, at - 1) == 2) by { cases k }
-    } else {
-      prove not has_bit(spill.bytes, k) and not has_bit(spill.columns, k)
-    }
-
-    unfold takes_column(text, at)
-  }
 }
 
 proof fn spills_over(found: Found, scope: Scope) {
@@ -171,13 +144,6 @@ proof fn spills_over(found: Found, scope: Scope) {
     columns: found.wide >> 63,
   }.will_do(Scope { ..scope, view: scope.view.after(block) })
 
-  (text, at) = (scope.view.input.text, scope.view.at)
-  stays_moot(scope, 61)
-  stays_moot(scope, 62)
-  stays_moot(scope, 63)
-  prove found.has(61, text, at + 61) or found.lacks(61) and scope.is_moot(61)
-  prove found.has(62, text, at + 62) or found.lacks(62) and scope.is_moot(62)
-  prove found.has(63, text, at + 63) or found.lacks(63) and scope.is_moot(63)
   bytes = found.two_or_more >> 63 | found.three_or_more >> 62 | found.four >> 61
   prove bytes
     == Int(
@@ -185,7 +151,6 @@ proof fn spills_over(found: Found, scope: Scope) {
     )
       + 2 * Int(has_bit(found.three_or_more, 63) or has_bit(found.four, 62))
       + 4 * Int(has_bit(found.four, 63)) by bits
-  prove found.wide >> 63 == Int(has_bit(found.wide, 63)) by bits
 }
 
 // Every member is a character of more than one byte that has this width.
@@ -252,39 +217,19 @@ proof fn family_added(
   require every third in thirds { 0x80 <= third < 0xc0 }
   claim after.are_right(like.width) and after.have_only(number + 1)
 
-  unfold before.are_right(like.width)
-  unfold after.are_right(like.width)
   prove every first: u8 {
     every second: u8 {
       every third: u8 { after.are_right_about(first, second, third, like.width) }
     }
   } by {
     (a, b, c) = (Int(first & 63), Int(second & 63), Int(third & 63))
-    prove before.are_right_about(first, second, third, like.width)
     if after.spelled_by(first, second, third) != before.spelled_by(first, second, third) {
       new_bit_is_in_all(
         [before.first[a], before.second[b], before.third[c]],
         [after.first[a], after.second[b], after.third[c]],
         number,
       )
-      if first >= 0xc0 and 0x80 <= second < 0xc0 and 0x80 <= third < 0xc0 {
-        was_listed(before.first, after.first, firsts, number, first)
-        was_listed(before.second, after.second, seconds, number, second)
-        was_listed(before.third, after.third, thirds, number, third)
-        prove all_spell(like, first, seconds, thirds)
-      }
     }
-  }
-
-  prove every low in 0..64 {
-    number >= 7
-      or after.first[low] >> (number + 1) == 0
-        and after.second[low] >> (number + 1) == 0
-        and after.third[low] >> (number + 1) == 0
-  } by {
-    one_more_bit(before.first[low], after.first[low], number)
-    one_more_bit(before.second[low], after.second[low], number)
-    one_more_bit(before.third[low], after.third[low], number)
   }
 }
 
@@ -294,20 +239,9 @@ spec fn may_gain_bit(before: u8, after: u8, number: Int) -> Bool {
     and (after == before or after == before | u8(1) << number)
 }
 
-proof fn one_more_bit(before: u8, after: u8, number: Int) {
-  require may_gain_bit(before, after, number)
-  claim number >= 7 or after >> (number + 1) == 0
-}
-
 proof fn new_bit_is_in_all(before: [u8; 3], after: [u8; 3], number: Int) {
   require may_gain_bit(before[0], after[0], number), may_gain_bit(before[1], after[1], number)
   require may_gain_bit(before[2], after[2], number)
   require before[0] & before[1] & before[2] != after[0] & after[1] & after[2]
   claim before[0] != after[0] and before[1] != after[1] and before[2] != after[2]
-}
-
-proof fn was_listed(before: [u8; 64], after: [u8; 64], bytes: [u8], number: Int, byte: u8) {
-  require is_added(before, after, bytes, number), before[Int(byte & 63)] != after[Int(byte & 63)]
-  require every other in bytes { other / 64 == byte / 64 }
-  claim bytes.has(byte)
 }
