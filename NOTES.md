@@ -10,7 +10,7 @@
   `wc -l` counts.
 - **Do spacing combining marks (category Mc, such as the Devanagari vowel sign ा) take no columns?**
   The spec says that combining marks take none, so that the output lines up on screen. Terminals
-  give these a column, so they get one here too.
+  give these a column, so they get one here too, or two for the few that are also wide.
 
 ## Rules that must always hold
 1. The output and each line's final column are what I'd get by expanding one character at a time.

@@ -28,25 +28,45 @@ It exits with 2 for a bad option or input that can't be read, and with 3 if outp
 
 ## What's proved
 
-These are proved of the expander that takes one character at a time (src/plain.stet), for any text,
-any stops and any starting column, unless a column overflows 64 bits or memory runs out:
+src/meaning.stet says what an expansion should give, and the claims tie the code to that. They hold
+for any bytes, any stops and any starting column, unless a column overflows 64 bits or memory runs
+out. They take the claims of Stet's own libraries as given.
+
+**Copying tab-free runs whole gives the same output and the same final columns as expanding one
+character at a time,** and doesn't crash or hang where that wouldn't. This covers every stage of
+src/fast.stet, including the vector code. Of both expanders:
 
 - Each tab advances to the first stop strictly beyond the current column, with that many spaces.
 - The output has no tabs, and every other byte passes through unchanged and in order.
-- A line ending resets the column to zero.
+- A line ending resets the column to zero, and any other character moves it by its width. What that
+  width is, for a character beyond ASCII, is only tested.
+- With `--columns`, each line is reported once, in order, with the column that it reached. CR LF ends
+  one line.
 
-The command copies tab-free runs whole instead (src/fast.stet). The tables that it looks stops up in
-are proved to give the right stop, whenever they give one. The rest of it is only tested.
+**It makes no difference how the input is split.**
+
+- On one core, a run that succeeds prints exactly the expansion of the whole input, however that
+  arrives, including the final column of a last line with no ending (src/stream.stet). This supposes
+  that a file doesn't change while it's read.
+- Pieces that are cut at any bytes give that same output if they're finished in order, although
+  their later lines are expanded first (`expand_in_pieces` in src/pieces.stet).
+- On several cores, a file's numbered pieces have all of its bytes, once each. A core finishes the
+  piece that it started, with the carry that its turn gave it, and passes on the carry that it left
+  (src/relay.stet). The proof stops there, and doesn't cover a whole run on several cores.
+
+## What's checked as it runs
+
+- On several cores, pieces are written one at a time and in the order of their numbers. The program
+  would stop rather than write one out of its turn.
 
 ## What's only tested
 
-- That copying tab-free runs whole gives the same output and the same final columns as expanding one
-  character at a time.
-- The widths of characters beyond printable ASCII, which come from Unicode 17's tables, and that the
-  column is the sum of the widths.
-- That each line's final column is reported once, including after CR LF or with no line ending.
-- That cutting the input into pieces, and sharing them among cores, changes nothing.
-- Reading the options and the input, and writing the output.
+- That wide characters take two columns, and combining marks none. The widths come from Unicode 17's
+  tables, and test/large.py compares every such character that Python knows of with Python's.
+- The rest of a run on several cores: that every piece is dealt out and has the right number, that a
+  pipe is read in order and passes from one core to two without loss, and that every turn comes.
+- That output keeps up with a slow pipe, and what's printed when a read or a write fails.
+- Reading the options, opening the input, choosing how many cores to use, and the exit codes.
 
 ## Speed
 
@@ -80,3 +100,7 @@ bench/bench.stet times both expanders on 16 MB files in memory, on one of those 
 src/fast.stet works on a few kilobytes at a time. src/marks.stet lists their tabs and line endings,
 src/widths.stet measures the runs between those, and src/near.stet works out the columns and copies
 the runs. src/relay.stet deals a large input out to the cores, in pieces (src/pieces.stet).
+
+Each of those stages has its own claims, with its lemmas in src/proofs/. src/views.stet ties a stage's
+slice to the whole input, src/batches.stet says what a list of marks stands for, and src/cuts.stet
+says where an input can be cut.
