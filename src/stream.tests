@@ -1,10 +1,11 @@
 import system { FakeStdin, FakeStdout }
 import ./model { Piece }
+import ./stops { Distance }
 
 with Stdout = FakeStdout.new()
 
-fn written(output: Output, interval: Int = 4) -> List<List<u8>> {
-  stops = Stops.of([], interval) else panic("an empty list is valid")
+fn written(output: Output, interval: Int = 4, listed: [Distance] = []) -> List<List<u8>> {
+  stops = Stops.of(listed, interval) else panic("the test's stops don't rise")
   expand(io.stdin(), stops, output)
   Stdout.write_unbuffered.calls.map(call => copy call.args.data)
 }
@@ -30,6 +31,11 @@ test "the input may end inside a character" with Stdin = trickle(['a', 0xf0, 0x9
 
 test "wide tabs are written a few at a time" with Stdin = FakeStdin.new("\t".repeat(70)) {
   expect written(:text, 1 << 16).map(piece => piece.size) == [64 << 16, 6 << 16]
+}
+
+test "a far stop that no tab reaches takes no more writes"
+    with Stdin = FakeStdin.new("label\ttext\n".repeat(100)) {
+  expect written(:text, listed: [8, 999_999]).map(piece => piece.size) == [1300]
 }
 
 test "the smallest pieces keep characters whole" with Stdin = FakeStdin.new("a😀漢é漢") {
