@@ -38,6 +38,30 @@ test "a far stop that no tab reaches takes no more writes"
   expect written(:text, listed: [8, 999_999]).map(piece => piece.size) == [1300]
 }
 
+test "the number of writes depends on the sizes of the input and output, and not on the stops" (
+  line: List<Piece>,
+  copies: u8,
+  far_bits: u8,
+  output: Output,
+) with Stdin = FakeStdin.new("") {
+  pieces = (line.first_items(20) + [Piece.lf]).repeat(copies)
+  text = model.joined(pieces)
+  Stdin.input = text
+
+  // The lines end before the near stops do, and the widest gap is from 1 to nearly 2^56.
+  near = List.filled_by(100, at => 8 * (at + 1))
+  gap = min(1 << (far_bits % 57), (1 << 56) - 800)
+  writes = if each(false, true) {
+    written(output, gap, near.map(stop => stop))
+  } else {
+    written(output, 8, (near + [800 + gap]).map(stop => stop))
+  }
+
+  printed = writes.join([])
+  expect printed == model.expansion(pieces, near, 8).printed(output)
+  expect writes.size <= 4 + (text.size + printed.size) / 1000
+}
+
 test "the smallest pieces keep characters whole" with Stdin = FakeStdin.new("a😀漢é漢") {
   expect written(:text, 1 << 40) == ["a", "😀", "漢", "é", "漢"].map(piece => copy piece.bytes)
 }

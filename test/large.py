@@ -4,6 +4,7 @@
 import functools
 import os
 import random
+import resource
 import select
 import subprocess
 import unicodedata
@@ -138,9 +139,27 @@ def check_wide_tabs():
     assert run(["--stops", f"2,{1 << 56}"], b"a\tb") == b"a b"
 
 
+def processor_seconds():
+    usage = resource.getrusage(resource.RUSAGE_CHILDREN)
+    return usage.ru_utime + usage.ru_stime
+
+
+def check_far_stops_are_quick():
+    # Each run takes under a second. The limit leaves room for a much slower machine.
+    line, copies = b"label\tsome ordinary words in a line of a report with one tab\n", 1_500_000
+    with open("report", "wb") as file:
+        file.write(line * copies)
+    for far in [300, 999_999, 1 << 56]:
+        for flags, expected in zip([[], ["--columns"]], reference(line, [8, far])):
+            before = processor_seconds()
+            assert run(["--stops", f"8,{far}", *flags, "report"]) == expected * copies, (far, flags)
+            assert processor_seconds() - before < 10, f"a stop at {far} slows it down"
+
+
 check_mixed_text()
 check_tables()
 check_every_width()
 check_open_pipes()
 check_line_past_32_bits()
 check_wide_tabs()
+check_far_stops_are_quick()
