@@ -16,6 +16,9 @@ const max_character_bytes = 4
 // are wider by themselves.
 const max_expanded_bytes = 1 << 22
 
+// A wide gap between stops makes the pieces small, so their output is gathered up to this size.
+const best_write_bytes = 1 << 16
+
 pub fn max_piece_bytes(stops: Stops) -> Size {
   max(max_expanded_bytes / stops.widest_tab(), max_character_bytes)
 }
@@ -49,7 +52,7 @@ pub fn expand_start(
   claim every contents: List<u8> {
     if succeeds and io.holds(old input.name, contents) {
       if result is some(cursor) {
-        has_printed(input_of(contents, stops, output, Cursor {}), input.position(), cursor)
+        has_printed(input_of(contents, stops, output, Cursor {}), input.position(), cursor, [])
       } else {
         io.printed() == input_of(contents, stops, output, Cursor {}).all_printed()
       }
@@ -59,28 +62,42 @@ pub fn expand_start(
   max_bytes = max_piece_bytes(stops)
   var cursor = Cursor {}, out = List<u8>()
   loop {
-    invariant input.name == old input.name and input.end == system.no_limit and out.is_empty()
+    invariant input.name == old input.name and input.end == system.no_limit
+
+    // Output is never held back while it waits for input, or when the input ends.
+    invariant out.is_empty() or input.buffered().size >= max_character_bytes
     invariant every contents: List<u8> {
       if io.holds(old input.name, contents) {
-        has_printed(input_of(contents, stops, output, Cursor {}), input.position(), cursor)
+        has_printed(input_of(contents, stops, output, Cursor {}), input.position(), cursor, out)
       }
     }
 
     spec from = input.position()
     size = next_piece_size(edit input, max_bytes) else break
-    spec (piece, before) = (input.buffered()[..size], cursor)
+    spec (piece, before, held) = (input.buffered()[..size], cursor, out)
     fast.write(input.buffered()[..size], stops, output, edit cursor, edit out)
     prove every contents: List<u8> {
       if io.holds(old input.name, contents) {
-        continues(input_of(contents, stops, output, Cursor {}), from, from + size, cursor, out)
+        continues(
+          input_of(contents, stops, output, Cursor {}),
+          from,
+          from + size,
+          cursor,
+          out[held.size..],
+        )
       }
     } by {
       piece_continues(input_of(contents, stops, output, Cursor {}), from, before, piece)
     }
 
     input.skip(size)
-    printing.write(out)
-    out.clear()
+
+    // Output is only held back if the next piece has arrived already.
+    if out.size >= best_write_bytes or input.buffered().size < max_character_bytes {
+      printing.write(out)
+      out.clear()
+    }
+
     if enough_bytes is some(enough) and input.position() >= enough and input.buffered().is_empty() {
       return cursor
     }
@@ -94,22 +111,26 @@ pub fn expand_start(
   none
 }
 
-// The output so far is that of the input's first `size` bytes, which end between characters.
-spec fn has_printed(input: Input, size: Int, cursor: Cursor) -> Bool {
+// The output so far, with what's held back, is that of the input's first `size` bytes, which end
+// between characters.
+spec fn has_printed(input: Input, size: Int, cursor: Cursor, held: [u8]) -> Bool {
   0 <= size <= input.text.size
     and not is_inside(input.text, size)
     and input.is_cursor(size, cursor)
-    and io.printed() == input.printed(size)
+    and io.printed() is some(printed)
+    and printed + held == input.printed(size)
 }
 
 // Returns how many of the buffered bytes to expand next, or none at the end of the input. A piece
-// never splits a character, and only waits for more input if it would otherwise be empty.
+// never splits a character, and only waits for more input if it would otherwise be empty. It has no
+// tabs past its first `max_bytes`.
 inline fn next_piece_size(edit input: io.Reader, max_bytes: Size) -> Size? {
   spec from = (old input).position()
   require max_bytes >= max_character_bytes
   proved require input.end == system.no_limit
   claim input.position() == from and input.name == old input.name and input.end == old input.end
   claim if succeeds and result is some(size) { 0 < size <= input.buffered().size }
+  claim if (old input).buffered().size >= max_character_bytes { succeeds and result is not none }
   claim every contents: List<u8> {
     if succeeds
         and io.holds(input.name, contents)
@@ -133,7 +154,7 @@ inline fn next_piece_size(edit input: io.Reader, max_bytes: Size) -> Size? {
     available = input.fill(wanted)
     if available == 0 { return none }
     if available < wanted { return available }  // The input ends partway through a character.
-    piece = input.buffered().first_items(max_bytes)
+    piece = with_next_run(input.buffered(), max_bytes)
     size = cuts.whole_size(piece)
     prove every contents: List<u8> {
       if io.holds(input.name, contents) and not is_inside(contents, from) {
@@ -147,4 +168,10 @@ inline fn next_piece_size(edit input: io.Reader, max_bytes: Size) -> Size? {
   }
 
   panic("four bytes can't be only part of a character")
+}
+
+// Returns the first `size` bytes, and the tab-free run after them, which doesn't grow.
+fn with_next_run(text: [u8], size: Size) -> [u8] {
+  start = min(size, text.size)
+  text[..start + text[start..].find_or_end('\t')]
 }

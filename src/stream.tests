@@ -62,8 +62,22 @@ test "the number of writes depends on the sizes of the input and output, and not
   expect writes.size <= 4 + (text.size + printed.size) / 1000
 }
 
-test "the smallest pieces keep characters whole" with Stdin = FakeStdin.new("a😀漢é漢") {
-  expect written(:text, 1 << 40) == ["a", "😀", "漢", "é", "漢"].map(piece => copy piece.bytes)
+test "the smallest pieces keep characters whole" with Stdin = FakeStdin.new("a😀\t漢é\t漢é漢\t|") {
+  expect written(:text, 1 << 40, [4, 8, 16]).join([]) == "a😀 漢é 漢é漢   |".bytes
+}
+
+test "tabs that are wider than a piece's output are written four at a time"
+    with Stdin = FakeStdin.new("\t".repeat(6)) {
+  expect written(:text, 1 << 21).map(piece => piece.size) == [4 << 21, 2 << 21]
+}
+
+test "no output waits for the rest of a character, however small the pieces are"
+    with Stdin = FakeStdin.new("") {
+  arrived = each(0..4)
+  Stdin.input = concat(["a\tb\tc\t", "😀".bytes[..arrived]])
+  Stdin.after(1s, "😀".bytes[arrived..])
+  writes = written(:text, 1 << 40, [2, 4, 6])
+  expect writes.join([]) == "a b c 😀".bytes and writes.last() == "😀".bytes
 }
 
 test "matches the model, however the input arrives" (
