@@ -30,6 +30,12 @@ test "--columns prints each line's final column" with scenarios {
   })
 }
 
+test "--columns needs no memory for a tab's spaces" with scenarios {
+  with_tool(() => {
+    expect run_command("-c --every 1000000000000 in") == CommandResult { stdout: "1000000000001\n" }
+  })
+}
+
 test "bad stops are refused before anything is printed" with scenarios {
   with_tool(() => {
     for (arguments, message) in [
