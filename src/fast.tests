@@ -1,5 +1,6 @@
 import random
 import sim
+import tasks
 import ./model { Piece }
 
 // Expands the texts one after another, and returns all that the command would print.
@@ -25,6 +26,22 @@ test "matches the model, wherever the text is cut in two" (
   stops = Stops.of(listed.map(stop => stop), interval) else panic("the stops rise")
   expect printed([model.joined(first), model.joined(second)], stops, output)
     == model.expansion(first + second, listed, interval).printed(output)
+}
+
+test "a report of columns takes little memory, however wide the tabs are" (
+  line: List<Piece>,
+  copies: u8,
+  stop_bits: u8,
+  interval_bits: u8,
+) {
+  pieces = line.first_items(50).repeat(1 + copies % 20)
+  (stop, interval) = (1 << (stop_bits % 53), 1 << (interval_bits % 53))
+  stops = Stops.of([stop], interval) else panic("one stop is a valid list")
+  report = tasks.isolated(limits: tasks.Limits { memory: 1 << 20 }, () => {
+    printed([model.joined(pieces)], stops, :final_columns)
+  })
+
+  expect report == model.report(pieces, stop, interval)
 }
 
 test "runs of every size around a block's, with any piece at either end" {

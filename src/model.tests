@@ -68,6 +68,26 @@ pub fn Expansion.printed(self, output: Output) -> List<u8> {
   }
 }
 
+// Returns what `--columns` should print with one listed stop. It works by arithmetic, so its tabs can
+// be too wide to expand.
+pub fn report(pieces: [Piece], stop: Int, interval: Int) -> List<u8> {
+  var lines = "", column = 0
+  for at, piece in pieces {
+    column += piece.width
+    if piece is :tab {
+      column = if column < stop { stop } else { stop + ((column - stop) / interval + 1) * interval }
+    }
+
+    if piece is :cr and pieces.get(at + 1) is some(:lf) { continue }
+    if piece is :lf | :cr or at == pieces.size - 1 {
+      lines.add("{column}\n")
+      column = 0
+    }
+  }
+
+  lines.into_bytes()
+}
+
 // The fast expander's stages take this for their proofs. It's never worked out.
 pub spec fn view_at(text: [u8], at: Int) -> View {
   stops = Stops.of([], 8) else never
