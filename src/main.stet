@@ -57,7 +57,7 @@ fn run(options: Options, stops: Stops) {
   path = options.file?.path()
   var input = io.reader_or_stdin(path)
   output: Output = if options.columns { :final_columns } else { :text }
-  piece_bytes = min(stream.max_piece_bytes(stops), best_piece_bytes)
+  piece_bytes = min(stream.max_piece_bytes(stops, output), best_piece_bytes)
   useful_cores = match input.size() {
     some(size) => min(size / least_bytes_per_core, max_cores)
     none => if path is none { pipe_cores } else { 1 }

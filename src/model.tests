@@ -68,8 +68,8 @@ pub fn Expansion.printed(self, output: Output) -> List<u8> {
   }
 }
 
-// Returns what `--columns` should print with one listed stop. It works by arithmetic, so its tabs can
-// be too wide to expand.
+// Returns what `--columns` should print with one listed stop. It works by arithmetic, so its tabs
+// can be too wide to expand.
 pub fn report(pieces: [Piece], stop: Int, interval: Int) -> List<u8> {
   var lines = "", column = 0
   for at, piece in pieces {

@@ -1,11 +1,13 @@
+import ./columns { Column }
 import ./stops { Distance }
 
 fn run(text: [u8], listed: [Distance], interval: Distance) -> (List<u8>, List<Column>) {
   stops = Stops.of(listed, interval) else panic("the test's stops don't rise")
-  var cursor = Cursor {}, out = List<u8>(), final_columns = List<Column>()
-  expand(text, stops, true, edit cursor, edit out, edit final_columns)
-  if cursor.unfinished_line() is some(column) { final_columns.push(column) }
-  (out, final_columns)
+  var text_cursor = Cursor {}, cursor = Cursor {}, out = List<u8>(), report = List<u8>()
+  write(text, stops, :text, edit text_cursor, edit out)
+  write(text, stops, :final_columns, edit cursor, edit report)
+  if cursor.unfinished_line() is some(column) { columns.report(column, edit report) }
+  (out, report.words().map(word => word.to_int() else panic("a report has only numbers")))
 }
 
 fn expanded(text: Str, listed: [Distance] = [], interval: Distance = 4) -> Text {

@@ -19,8 +19,12 @@ const max_expanded_bytes = 1 << 22
 // A wide gap between stops makes the pieces small, so their output is gathered up to this size.
 const best_write_bytes = 1 << 16
 
-pub fn max_piece_bytes(stops: Stops) -> Size {
-  max(max_expanded_bytes / stops.widest_tab(), max_character_bytes)
+// A column has up to 19 digits.
+const longest_report_line = 20
+
+pub fn max_piece_bytes(stops: Stops, output: Output) -> Size {
+  most_per_byte = if output is :text { stops.widest_tab() } else { longest_report_line }
+  max(max_expanded_bytes / most_per_byte, max_character_bytes)
 }
 
 // However the input arrives, this prints the expansion of all of it.
@@ -59,7 +63,7 @@ pub fn expand_start(
     }
   }
 
-  max_bytes = max_piece_bytes(stops)
+  max_bytes = max_piece_bytes(stops, output)
   var cursor = Cursor {}, out = List<u8>()
   loop {
     invariant input.name == old input.name and input.end == system.no_limit

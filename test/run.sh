@@ -23,6 +23,14 @@ printf 'a   b\n' > expected
 expect_exit 0 "$PROGRAM" --every 4 in
 diff expected out
 
+# A column that doesn't fit in 64 bits stops the program, and is never reported wrongly.
+printf '%127s\n' '' | tr ' ' '\t' > tabs
+expect_exit 0 "$PROGRAM" --columns --every 72057594037927936 tabs
+expect_text out 9151314442816847872
+printf '%128s\n' '' | tr ' ' '\t' > tabs
+expect_exit 101 "$PROGRAM" --columns --every 72057594037927936 tabs
+diff /dev/null out
+
 expect_exit 2 "$PROGRAM" missing
 expect_text err 'no such file or folder'
 

@@ -1,4 +1,4 @@
-// Lemmas for the claims of the per-character expander.
+// A lemma for the claims of the per-character expander.
 part of plain
 
 proof fn tab_became_spaces(text: [u8], before: [u8], out: [u8]) {
@@ -7,13 +7,4 @@ proof fn tab_became_spaces(text: [u8], before: [u8], out: [u8]) {
   require before.size < out.size, out[..before.size] == before
   require every i in before.size..out.size { out[i] == ' ' }
   claim only_tabs_became_spaces(text, out)
-}
-
-proof fn output_moves_no_column(a: Input, b: Input, size: Int) {
-  require a.text == b.text, identical(a.stops, b.stops)
-  require a.start == b.start, a.last_byte == b.last_byte
-  claim a.column(size) == b.column(size) and a.final_columns(size) == b.final_columns(size)
-  decreases size
-
-  if size > 0 { output_moves_no_column(a, b, size - 1) }
 }
