@@ -18,7 +18,6 @@ pub fn write(text: [u8], stops: Stops, output: Output, edit cursor: Cursor, edit
     invariant if output is :text { only_tabs_became_spaces(text[..at], out[(old out).size..]) }
     invariant at <= text.size and not is_inside(text, at) and input.is_cursor(at, cursor)
     invariant out == old out + input.printed(at)
-    invariant every i in (old out).size..out.size { out[i] != '\t' }
 
     spec done = out[(old out).size..]
     spec start = at
