@@ -22,7 +22,7 @@ Build it with `stet build -o tmp/tabstops`, and then:
 | `-c`, `--columns` | Print each line's final column instead of its text. |
 
 Input is read as UTF-8. Any other byte passes through and takes one column. LF, CR LF and CR each end
-a line. Files and lines may be of any length, but a tab's spaces have to fit in memory.
+a line. Files and lines may be of any length, but a tab's spaces have to fit in memory to be printed.
 
 It exits with 2 for a bad option or input that can't be read, and with 3 if output can't be written.
 
@@ -45,9 +45,10 @@ src/fast.stet, including the vector code. Of both expanders:
 
 **It makes no difference how the input is split.**
 
-- On one core, a run that succeeds prints exactly the expansion of the whole input, however that
-  arrives, including the final column of a last line with no ending (src/stream.stet). This supposes
-  that a file doesn't change while it's read.
+- For a file under 1 MiB or a pipe under 512 KiB, a run that succeeds prints exactly the expansion of
+  the whole input, however that arrives, including the final column of a last line with no ending
+  (src/stream.stet). This supposes that a file doesn't change while it's read. A longer input usually
+  goes to the code for several cores, even on a machine with one, or with `STET_CORES=1`.
 - Pieces that are cut at any bytes give that same output if they're finished in order, although
   their later lines are expanded first (`expand_in_pieces` in src/pieces.stet).
 - On several cores, a file's numbered pieces have all of its bytes, once each. A core finishes the
@@ -62,16 +63,19 @@ src/fast.stet, including the vector code. Of both expanders:
 ## What's only tested
 
 - That wide characters take two columns, and combining marks none. The widths come from Unicode 17's
-  tables, and test/large.py compares every such character that Python knows of with Python's.
+  tables, and test/large.py compares every such character that Python knows of with Python's. Spacing
+  marks, such as many Indic vowel signs, are an exception, and do take a column (see NOTES.md).
 - The rest of a run on several cores: that every piece is dealt out and has the right number, that a
   pipe is read in order and passes from one core to two without loss, and that every turn comes.
+- That far stops don't make a run very slow, or make `--columns` take more memory.
 - That output keeps up with a slow pipe, and what's printed when a read or a write fails.
 - Reading the options, opening the input, choosing how many cores to use, and the exit codes.
 
 ## Speed
 
 A file of 1 MiB or more is expanded on up to eight cores, and a long pipe on two. Set `STET_CORES` to
-use fewer.
+use fewer. If stops are more than 256 columns apart, text is expanded on one core, and a gap of many
+thousands can slow it to about the speed of taking one character at a time.
 
 bench/load.py times the command on 1 GB files that are in the page cache, and discards the output. On
 four x86-64 cores with AVX-512, each run takes under 5 MB of memory, and:
