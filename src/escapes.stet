@@ -1,0 +1,56 @@
+// Finds where a terminal's escape sequences end, and which of them move the column. It goes a byte
+// at a time and keeps none, so a sequence may be of any length, and may be split anywhere.
+
+pub const escape: u8 = 0x1b
+pub const backspace: u8 = 0x08
+const bell: u8 = 0x07
+
+// A move's count is taken as this if it's any higher.
+const max_count = 9999
+pub type Count = Int where 0 <= it <= max_count
+
+// How much of a sequence has been read.
+pub type Sequence =
+  | outside
+  | started          // ESC
+  | counting(Count)  // ESC [ and any digits, which may turn out to be a move
+  | parameters       // ESC [ and more than digits
+  | string           // ESC, one of ] P X ^ _, and any text
+  | intermediates    // ESC and one or more bytes from 0x20 to 0x2F
+
+// Whether the byte is part of this sequence. Any other byte cuts it short, and counts as usual.
+pub inline fn Sequence.takes(self, byte: u8) -> Bool {
+  match self {
+    :outside => false
+    :string => byte is not '\t' | '\r' | '\n' and byte != escape
+    :started | :counting(_) | :parameters | :intermediates => byte is 0x20..=0x7e
+  }
+}
+
+pub inline fn Sequence.after(self, byte: u8) -> Sequence {
+  if not @takes(byte) {
+    return if byte == escape { :started } else { :outside }
+  }
+
+  match self {
+    :started if byte == '[' => :counting(0)
+    :started if byte is ']' | 'P' | 'X' | '^' | '_' => :string
+    :started | :intermediates if byte <= 0x2f => :intermediates
+    :counting(count) if byte.is_digit() => :counting(min(10 * count + Int(byte - '0'), max_count))
+    :counting(_) | :parameters if byte <= 0x3f => :parameters
+    :string if byte != bell => :string
+    else => :outside
+  }
+}
+
+// Returns where a byte that the sequence takes leads from this column.
+pub inline fn Sequence.column_after(self, byte: u8, column: Int) -> Int {
+  :counting(count) = self else return column
+  distance = max(count, 1)
+  match byte {
+    'C' => column + distance
+    'D' => max(column - distance, 0)
+    'G' => distance - 1
+    else => column
+  }
+}
