@@ -1,0 +1,82 @@
+import ./capture_model { Fragment }
+import ./model { Piece }
+
+// Expands the texts one after another, and returns all that the command would print.
+fn printed(texts: [List<u8>], stops: Stops, output: Output) -> List<u8> {
+  var cursor = Cursor {}, out = List<u8>()
+  for text in texts { plain_write(text, stops, output, edit cursor, edit out) }
+  if output is :final_columns and cursor.unfinished_line() is some(column) {
+    columns.report(column, edit out)
+  }
+
+  out
+}
+
+fn with_stops_of_four(text: [u8], output: Output) -> List<u8> {
+  printed([copy text], Stops.of([], 4) else panic("an empty list is valid"), output)
+}
+
+fn expanded(text: Str) -> List<u8> { with_stops_of_four(text, :text) }
+
+fn report(text: Str) -> List<u8> { with_stops_of_four(text, :final_columns) }
+
+test "a backspace goes one column left, and stops at column 0" {
+  expect expanded("漢\u{8}\t|") == "漢\u{8}   |".bytes
+  expect expanded("a\u{8}\u{8}b\t|") == "a\u{8}\u{8}b   |".bytes
+}
+
+test "a backspace cuts a color short and moves, but is part of a title" {
+  expect expanded("ab\u{1b}[3\u{8}\t|") == "ab\u{1b}[3\u{8}   |".bytes
+  expect expanded("ab\u{1b}]0;\u{8}\u{7}\t|") == "ab\u{1b}]0;\u{8}\u{7}  |".bytes
+}
+
+test "a move that's cut short moves nothing" {
+  expect report("\u{1b}[9\tC\n\u{1b}[9\rC\n\u{1b}[9\nC\n\u{1b}[9") == "5\n1\n0\n1\n0\n".bytes
+}
+
+test "a line's furthest column may be reached by text, a tab or a move" {
+  expect report("abc\ra\n\t\u{8}\n\u{1b}[7C\u{1b}[G\n") == "3\n4\n7\n".bytes
+}
+
+test "a last line is reported if it has any bytes" {
+  expect report("").is_empty()
+  expect report("a\n") == "1\n".bytes
+  expect report("a\n" + each("\r", "\u{8}", "\u{1b}", "\u{1b}]0;t")) == "1\n0\n".bytes
+}
+
+test "every byte matches the model, in every part of a sequence" {
+  start = each("", "\u{1b}", "\u{1b}[", "\u{1b}[2", "\u{1b}[2;", "\u{1b}]", "\u{1b}(")
+  output = each(Output.all)
+  for byte in 0..=0xff {
+    text = concat(["abc", start, [u8(byte)], "Cd\t|"])
+    expect with_stops_of_four(text, output) == capture_model.printed(text, [], 4, output)
+  }
+}
+
+test "matches the model, wherever the text is cut in two" (
+  first: List<Fragment>,
+  second: List<Fragment>,
+  gaps: List<u8>,
+  extra_interval: u8,
+  output: Output,
+) {
+  listed = model.rising(gaps)
+  interval = 1 + Int(extra_interval)
+  stops = Stops.of(listed.map(stop => stop), interval) else panic("the stops rise")
+  expect printed([capture_model.joined(first), capture_model.joined(second)], stops, output)
+    == capture_model.printed(capture_model.joined(first + second), listed, interval, output)
+}
+
+test "ordinary text is expanded as it is without --terminal" (
+  any_pieces: List<Piece>,
+  output: Output,
+) {
+  var pieces = List<Piece>()
+  for piece in any_pieces {
+    if piece is not :escape { pieces.push(piece) }
+    if piece is :cr { pieces.push(:lf) }
+  }
+
+  expect with_stops_of_four(model.joined(pieces), output)
+    == model.expansion(pieces, [], 4).printed(output)
+}
