@@ -12,6 +12,12 @@ data Options {
   stops: Text?,         // the columns of the tab stops, counting from 0, as in 6,15,40
   every: Distance = 8,  // the distance between stops after the last listed one
   columns: Bool,        // print each line's final column instead of its text
+  // count columns as a terminal does: escape sequences take none, and
+  // backspaces and moves within the line are followed. With --columns, only
+  // LF ends a line, and its furthest column is printed. Rows, wrapping and
+  // saved positions aren't followed, and spaces erase earlier text that a tab
+  // would have skipped over
+  terminal: Bool,
 }
 
 Options is cli.Cli {
@@ -57,6 +63,11 @@ fn run(options: Options, stops: Stops) {
   path = options.file?.path()
   var input = io.reader_or_stdin(path)
   output: Output = if options.columns { :final_columns } else { :text }
+  if options.terminal {
+    stream.expand_capture(input, stops, output)
+    return
+  }
+
   piece_bytes = min(stream.max_piece_bytes(stops, output), best_piece_bytes)
   useful_cores = match input.size() {
     some(size) => min(size / least_bytes_per_core, max_cores)

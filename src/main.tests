@@ -1,5 +1,5 @@
 // These tests run the real main on a simulated machine.
-import server/scenarios { CommandResult, run_command, start_command }
+import server/scenarios { CommandResult, run_command, start_command, write_file }
 
 fn with_tool(scene: fn()) {
   scenarios.run(main, autostart: false, files: [("in", "a\tb\n")], scene)
@@ -67,5 +67,101 @@ test "a reader that goes away ends the tool with 141" with scenarios {
     process = start_command("in")
     process.close_output()
     expect process.wait_for_exit(1m) == 141
+  })
+}
+
+const esc = "\u{1b}"
+
+// Runs the command on the first text of each pair, and expects the second from it.
+fn expect_lines(arguments: Str, lines: [(Text, Text)]) {
+  input = lines.map(line => line.0).join("")
+  expected = CommandResult { stdout: lines.map(line => line.1).join("") }
+  with_tool(() => {
+    expect run_command(arguments, input: input) == expected
+    write_file("capture", input)
+    expect run_command("{arguments} capture") == expected
+  })
+}
+
+test "with --terminal, colors take no columns" with scenarios {
+  expect_lines("--terminal", [
+    ("{esc}[31mFAIL{esc}[0m\tx\n", "{esc}[31mFAIL{esc}[0m    x\n"),
+    ("{esc}[1mok{esc}(B{esc}[m\tx\n", "{esc}[1mok{esc}(B{esc}[m      x\n"),
+    (
+      "{esc}[?25l{esc}[38;5;196mabcdefgh{esc}[K\tx\n",
+      "{esc}[?25l{esc}[38;5;196mabcdefgh{esc}[K        x\n",
+    ),
+  ])
+}
+
+test "with --terminal, titles and links take no columns" with scenarios {
+  expect_lines("--terminal --stops 6,12 --every 10", [
+    (
+      "{esc}]0;漢字 title\u{7}$\t{esc}]8;;file:///a{esc}\\漢{esc}]8;;{esc}\\\té\tz\r\n",
+      "{esc}]0;漢字 title\u{7}$     {esc}]8;;file:///a{esc}\\漢{esc}]8;;{esc}\\    é         z\r\n",
+    ),
+    ("{esc}Pq#0{esc}\\ab\tz\r\n", "{esc}Pq#0{esc}\\ab    z\r\n"),
+  ])
+}
+
+test "with --terminal, a backspace goes one column left" with scenarios {
+  expect_lines("--terminal", [
+    ("N\u{8}NA\u{8}A\tx\n", "N\u{8}NA\u{8}A      x\n"),
+    ("\u{8}\u{8}a\tx\n", "\u{8}\u{8}a       x\n"),
+    ("漢\u{8}\tx\n", "漢\u{8}       x\n"),
+    ("abcdefgh\u{8}\tx\n", "abcdefgh\u{8} x\n"),
+  ])
+}
+
+test "with --terminal, later tabs start from where a move leads" with scenarios {
+  expect_lines("--terminal", [
+    ("a{esc}[10C\tx\n", "a{esc}[10C     x\n"),
+    ("abc{esc}[D{esc}[0D\tx\n", "abc{esc}[D{esc}[0D       x\n"),
+    ("abc{esc}[9G\tx\n", "abc{esc}[9G        x\n"),
+    ("ab{esc}[7D\tx\n", "ab{esc}[7D        x\n"),
+    ("ab{esc}[1;5C{esc}[2A\tx\n", "ab{esc}[1;5C{esc}[2A      x\n"),
+  ])
+}
+
+test "with --terminal, a damaged sequence is cut short" with scenarios {
+  expect_lines("--terminal", [
+    ("a{esc}[3\t1m\tx\n", "a{esc}[3       1m      x\n"),
+    ("{esc}]0;t\n", "{esc}]0;t\n"),
+    ("ab\tx\n", "ab      x\n"),
+    ("{esc}]0;t\tab\tx\n", "{esc}]0;t        ab      x\n"),
+    ("{esc}[3漢\tx\n", "{esc}[3漢      x\n"),
+    ("{esc}[3{esc}[0ma\tx{esc}[", "{esc}[3{esc}[0ma       x{esc}["),
+  ])
+}
+
+test "with --terminal, --columns prints each line's furthest column" with scenarios {
+  expect_lines("--terminal --columns", [
+    ("10%\r100%\tok\r{esc}[Kdone\r\r\n", "10\n"),
+    ("abc\u{8}\u{8}\n", "3\n"),
+    ("{esc}[99999999999999999999999Cx\n", "10000\n"),
+    ("ab{esc}[20G\r{esc}[0m\n", "19\n"),
+    ("\n", "0\n"),
+    ("{esc}[0m", "0\n"),
+  ])
+}
+
+test "without --terminal, color codes count as text, and backspaces take no columns"
+    with scenarios {
+  expect_lines("", [
+    ("{esc}[31mab{esc}[0m\t|\n", "{esc}[31mab{esc}[0m       |\n"),
+    ("N\u{8}N\t|\n", "N\u{8}N      |\n"),
+  ])
+}
+
+test "the last --stops wins, a lone CR ends a line, and a spacing mark takes a column"
+    with scenarios {
+  expect_lines("-s 2 -s 5 --columns", [("a\tb\rका\n", "6\n2\n")])
+}
+
+test "the help describes --terminal, which has no short form" with scenarios {
+  with_tool(() => {
+    help = run_command("--help").stdout
+    expect help.contains("--terminal") and help.contains("saved positions")
+    expect run_command("-t in").exit_code == 2
   })
 }

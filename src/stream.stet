@@ -9,6 +9,7 @@ import ./fast
 import ./meaning { Input, input_of, is_inside }
 import ./printing
 import ./stops { Stops }
+import ./terminal
 
 const max_character_bytes = 4
 
@@ -95,13 +96,7 @@ pub fn expand_start(
     }
 
     input.skip(size)
-
-    // Output is only held back if the next piece has arrived already.
-    if out.size >= best_write_bytes or input.buffered().size < max_character_bytes {
-      printing.write(out)
-      out.clear()
-    }
-
+    print_if_due(edit out, input.buffered().size)
     if enough_bytes is some(enough) and input.position() >= enough and input.buffered().is_empty() {
       return cursor
     }
@@ -113,6 +108,33 @@ pub fn expand_start(
   }
 
   none
+}
+
+// Does what `expand` does, with columns counted as a terminal counts them.
+pub fn expand_capture(take input: io.Reader, stops: Stops, output: Output) {
+  proved require input.position() == 0 and input.end == system.no_limit
+
+  max_bytes = max_piece_bytes(stops, output)
+  var cursor = terminal.Cursor {}, out = List<u8>()
+  loop {
+    size = next_piece_size(edit input, max_bytes) else break
+    terminal.plain_write(input.buffered()[..size], stops, output, edit cursor, edit out)
+    input.skip(size)
+    print_if_due(edit out, input.buffered().size)
+  }
+
+  if output is :final_columns and cursor.unfinished_line() is some(column) {
+    columns.report(column, edit out)
+    printing.write(out)
+  }
+}
+
+// Output is only held back if the next piece has arrived already.
+inline fn print_if_due(edit out: List<u8>, buffered_bytes: Size) {
+  if out.size >= best_write_bytes or buffered_bytes < max_character_bytes {
+    printing.write(out)
+    out.clear()
+  }
 }
 
 // The output so far, with what's held back, is that of the input's first `size` bytes, which end

@@ -1,4 +1,5 @@
 import system { FakeStdin, FakeStdout }
+import ./capture_model { Fragment }
 import ./model { Piece }
 import ./stops { Distance }
 
@@ -14,6 +15,18 @@ fn written(output: Output, interval: Int = 4, listed: [Distance] = []) -> List<L
 fn trickle(text: [u8]) -> FakeStdin {
   var stdin = FakeStdin.new("")
   for at, byte in text { stdin.after(1s * (at + 1), [byte]) }
+  stdin
+}
+
+// The text arrives in reads of up to eight bytes, and then whatever is left.
+fn in_reads(text: [u8], read_sizes: [u8]) -> FakeStdin {
+  var stdin = FakeStdin.new(""), at = 0, time = 1s
+  for size in read_sizes.map(size => 1 + Int(size % 8)) + [text.size] {
+    end = min(at + size, text.size)
+    if end > at { stdin.after(time, text[at..end]) }
+    (at, time) = (end, time + 1s)
+  }
+
   stdin
 }
 
@@ -84,15 +97,7 @@ test "matches the model, however the input arrives" (
   pieces: List<Piece>,
   read_sizes: List<u8>,
   output: Output,
-) with Stdin = FakeStdin.new("") {
-  text = model.joined(pieces)
-  var at = 0, time = 1s
-  for size in read_sizes.map(size => 1 + Int(size % 8)) + [text.size] {
-    end = min(at + size, text.size)
-    if end > at { Stdin.after(time, text[at..end]) }
-    (at, time) = (end, time + 1s)
-  }
-
+) with Stdin = in_reads(model.joined(pieces), read_sizes) {
   expect written(output).join([]) == model.expansion(pieces, [], 4).printed(output)
 }
 
@@ -101,4 +106,29 @@ test "it can stop early, but not inside a character" with Stdin = trickle("a漢b
   var input = io.stdin()
   expect expand_start(edit input, 2, stops, :text) == Cursor { column: 3, last_byte: 0xa2 }
   expect expand_start(edit input, 9, stops, :text) is none
+}
+
+fn written_for_capture(output: Output, interval: Int = 4) -> List<List<u8>> {
+  expand_capture(io.stdin(), Stops.of([], interval) else panic("an empty list is valid"), output)
+  Stdout.write_unbuffered.calls.map(call => copy call.args.data)
+}
+
+test "a capture's output keeps up, even within a sequence"
+    with Stdin = trickle("\u{1b}[2C\u{1b}]漢\t") {
+  expect written_for_capture(:text)
+    == ["\u{1b}", "[", "2", "C", "\u{1b}", "]", "漢", "  "].map(piece => copy piece.bytes)
+}
+
+test "a capture's wide tabs are written a few at a time"
+    with Stdin = FakeStdin.new("\t".repeat(70)) {
+  expect written_for_capture(:text, 1 << 16).map(piece => piece.size) == [64 << 16, 6 << 16]
+}
+
+test "a capture matches the model, however it arrives" (
+  fragments: List<Fragment>,
+  read_sizes: List<u8>,
+  output: Output,
+) with Stdin = in_reads(capture_model.joined(fragments), read_sizes) {
+  text = capture_model.joined(fragments)
+  expect written_for_capture(output).join([]) == capture_model.printed(text, [], 4, output)
 }
