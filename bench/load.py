@@ -1,5 +1,5 @@
 #!/usr/bin/env python3
-# Times builds of the command on five kinds of 1 GB file: from the file, from a pipe, and for its
+# Times builds of the command on six kinds of 1 GB file: from the file, from a pipe, and for its
 # final columns. It writes the files into FOLDER if they aren't there, and discards the output.
 #
 #     bench/load.py FOLDER PROGRAM...
@@ -56,12 +56,17 @@ def capture():
     return line + "\n"
 
 
+def colored():
+    return f"\x1b[3{rng.randint(1, 2)}m+{source()[:-1]}\x1b[m\n"
+
+
 OPTIONS = {
     source: [],
     assembler: ["--stops", "10,16,35"],
     numbers: ["--stops", "12,24", "--every", "10"],
     japanese: ["--stops", "20,40"],
     capture: [],
+    colored: ["--terminal"],
 }
 
 

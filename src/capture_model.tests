@@ -26,6 +26,7 @@ pub table Fragment | bytes: [u8] {
   right            | "C"
   left             | "D"
   absolute         | "G"
+  end_of_color     | "m"
   device           | "P"
   words            | "some plain words"
   wide             | "漢"

@@ -12,6 +12,9 @@ pub type Column = Int where it >= 0
 // What the command prints.
 pub type Output = text | final_columns
 
+// Each of these takes one column.
+pub const printable = ascii_set_where(byte => byte is ' '..='~')
+
 pub data Character { size: Size, width: Int }
 
 // A byte that isn't part of valid UTF-8 is a character of one column, as it is in Latin-1.

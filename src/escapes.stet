@@ -54,3 +54,13 @@ pub inline fn Sequence.column_after(self, byte: u8, column: Int) -> Int {
     else => column
   }
 }
+
+// Returns the end of the color code that starts here, if one does and the text has all of it.
+pub inline fn color_end(text: [u8], start: Size) -> Size? {
+  require start < text.size
+
+  if text[start] != escape or text.get(start + 1) != '[' { return none }
+  var at = start + 2
+  while at < text.size and text[at] is 0x20..=0x3f { at += 1 }
+  if text.get(at) == 'm' { at + 1 } else { none }
+}

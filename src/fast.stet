@@ -2,7 +2,7 @@
 part proofs/fast
 
 import ./batches { Batch }
-import ./columns { Column, Cursor, Output }
+import ./columns { Column, Cursor, Output, printable }
 import ./marks { Edge, Marks, block_end, group, row, tab }
 import ./meaning { Input, input_of }
 import ./near { Layout, margin }
@@ -21,9 +21,6 @@ const long_run = 128
 const max_start = 1 << 60
 const max_size = 1 << 40
 const max_tab = 1 << 20
-
-// Each of these takes one column.
-const printable = ascii_set_where(byte => byte is ' '..='~')
 
 const spaces = [u8(' '); 32]
 

@@ -118,7 +118,7 @@ pub fn expand_capture(take input: io.Reader, stops: Stops, output: Output) {
   var cursor = terminal.Cursor {}, out = List<u8>()
   loop {
     size = next_piece_size(edit input, max_bytes) else break
-    terminal.plain_write(input.buffered()[..size], stops, output, edit cursor, edit out)
+    terminal.write(input.buffered()[..size], stops, output, edit cursor, edit out)
     input.skip(size)
     print_if_due(edit out, input.buffered().size)
   }

@@ -1,6 +1,6 @@
 // Expands a terminal capture, with its columns counted as a terminal counts them.
-import ./columns { Column, Output, character_at }
-import ./escapes { Sequence, backspace }
+import ./columns { Column, Output, character_at, printable }
+import ./escapes { Sequence }
 import ./stops { Stops }
 
 // How far the expansion has got, which is carried from one piece of the input to the next. It's
@@ -34,33 +34,76 @@ pub fn plain_write(
   }
 }
 
-// Moves past the character at `at`, and returns its size.
+// Does the same, but copies each tab-free run whole, and passes most of its characters in bulk.
+pub fn write(text: [u8], stops: Stops, output: Output, edit cursor: Cursor, edit out: List<u8>) {
+  tested claim same as plain_write
+
+  var at: Size = 0, run_start: Size = 0
+  while at < text.size {
+    if cursor.pass_run(text, at) is some(end) {
+      at = end
+      continue
+    }
+
+    before = cursor
+    size = cursor.pass_character(text, at, stops)
+    match output {
+      :text => if text[at] == '\t' {
+        out.extend(text[run_start..at])
+        out.grow_by(cursor.column - before.column, ' ')
+        run_start = at + 1
+      }
+      :final_columns => if text[at] == '\n' { columns.report(before.furthest, edit out) }
+    }
+
+    at += size
+  }
+
+  if output is :text { out.extend(text[run_start..]) }
+}
+
+// Moves past a run of printable ASCII or a whole color code, if one starts here. Returns its end.
+inline fn Cursor.pass_run(edit self, text: [u8], at: Size) -> Size? {
+  require at < text.size
+
+  if @sequence is :outside | :string and text[at] is ' '..='~' {
+    end = text.skip(at, printable)
+    @move_to(if @sequence is :outside { @column + (end - at) } else { @column })
+    return end
+  }
+
+  end = try escapes.color_end(text, at)
+  @move_to(@column)
+  @sequence = :outside
+  end
+}
+
+// Moves past the character at `at`, or one byte of a sequence, and returns its size.
 inline fn Cursor.pass_character(edit self, text: [u8], at: Size, stops: Stops) -> Size {
   require at < text.size
 
   byte = text[at]
-  if byte == '\n' {
-    self = Cursor {}
+  if @sequence.takes(byte) {
+    @move_to(@sequence.column_after(byte, @column))
+    @sequence = @sequence.after(byte)
     return 1
   }
 
-  character = character_at(text, at)
-  @move_to(
-    if @sequence.takes(byte) {
-      @sequence.column_after(byte, @column)
-    } else if byte == '\t' {
-      stops.next_after(@column)
-    } else if byte == '\r' {
-      0
-    } else if byte == backspace {
-      max(@column - 1, 0)
-    } else {
-      @column + character.width
-    }
-  )
-
   @sequence = @sequence.after(byte)
-  character.size
+  match byte {
+    '\n' => self = Cursor {}
+    '\r' => @move_to(0)
+    '\t' => @move_to(stops.next_after(@column))
+    escapes.backspace => @move_to(max(@column - 1, 0))
+    escapes.escape => @move_to(@column)
+    else => {
+      character = character_at(text, at)
+      @move_to(@column + character.width)
+      return character.size
+    }
+  }
+
+  1
 }
 
 inline fn Cursor.move_to(edit self, column: Column) {

@@ -4,7 +4,7 @@ import ./model { Piece }
 // Expands the texts one after another, and returns all that the command would print.
 fn printed(texts: [List<u8>], stops: Stops, output: Output) -> List<u8> {
   var cursor = Cursor {}, out = List<u8>()
-  for text in texts { plain_write(text, stops, output, edit cursor, edit out) }
+  for text in texts { write(text, stops, output, edit cursor, edit out) }
   if output is :final_columns and cursor.unfinished_line() is some(column) {
     columns.report(column, edit out)
   }
@@ -48,8 +48,10 @@ test "every byte matches the model, in every part of a sequence" {
   start = each("", "\u{1b}", "\u{1b}[", "\u{1b}[2", "\u{1b}[2;", "\u{1b}]", "\u{1b}(")
   output = each(Output.all)
   for byte in 0..=0xff {
-    text = concat(["abc", start, [u8(byte)], "Cd\t|"])
-    expect with_stops_of_four(text, output) == capture_model.printed(text, [], 4, output)
+    for end in ["Cd\t|", "md\t|"] {
+      text = concat(["abc", start, [u8(byte)], end])
+      expect with_stops_of_four(text, output) == capture_model.printed(text, [], 4, output)
+    }
   }
 }
 
