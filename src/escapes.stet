@@ -55,9 +55,20 @@ pub inline fn Sequence.column_after(self, byte: u8, column: Int) -> Int {
   }
 }
 
+// Whether these bytes are a color code.
+pub spec fn is_color(text: [u8], start: Int, end: Int) -> Bool {
+  0 <= start
+    and start + 3 <= end <= text.size
+    and text[start] == 0x1b
+    and text[start + 1] == '['
+    and (every at in start + 2..end - 1 { text[at] is 0x20..=0x3f })
+    and text[end - 1] == 'm'
+}
+
 // Returns the end of the color code that starts here, if one does and the text has all of it.
 pub inline fn color_end(text: [u8], start: Size) -> Size? {
   require start < text.size
+  claim if result is some(end) { is_color(text, start, end) }
 
   if text[start] != escape or text.get(start + 1) != '[' { return none }
   var at = start + 2

@@ -64,6 +64,16 @@ pub spec fn Stops.stop_after(self, column: Int) -> Int {
   if column < last { last + @interval } else { column + @interval - (column - last) % @interval }
 }
 
+// Past the listed stops, nothing on the way to the next stop is larger than that stop.
+pub proof fn Stops.follows_interval(self, column: Int) {
+  spec last = @listed.last() else 0
+  claim if column >= last {
+    @stop_after(column) == column + (@interval - (column - last) % @interval)
+  }
+
+  unfold @stop_after(column)
+}
+
 // Returns none unless each listed stop is beyond the one before it.
 pub fn Stops.of(listed: [Distance], interval: Distance) -> Stops? {
   claim (result is not none) == is_rising(listed)

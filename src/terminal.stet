@@ -1,4 +1,7 @@
 // Expands a terminal capture, with its columns counted as a terminal counts them.
+part proofs/terminal
+
+import ./captures { Capture, capture_of }
 import ./columns { Column, Output, character_at, printable }
 import ./escapes { Sequence }
 import ./stops { Stops }
@@ -20,10 +23,19 @@ pub fn plain_write(
   edit cursor: Cursor,
   edit out: List<u8>,
 ) {
+  spec capture = capture_of(text, stops, output, old cursor)
+  claim out == old out + capture.printed(text.size) and capture.is_cursor(text.size, cursor)
+  claim capture.columns_fit(text.size)
+
   var at: Size = 0
   while at < text.size {
+    invariant capture.columns_fit(at)
+    invariant capture.can_stop_at(at) and capture.is_cursor(at, cursor)
+    invariant out == old out + capture.printed(at)
+
     before = cursor
-    size = cursor.pass_character(text, at, stops)
+    size = cursor.pass_character(text, at, stops, proof_only(capture))
+    proof if text[at] is not '\t' | '\n' { captures.prints_run(capture, at, at + size) }
     match output {
       :text if text[at] == '\t' => out.grow_by(cursor.column - before.column, ' ')
       :text => out.extend(text[at..at + size])
@@ -36,17 +48,32 @@ pub fn plain_write(
 
 // Does the same, but copies each tab-free run whole, and passes most of its characters in bulk.
 pub fn write(text: [u8], stops: Stops, output: Output, edit cursor: Cursor, edit out: List<u8>) {
-  tested claim same as plain_write
+  spec capture = capture_of(text, stops, output, old cursor)
+  claim same as plain_write
+  claim out == old out + capture.printed(text.size) and capture.is_cursor(text.size, cursor)
+
+  // The plain expander has been to every column, so none of them overflows.
+  prove plain_write.after(plain_write.passes()).at == text.size
+    and capture.columns_fit(plain_write.after(plain_write.passes()).at)
 
   var at: Size = 0, run_start: Size = 0
   while at < text.size {
-    if cursor.pass_run(text, at) is some(end) {
+    invariant run_start <= at and capture.can_stop_at(at) and capture.is_cursor(at, cursor)
+    invariant out + (if output is :text { text[run_start..at] } else { [] })
+      == old out + capture.printed(at)
+    decreases text.size - at
+
+    if cursor.pass_run(text, at, proof_only(capture)) is some(end) {
+      proof captures.prints_run(capture, at, end)
       at = end
       continue
     }
 
+    proof next_column(capture, at)
+    proof stops.follows_interval(cursor.column)
     before = cursor
-    size = cursor.pass_character(text, at, stops)
+    size = cursor.pass_character(text, at, stops, proof_only(capture))
+    proof if text[at] is not '\t' | '\n' { captures.prints_run(capture, at, at + size) }
     match output {
       :text => if text[at] == '\t' {
         out.extend(text[run_start..at])
@@ -63,24 +90,46 @@ pub fn write(text: [u8], stops: Stops, output: Output, edit cursor: Cursor, edit
 }
 
 // Moves past a run of printable ASCII or a whole color code, if one starts here. Returns its end.
-inline fn Cursor.pass_run(edit self, text: [u8], at: Size) -> Size? {
+inline fn Cursor.pass_run(edit self, text: [u8], at: Size, capture: ProofOnly<Capture>) -> Size? {
   require at < text.size
+  proved require capture.text == text and capture.is_cursor(at, self)
+  claim if result is some(end) {
+    at < end
+      and capture.can_stop_at(end)
+      and capture.is_cursor(end, self)
+      and every k in at..end { text[k] is not '\t' | '\n' }
+  } else {
+    self == old self
+  }
 
   if @sequence is :outside | :string and text[at] is ' '..='~' {
     end = text.skip(at, printable)
+    proof passes_printable(capture, at, end)
     @move_to(if @sequence is :outside { @column + (end - at) } else { @column })
     return end
   }
 
   end = try escapes.color_end(text, at)
+  proof passes_color(capture, at, end)
   @move_to(@column)
   @sequence = :outside
   end
 }
 
 // Moves past the character at `at`, or one byte of a sequence, and returns its size.
-inline fn Cursor.pass_character(edit self, text: [u8], at: Size, stops: Stops) -> Size {
+inline fn Cursor.pass_character(
+  edit self,
+  text: [u8],
+  at: Size,
+  stops: Stops,
+  capture: ProofOnly<Capture>,
+) -> Size {
   require at < text.size
+  proved require capture.text == text and identical(capture.stops, stops)
+  proved require capture.can_stop_at(at) and capture.is_cursor(at, self)
+  claim result > 0 and capture.can_stop_at(at + result) and capture.is_cursor(at + result, self)
+  claim every k in at..=at + result { capture.column(k) <= Int.max_value() }
+  claim result == 1 or every k in at..at + result { text[k] >= 0x80 }
 
   byte = text[at]
   if @sequence.takes(byte) {
@@ -97,6 +146,7 @@ inline fn Cursor.pass_character(edit self, text: [u8], at: Size, stops: Stops) -
     escapes.backspace => @move_to(max(@column - 1, 0))
     escapes.escape => @move_to(@column)
     else => {
+      proof captures.character_moves_by_its_width(capture, at)
       character = character_at(text, at)
       @move_to(@column + character.width)
       return character.size
