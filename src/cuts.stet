@@ -64,7 +64,7 @@ proof fn part_has_same_character(text: [u8], from: Int, to: Int, at: Int) {
   claim columns.width_at(part, at - from) == columns.width_at(text, at)
 }
 
-proof fn part_has_same_column(text: [u8], from: Int, to: Int, at: Int) {
+pub proof fn part_has_same_column(text: [u8], from: Int, to: Int, at: Int) {
   require 0 <= from <= at < to <= text.size, not is_inside(text, from), not is_inside(text, to)
   claim takes_column(text[from..to], at - from) == takes_column(text, at)
 

@@ -3,6 +3,7 @@ part proofs/stream
 
 import io
 import system
+import ./captures { Capture, capture_of }
 import ./columns { Cursor, Output }
 import ./cuts
 import ./fast
@@ -113,12 +114,55 @@ pub fn expand_start(
 // Does what `expand` does, with columns counted as a terminal counts them.
 pub fn expand_capture(take input: io.Reader, stops: Stops, output: Output) {
   proved require input.position() == 0 and input.end == system.no_limit
+  claim never uses files except [files.read]
+  claim every contents: List<u8> {
+    if succeeds and io.holds(input.name, contents) {
+      io.printed() == capture_of(contents, stops, output, terminal.Cursor {}).all_printed()
+    }
+  }
 
   max_bytes = max_piece_bytes(stops, output)
   var cursor = terminal.Cursor {}, out = List<u8>()
   loop {
+    invariant input.name == old input.name and input.end == system.no_limit
+
+    // Output is never held back while it waits for input, even within a sequence.
+    invariant out.is_empty() or input.buffered().size >= max_character_bytes
+    invariant every contents: List<u8> {
+      if io.holds(old input.name, contents) {
+        has_printed_capture(
+          capture_of(contents, stops, output, terminal.Cursor {}),
+          input.position(),
+          cursor,
+          out,
+        )
+      }
+    }
+
+    spec from = input.position()
     size = next_piece_size(edit input, max_bytes) else break
+    spec (piece, before, held) = (input.buffered()[..size], cursor, out)
     terminal.write(input.buffered()[..size], stops, output, edit cursor, edit out)
+    prove every contents: List<u8> {
+      if io.holds(old input.name, contents) {
+        capture_continues(
+          capture_of(contents, stops, output, terminal.Cursor {}),
+          from,
+          from + size,
+          cursor,
+          out[held.size..],
+        )
+      }
+    } by {
+      captured_piece_continues(
+        capture_of(contents, stops, output, terminal.Cursor {}),
+        from,
+        before,
+        piece,
+        piece.size,
+      )
+    }
+
     input.skip(size)
     print_if_due(edit out, input.buffered().size)
   }
@@ -145,6 +189,19 @@ spec fn has_printed(input: Input, size: Int, cursor: Cursor, held: [u8]) -> Bool
     and input.is_cursor(size, cursor)
     and io.printed() is some(printed)
     and printed + held == input.printed(size)
+}
+
+spec fn has_printed_capture(
+  capture: Capture,
+  size: Int,
+  cursor: terminal.Cursor,
+  held: [u8],
+) -> Bool {
+  0 <= size <= capture.text.size
+    and not is_inside(capture.text, size)
+    and capture.is_cursor(size, cursor)
+    and io.printed() is some(printed)
+    and printed + held == capture.printed(size)
 }
 
 // Returns how many of the buffered bytes to expand next, or none at the end of the input. A piece
