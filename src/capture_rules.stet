@@ -1,0 +1,160 @@
+// The rules that users of `--terminal` rely on, as claims about src/captures.stet, which the code
+// is proved to follow. None of this is built.
+import ./captures { Capture, capture_of }
+import ./columns { Output }
+import ./cuts
+import ./escapes { is_color }
+import ./meaning { input_of, is_inside, report_line, takes_column }
+import ./plain
+import ./stops { Stops }
+import ./terminal { Cursor }
+
+// No tab is left, and everything else comes out unchanged and in order.
+pub proof fn only_tabs_change(capture: Capture, size: Int) {
+  spec out = capture.printed(size)
+
+  require capture.output is :text, 0 <= size <= capture.text.size
+
+  claim plain.only_tabs_became_spaces(capture.text[..size], out)
+  claim every byte in out { byte != '\t' }
+
+  decreases size
+
+  if size > 0 {
+    only_tabs_change(capture, size - 1)
+    if capture.text[size - 1] == '\t' {
+      plain.tab_became_spaces(capture.text[..size], capture.printed(size - 1), out)
+    }
+  }
+}
+
+// A line's number is a column that it reached, and it reached none further.
+pub proof fn furthest_is_greatest(capture: Capture, line: Int, end: Int) {
+  require capture.start == Cursor {}, 0 <= line <= end
+  require line == 0 or capture.byte(line - 1) == '\n'
+  require every at in line..end { capture.byte(at) != '\n' }
+
+  claim every at in line..=end { capture.column(at) <= capture.furthest(end) }
+  claim any at in line..=end { capture.column(at) == capture.furthest(end) }
+
+  decreases end
+
+  if line < end { furthest_is_greatest(capture, line, end - 1) }
+}
+
+// However damaged a line is, the next one starts as the input does.
+pub proof fn line_feed_starts_afresh(capture: Capture, at: Int) {
+  require at >= 0, capture.byte(at) == '\n'
+  claim capture.is_cursor(at + 1, Cursor {})
+}
+
+// Whether the text has no ESC, no backspace and no CR except just before LF.
+pub spec fn is_ordinary(text: [u8]) -> Bool {
+  every at in 0..text.size {
+    text[at] is not 0x1b | 0x08 and (text[at] != '\r' or columns.byte_at(text, at + 1) == '\n')
+  }
+}
+
+pub proof fn ordinary_text_is_unaffected(text: [u8], stops: Stops, output: Output) {
+  require is_ordinary(text)
+  claim capture_of(text, stops, output, Cursor {}).all_printed()
+    == input_of(text, stops, output, columns.Cursor {}).all_printed()
+
+  ordinary_start(text, stops, output, text.size)
+}
+
+// The only difference on the way is that a line is reported at its LF, and not at a CR before that.
+proof fn ordinary_start(text: [u8], stops: Stops, output: Output, size: Int) {
+  spec capture = capture_of(text, stops, output, Cursor {})
+  spec input = input_of(text, stops, output, columns.Cursor {})
+  spec is_after_cr = input.byte_before(size) == '\r'
+
+  require is_ordinary(text), 0 <= size <= text.size
+
+  claim capture.sequence(size) is :outside and capture.column(size) == input.column(size)
+  claim is_after_cr or capture.furthest(size) == input.column(size)
+  claim if is_after_cr and output is :final_columns {
+    input.printed(size) == capture.printed(size) + report_line(capture.furthest(size))
+  } else {
+    input.printed(size) == capture.printed(size)
+  }
+
+  decreases size
+
+  if size > 0 { ordinary_start(text, stops, output, size - 1) }
+}
+
+// Whether `colored` is the capture with a color code of this size put in at `at`, which is before a
+// character and outside any sequence.
+pub spec fn has_color_added(capture: Capture, colored: Capture, at: Int, size: Int) -> Bool {
+  0 <= at < capture.text.size
+    and not is_inside(capture.text, at)
+    and capture.sequence(at) is :outside
+    and is_color(colored.text, at, at + size)
+    and colored.text[..at] == capture.text[..at]
+    and colored.text[at + size..] == capture.text[at..]
+    and identical(colored.stops, capture.stops)
+    and colored.output == capture.output
+    and colored.start == Cursor {}
+    and capture.start == Cursor {}
+}
+
+// Each byte has the same printed for it, so each tab has the same spaces. The report is the same.
+pub proof fn color_changes_nothing(capture: Capture, colored: Capture, at: Int, size: Int) {
+  require has_color_added(capture, colored, at, size)
+
+  claim every k in 0..at { colored.printed_for(k) == capture.printed_for(k) }
+  claim every k in at..capture.text.size { colored.printed_for(k + size) == capture.printed_for(k) }
+  claim if capture.output is :final_columns { colored.all_printed() == capture.all_printed() }
+
+  prove every k in 0..at { colored.printed_for(k) == capture.printed_for(k) } by {
+    same_before_color(capture, colored, at, size, k)
+    same_before_color(capture, colored, at, size, k + 1)
+  }
+
+  prove every k in at..capture.text.size {
+    colored.printed_for(k + size) == capture.printed_for(k)
+  } by {
+    same_after_color(capture, colored, at, size, k)
+    same_after_color(capture, colored, at, size, k + 1)
+  }
+
+  same_after_color(capture, colored, at, size, capture.text.size)
+}
+
+spec fn are_alike(a: Capture, a_size: Int, b: Capture, b_size: Int) -> Bool {
+  a.sequence(a_size) == b.sequence(b_size)
+    and a.column(a_size) == b.column(b_size)
+    and a.furthest(a_size) == b.furthest(b_size)
+    and (a.output is :text or a.printed(a_size) == b.printed(b_size))
+}
+
+proof fn same_before_color(capture: Capture, colored: Capture, at: Int, size: Int, end: Int) {
+  require has_color_added(capture, colored, at, size), 0 <= end <= at
+  claim are_alike(capture, end, colored, end) and capture.column(end) <= capture.furthest(end)
+  decreases end
+
+  if end > 0 {
+    same_before_color(capture, colored, at, size, end - 1)
+    cuts.part_has_same_column(capture.text, 0, at, end - 1)
+    cuts.part_has_same_column(colored.text, 0, at, end - 1)
+  }
+}
+
+proof fn same_after_color(capture: Capture, colored: Capture, at: Int, size: Int, end: Int) {
+  require has_color_added(capture, colored, at, size), at <= end <= capture.text.size
+  claim are_alike(capture, end, colored, end + size)
+  decreases end
+
+  if end == at {
+    same_before_color(capture, colored, at, size, at)
+    terminal.passes_color(colored, at, at + size)
+    captures.prints_run(colored, at, at + size)
+  } else {
+    same_after_color(capture, colored, at, size, end - 1)
+    cuts.part_has_same_column(capture.text, at, capture.text.size, end - 1)
+    cuts.part_has_same_column(colored.text, at + size, colored.text.size, end - 1 + size)
+    prove takes_column(colored.text, end - 1 + size) == takes_column(capture.text, end - 1)
+    prove colored.byte(end - 1 + size) == capture.byte(end - 1)
+  }
+}
