@@ -4,7 +4,7 @@ import ./captures { Capture, capture_of }
 import ./columns { Output }
 import ./cuts
 import ./escapes { is_color }
-import ./meaning { input_of, is_inside, report_line, takes_column }
+import ./meaning { input_of, is_inside, report_line }
 import ./plain
 import ./stops { Stops }
 import ./terminal { Cursor }
@@ -20,12 +20,7 @@ pub proof fn only_tabs_change(capture: Capture, size: Int) {
 
   decreases size
 
-  if size > 0 {
-    only_tabs_change(capture, size - 1)
-    if capture.text[size - 1] == '\t' {
-      plain.tab_became_spaces(capture.text[..size], capture.printed(size - 1), out)
-    }
-  }
+  if size > 0 { only_tabs_change(capture, size - 1) }
 }
 
 // A line's number is a column that it reached, and it reached none further.
@@ -109,14 +104,12 @@ pub proof fn color_changes_nothing(capture: Capture, colored: Capture, at: Int, 
 
   prove every k in 0..at { colored.printed_for(k) == capture.printed_for(k) } by {
     same_before_color(capture, colored, at, size, k)
-    same_before_color(capture, colored, at, size, k + 1)
   }
 
   prove every k in at..capture.text.size {
     colored.printed_for(k + size) == capture.printed_for(k)
   } by {
     same_after_color(capture, colored, at, size, k)
-    same_after_color(capture, colored, at, size, k + 1)
   }
 
   same_after_color(capture, colored, at, size, capture.text.size)
@@ -154,7 +147,5 @@ proof fn same_after_color(capture: Capture, colored: Capture, at: Int, size: Int
     same_after_color(capture, colored, at, size, end - 1)
     cuts.part_has_same_column(capture.text, at, capture.text.size, end - 1)
     cuts.part_has_same_column(colored.text, at + size, colored.text.size, end - 1 + size)
-    prove takes_column(colored.text, end - 1 + size) == takes_column(capture.text, end - 1)
-    prove colored.byte(end - 1 + size) == capture.byte(end - 1)
   }
 }

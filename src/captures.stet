@@ -132,6 +132,4 @@ pub proof fn character_moves_by_its_width(capture: Capture, at: Int) {
   claim capture.sequence(end) is :outside and not is_inside(capture.text, end)
 
   unfold capture.furthest(end) 4
-  unfold capture.column(end) 4
-  unfold capture.sequence(end) 4
 }

@@ -70,8 +70,6 @@ pub proof fn Stops.follows_interval(self, column: Int) {
   claim if column >= last {
     @stop_after(column) == column + (@interval - (column - last) % @interval)
   }
-
-  unfold @stop_after(column)
 }
 
 // Returns none unless each listed stop is beyond the one before it.
