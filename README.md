@@ -17,20 +17,63 @@ Build it with `stet build -o tmp/tabstops`, and then:
 
 | Option | Meaning |
 |-|-|
-| `-s`, `--stops LIST` | The stops' columns, in rising order. Columns count from 0, so a stop at 6 has 6 columns before it. |
+| `-s`, `--stops LIST` | The stops' columns, in rising order. Columns count from 0, so a stop at 6 has 6 columns before it. A second `--stops` replaces the first. |
 | `-e`, `--every N` | The distance between stops after the last listed one, or from column 0 if there's no list. It's 8 by default. |
 | `-c`, `--columns` | Print each line's final column instead of its text. |
+| `--terminal` | Count columns as a terminal does, for captures with colors or progress bars. |
 
 Input is read as UTF-8. Any other byte passes through and takes one column. LF, CR LF and CR each end
 a line. Files and lines may be of any length, but a tab's spaces have to fit in memory to be printed.
 
 It exits with 2 for a bad option or input that can't be read, and with 3 if output can't be written.
 
+It doesn't check whether its output is its input, so write to another file. `tabstops f > f` loses f,
+and `(read line; tabstops >> f) < f` reads its own output until the disk is full.
+
+## Terminal captures
+
+Without `--terminal`, ESC and backspace take no columns, and the rest of a color code counts as text.
+With it, escape sequences and moves still pass through unchanged, but count as they do on screen:
+
+    $ printf '\033[31mFAIL\033[0m\tx\n10%%\r100%%\rok\n' | tmp/tabstops --terminal --columns
+    9
+    4
+
+**Nothing in an escape sequence takes a column.** A sequence may be of any length, and is one of:
+
+- ESC `[`, any bytes from 0x20 to 0x3F, and one from 0x40 to 0x7E, as in colors.
+- ESC and one of `] P X ^ _`, and then everything up to a BEL or the next ESC, as in titles and links.
+- Otherwise ESC, any bytes from 0x20 to 0x2F, and one from 0x30 to 0x7E, as in ESC `(B`.
+
+A tab, CR, LF or ESC cuts any sequence short, as does any other byte that doesn't fit its form. That
+byte then counts as usual, and what came before it moves nothing. Input may end within a sequence.
+
+**Later tabs start from where a move leads.** Going left stops at column 0.
+
+| Move | Where it goes |
+|-|-|
+| Backspace | One column left, even after a wide character |
+| CR | To column 0 of the same line |
+| ESC `[nC` | n columns right |
+| ESC `[nD` | n columns left |
+| ESC `[nG` | To column n − 1 |
+
+n is digits alone. If it's missing or 0 it means 1, and above 9999 it means 9999. No other sequence
+moves the column.
+
+**`--columns` says how wide a screen each line needs,** which is the furthest column that it reached,
+by text, tab or move. Only LF ends a line. A last line without one is reported if it has any bytes.
+
+**Its limits:** rows, wrapping and saved positions aren't followed. And after a CR or a move left, a
+tab's spaces erase earlier text that the tab itself would have skipped over.
+
 ## What's proved
 
-src/meaning.stet says what an expansion should give, and the claims tie the code to that. They hold
-for any bytes, any stops and any starting column, unless a column overflows 64 bits or memory runs
-out. They take the claims of Stet's own libraries as given.
+src/meaning.stet says what an expansion should give, as src/captures.stet does for `--terminal`, and
+the claims tie the code to that. They hold for any bytes and any stops, unless a column overflows 64
+bits or memory runs out. They take the claims of Stet's own libraries as given.
+
+### Without `--terminal`
 
 **Copying tab-free runs whole gives the same output and the same final columns as expanding one
 character at a time,** and doesn't crash or hang where that wouldn't. This covers every stage of
@@ -55,6 +98,23 @@ src/fast.stet, including the vector code. Of both expanders:
   piece that it started, with the carry that its turn gave it, and passes on the carry that it left
   (src/relay.stet). The proof stops there, and doesn't cover a whole run on several cores.
 
+### With `--terminal`
+
+**Copying tab-free runs whole gives the same output and columns as expanding one character at a
+time,** and doesn't crash or hang where that wouldn't (src/terminal.stet). A run that succeeds prints
+exactly that for the whole input, however long it is and however it arrives, if a file doesn't change
+while it's read (src/stream.stet). Of what's printed (src/capture_rules.stet):
+
+- Each tab advances to the first stop strictly beyond the current column. No tab is left, and every
+  other byte passes through unchanged and in order.
+- Sequences end, are cut short and move the column as "Terminal captures" says
+  (src/escape_rules.stet). Damage never reaches the next line.
+- The number that's reported for a line is the furthest column that it reached.
+- Putting a color code between two characters, outside any sequence, never changes how many spaces a
+  tab becomes, or the report.
+- On input with no ESC, no backspace and no CR except just before LF, it's the expansion that
+  src/meaning.stet gives, so `--terminal` changes nothing.
+
 ## What's checked as it runs
 
 - On several cores, pieces are written one at a time and in the order of their numbers. The program
@@ -68,7 +128,9 @@ src/fast.stet, including the vector code. Of both expanders:
 - The rest of a run on several cores: that every piece is dealt out and has the right number, that a
   pipe is read in order and passes from one core to two without loss, and that every turn comes.
 - That far stops don't make a run very slow, or make `--columns` take more memory.
-- That output keeps up with a slow pipe, and what's printed when a read or a write fails.
+- That a gigabyte takes seconds with `--terminal`. Its memory was only measured by hand.
+- That output keeps up with a slow pipe, even within an escape sequence, and what's printed when a
+  read or a write fails.
 - Reading the options, opening the input, choosing how many cores to use, and the exit codes.
 
 ## Speed
@@ -91,6 +153,10 @@ four x86-64 cores with AVX-512, each run takes under 5 MB of memory, and:
 It takes about 0.3 s just to read that much from a pipe. With only AVX2, the runs take up to four
 times as long.
 
+`--terminal` always uses one core, and under 3 MB of memory. On a machine that takes about twice as
+long as the table says, 1 GB of source code with color on every line takes 1.6 s from a file and 1.9 s
+from a pipe. A table of numbers takes 5 s.
+
 bench/bench.stet times both expanders on 16 MB files in memory, on one of those cores:
 
 | File | By character | By run | By run, for final columns |
@@ -108,3 +174,6 @@ the runs. src/relay.stet deals a large input out to the cores, in pieces (src/pi
 Each of those stages has its own claims, with its lemmas in src/proofs/. src/views.stet ties a stage's
 slice to the whole input, src/batches.stet says what a list of marks stands for, and src/cuts.stet
 says where an input can be cut.
+
+`--terminal` uses none of those stages. src/terminal.stet follows the column, and src/escapes.stet
+finds the sequences.
