@@ -5,8 +5,10 @@ None.
 
 ## Rules that must always hold
 1. The output and each line's reported column are what I'd get by expanding one character at a time,
-   with `--terminal` or without.
-2. Each tab takes me to the first stop strictly beyond the current column.
+   with any options.
+2. Each tab takes me to the first stop strictly beyond the current column. The one exception is a
+   trailing tab with `--trim`, which makes no spaces and doesn't move the column. A tab is trailing
+   if only tabs come between it and an LF, a CR or the end of the input.
 3. No tab is left in the output, even one that was within an escape sequence.
 4. Everything that isn't a tab comes out unchanged and in order.
 5. A line ending puts me back at column 0.
@@ -16,6 +18,8 @@ None.
 8. With `--terminal`, putting a color code between two characters, outside any sequence, never
    changes how many spaces a tab becomes, or the number reported for a line.
 9. On input with no ESC, no backspace and no CR except just before LF, `--terminal` changes nothing.
+10. `--trim` never moves visible text to another column.
+11. `--trim` never changes how many lines `--columns` reports.
 
 ## Other rules
 - A last line without a line ending gets none added, and still has its final column reported.
@@ -27,12 +31,18 @@ None.
 - An emoji made of several characters takes the sum of their widths.
 - Form feed, vertical tab, U+0085, U+2028 and U+2029 don't end a line.
 - A stop or an interval is from 1 to 2^56, the largest size of a list. Printing a tab whose spaces
-  don't fit in memory exits with 102, and a column of 2^63 or more exits with 101.
+  don't fit in memory exits with 102, and a column of 2^63 or more exits with 101. With `--trim`,
+  a trailing tab can cause neither.
 - A file is read up to the size that it had at the start. If it shrinks meanwhile, that's an error.
   But standard input that's partly read already, or open for writing too, is read like a pipe, to
   wherever it ends, even if it's a file.
 - Output keeps up with a slow pipe or a terminal, and doesn't wait for a line or an escape sequence
-  to end. Only the first bytes of a UTF-8 character wait for the rest of it.
+  to end. Only the first bytes of a UTF-8 character wait for the rest of it. With `--trim`, a run of
+  tabs waits too, for the first byte after it.
+- With `--trim`, a line of nothing but tabs between a CR and an LF comes out as CR LF, which a later
+  run would read as one line ending. `--columns` counts the input's lines, and so reports both.
+- With `--trim` and `--terminal`, a tab before an escape sequence isn't trailing, even if nothing
+  visible follows.
 - Spaces around a column in `--stops` are ignored.
 - If the output's reader goes away, the program ends quietly with 141.
 - With `--terminal`, a backspace within a title or a link is part of it, and moves nothing.
