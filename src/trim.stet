@@ -1,0 +1,24 @@
+// Takes trailing tabs out of a text, so that the expanders never see them.
+import ./columns { Output, line_endings }
+
+// Appends the text without its trailing tabs. It also leaves out any tabs at the text's end, and
+// returns how many, since only what comes next can show whether those are trailing.
+pub fn keep(text: [u8], output: Output, edit kept: List<u8>) -> Size {
+  var at: Size = 0
+  loop {
+    end = at + text[at..].find_in_or_end(line_endings)
+    line = text[at..end].trim_end_chars("\t")
+    kept.extend(line)
+    tabs = end - at - line.size
+    if end == text.size { return tabs }
+    if tabs > 0 { mark_trailing_tabs(output, edit kept) }
+    kept.push(text[end])
+    at = end + 1
+  }
+}
+
+// For a report, a run of trailing tabs leaves a NUL, which takes no columns. Otherwise a line of
+// nothing but tabs would be lost if it came last, or between a CR and an LF.
+pub fn mark_trailing_tabs(output: Output, edit kept: List<u8>) {
+  if output is :final_columns { kept.push(0) }
+}
