@@ -41,10 +41,24 @@ pub fn joined(fragments: [Fragment]) -> List<u8> {
 }
 
 // Returns what the command should print.
-pub fn printed(text: [u8], listed: [Int], interval: Int, output: Output) -> List<u8> {
+pub fn printed(
+  text: [u8],
+  listed: [Int],
+  interval: Int,
+  output: Output,
+  trims: Bool = false,
+) -> List<u8> {
   var expanded = List<u8>(), report = "", at = 0, column = 0, furthest = 0
   while at < text.size {
-    (size, next) = first_step(text[at..], column, listed, interval)
+    is_trimmed = trims
+      and text[at] == '\t'
+      and text[at..].first_where(byte => byte != '\t') is none | some('\n' | '\r')
+    (size, next) = if is_trimmed {
+      (1, column)
+    } else {
+      first_step(text[at..], column, listed, interval)
+    }
+
     if text[at] == '\t' {
       expanded.grow_by(next - column, ' ')
     } else {

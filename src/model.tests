@@ -35,10 +35,13 @@ pub fn rising(gaps: [u8]) -> List<Int> {
 
 pub data Expansion { text: List<u8>, final_columns: List<Int> }
 
-pub fn expansion(pieces: [Piece], listed: [Int], interval: Int) -> Expansion {
+pub fn expansion(pieces: [Piece], listed: [Int], interval: Int, trims: Bool = false) -> Expansion {
   var stops = copy listed, text = List<u8>(), final_columns = List<Int>(), column = 0
   for at, piece in pieces {
-    if piece is :tab {
+    is_trailing = pieces[at..].first_where(later => later is not :tab) is none | some(:lf | :cr)
+    if piece is :tab and trims and is_trailing {
+      // It makes no spaces, and doesn't move the column.
+    } else if piece is :tab {
       while not stops.any(stop => stop > column) { stops.push((stops.last() else 0) + interval) }
       loop {
         text.push(' ')

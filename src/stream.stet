@@ -4,13 +4,15 @@ part proofs/stream
 import io
 import system
 import ./captures { Capture, capture_of }
-import ./columns { Cursor, Output }
+import ./columns { Cursor, Output, is_line_ending }
 import ./cuts
+import ./expanders { Expander }
 import ./fast
 import ./meaning { Input, input_of, is_inside }
 import ./printing
 import ./stops { Stops }
 import ./terminal
+import ./trim
 
 const max_character_bytes = 4
 
@@ -173,9 +175,51 @@ pub fn expand_capture(take input: io.Reader, stops: Stops, output: Output) {
   }
 }
 
+// Does what `expand` or `expand_capture` does, except that trailing tabs make no spaces. Tabs that
+// may yet be trailing are only counted, so a run of them takes no memory, however long it is.
+pub fn expand_trimmed(take input: io.Reader, stops: Stops, output: Output, is_terminal: Bool) {
+  proved require input.position() == 0 and input.end == system.no_limit
+
+  max_bytes = max_piece_bytes(stops, output)
+  var expander = Expander.new(is_terminal), tabs = 0, kept = List<u8>(), out = List<u8>()
+  while input.fill(1) > 0 {
+    next = input.buffered()[0]
+    var tabs_due = 0
+    if tabs > 0 and next == '\t' {
+      // The run goes on.
+      size = input.buffered().skip(0, "\t")
+      tabs += size
+      input.skip(size)
+    } else if tabs > 0 and not is_line_ending(next) {
+      // The run wasn't trailing after all, and is expanded a piece at a time.
+      size = min(tabs, min(max_bytes, best_write_bytes))
+      kept.grow_by(size, '\t')
+      tabs -= size
+      tabs_due = tabs
+    } else {
+      if tabs > 0 { trim.mark_trailing_tabs(output, edit kept) }
+      size = next_piece_size(edit input, max_bytes) else panic("a byte has arrived")
+      tabs = trim.keep(input.buffered()[..size], output, edit kept)
+      input.skip(size)
+    }
+
+    expander.write(kept, stops, output, edit out)
+    kept.clear()
+    print_if_due(edit out, tabs_due + input.buffered().size)
+  }
+
+  if tabs > 0 { trim.mark_trailing_tabs(output, edit kept) }
+  expander.write(kept, stops, output, edit out)
+  if output is :final_columns and expander.unfinished_line() is some(column) {
+    columns.report(column, edit out)
+  }
+
+  printing.write(out)
+}
+
 // Output is only held back if the next piece has arrived already.
-inline fn print_if_due(edit out: List<u8>, buffered_bytes: Size) {
-  if out.size >= best_write_bytes or buffered_bytes < max_character_bytes {
+inline fn print_if_due(edit out: List<u8>, ready_bytes: Int) {
+  if out.size >= best_write_bytes or ready_bytes < max_character_bytes {
     printing.write(out)
     out.clear()
   }

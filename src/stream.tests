@@ -132,3 +132,80 @@ test "a capture matches the model, however it arrives" (
   text = capture_model.joined(fragments)
   expect written_for_capture(output).join([]) == capture_model.printed(text, [], 4, output)
 }
+
+// Returns the writes that had any bytes.
+fn written_trimmed(
+  output: Output,
+  is_terminal: Bool,
+  interval: Int = 4,
+  listed: [Distance] = [],
+) -> List<List<u8>> {
+  stops = Stops.of(listed, interval) else panic("the test's stops don't rise")
+  expand_trimmed(io.stdin(), stops, output, is_terminal)
+  Stdout.write_unbuffered.calls.map(call => copy call.args.data).filter(bytes => bytes.size > 0)
+}
+
+test "trimmed output waits at a tab, but only for the first byte after its run"
+    with Stdin = trickle("a\t\t漢\t\rb\t") {
+  expect written_trimmed(:text, each(false, true))
+    == ["a", "       ", "漢", "\r", "b"].map(piece => copy piece.bytes)
+}
+
+test "what comes before a waiting tab is printed at once" with Stdin = FakeStdin.new("") {
+  Stdin.input = concat(["a\tb", "\t".repeat(each(1..10))])
+  Stdin.after(1s, "\n")
+  expect written_trimmed(:text, each(false, true), each(4, 1 << 40), [4])
+    == ["a   b", "\n"].map(piece => copy piece.bytes)
+}
+
+test "wide tabs that have waited are written a few at a time"
+    with Stdin = trickle("\t".repeat(70) + "|") {
+  expect written_trimmed(:text, each(false, true), 1 << 16).map(piece => piece.size)
+    == [64 << 16, 6 << 16, 1]
+}
+
+test "a far stop doesn't multiply the writes for tabs that have waited"
+    with Stdin = trickle("\t".repeat(70) + "|") {
+  near = List.filled_by(70, at => at + 1)
+  writes = written_trimmed(:text, each(false, true), 1 << 40, near.map(stop => stop))
+  expect writes.map(piece => piece.size) == [68, 2, 1]
+}
+
+// Takes a tab for each true and an item for each false, since runs of tabs would otherwise be rare.
+fn with_more_tabs<T: Copy>(items: [T], tab: T, are_tabs: [Bool]) -> List<T> {
+  var result = List<T>(), at = 0
+  for is_tab in are_tabs {
+    if is_tab {
+      result.push(copy tab)
+    } else if at < items.size {
+      result.push(copy items[at])
+      at += 1
+    }
+  }
+
+  result + items[at..]
+}
+
+test "trimmed text matches the model, however it arrives" (
+  others: List<Piece>,
+  are_tabs: List<Bool>,
+  read_sizes: List<u8>,
+  output: Output,
+) with Stdin = in_reads(model.joined(with_more_tabs(others, Piece.tab, are_tabs)), read_sizes) {
+  pieces = with_more_tabs(others, Piece.tab, are_tabs)
+  expect written_trimmed(output, false).join([])
+    == model.expansion(pieces, [], 4, trims: true).printed(output)
+}
+
+test "a trimmed capture matches the model, however it arrives" (
+  others: List<Fragment>,
+  are_tabs: List<Bool>,
+  read_sizes: List<u8>,
+  output: Output,
+)
+    with Stdin =
+      in_reads(capture_model.joined(with_more_tabs(others, Fragment.tab, are_tabs)), read_sizes) {
+  text = capture_model.joined(with_more_tabs(others, Fragment.tab, are_tabs))
+  expect written_trimmed(output, true).join([])
+    == capture_model.printed(text, [], 4, output, trims: true)
+}
