@@ -18,6 +18,9 @@ data Options {
   // saved positions aren't followed, and spaces erase earlier text that a tab
   // would have skipped over
   terminal: Bool,
+  // leave out trailing tabs, which have only tabs between them and an LF, a CR
+  // or the end of the input. They make no spaces, and add nothing to --columns
+  trim: Bool,
 }
 
 Options is cli.Cli {
@@ -63,6 +66,11 @@ fn run(options: Options, stops: Stops) {
   path = options.file?.path()
   var input = io.reader_or_stdin(path)
   output: Output = if options.columns { :final_columns } else { :text }
+  if options.trim {
+    stream.expand_trimmed(input, stops, output, options.terminal)
+    return
+  }
+
   if options.terminal {
     stream.expand_capture(input, stops, output)
     return

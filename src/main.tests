@@ -165,3 +165,74 @@ test "the help describes --terminal, which has no short form" with scenarios {
     expect run_command("-t in").exit_code == 2
   })
 }
+
+test "with --trim, trailing tabs make no spaces, and other tabs do" with scenarios {
+  expect_lines("--trim --stops 6,12 --every 10", [
+    ("LOOP\tMOVE\tA,B\t\n", "LOOP  MOVE  A,B\n"),
+    ("\tRTS\t\t\n", "      RTS\n"),
+    ("\t\n", "\n"),
+    ("漢字\tJMP\t\t; again\t\n", "漢字  JMP             ; again\n"),
+  ])
+}
+
+test "with --trim, a CR or the end of the input makes a tab trailing too" with scenarios {
+  expect_lines("--trim", [("a\t\r\n", "a\r\n"), ("b\t\t\r", "b\r"), ("c\td\t", "c       d")])
+}
+
+test "with --trim, spaces stay, and a tab before one isn't trailing" with scenarios {
+  expect_lines("--trim -e 4", [
+    ("a\t \n", "a    \n"),
+    ("b \t\n", "b \n"),
+    ("c\t \t\n", "c    \n"),
+    ("d\t\u{c}\n", "d   \u{c}\n"),
+  ])
+}
+
+test "with --trim, --columns reports a line of nothing but tabs as 0" with scenarios {
+  expect_lines("--columns --trim", [
+    ("漢字\tx\t\n", "9\n"),
+    ("\t\t\n", "0\n"),
+    ("ab\r", "2\n"),
+    ("\t\n", "0\n"),
+    ("\t", "0\n"),
+  ])
+}
+
+test "--trim works with --terminal" with scenarios {
+  expect_lines("--trim --terminal", [
+    ("{esc}[31mFAIL{esc}[0m\tx\t\r\n", "{esc}[31mFAIL{esc}[0m    x\r\n"),
+    ("10%\t\r100%\tok\t\n", "10%\r100%    ok\n"),
+    ("a\t{esc}[0m\n", "a       {esc}[0m\n"),
+  ])
+}
+
+test "with --trim, trailing tabs add nothing to a capture's furthest column" with scenarios {
+  expect_lines("--trim --terminal --columns", [
+    ("{esc}[31mFAIL{esc}[0m\tx\t\r\n", "9\n"),
+    ("10%\t\r100%\tok\t\n", "10\n"),
+    ("abcdefghijk\rab\t\t\n", "11\n"),
+    ("\t", "0\n"),
+  ])
+}
+
+test "with --trim, trailing tabs can't be too wide" with scenarios {
+  line = "a" + "\t".repeat(200) + "\n"
+  (flags, printed) =
+    each(("", "a\n"), (" -c", "1\n"), (" --terminal", "a\n"), (" --terminal -c", "1\n"))
+  expect_lines("--trim --every {1 << 56}{flags}", [(line, printed)])
+}
+
+test "with --trim, empty input still has no lines" with scenarios {
+  expect_lines("--trim --columns" + each("", " --terminal"), [])
+}
+
+test "without --trim, trailing tabs make spaces" with scenarios {
+  expect_lines("-e 4", [("a\t\n", "a   \n"), ("\t\r\n", "    \r\n"), ("b\t", "b   ")])
+}
+
+test "the help describes --trim, which has no short form" with scenarios {
+  with_tool(() => {
+    help = run_command("--help").stdout
+    expect help.contains("\n  --trim ") and help.contains("trailing tabs")
+  })
+}
