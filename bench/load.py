@@ -1,5 +1,5 @@
 #!/usr/bin/env python3
-# Times builds of the command on six kinds of 1 GB file: from the file, from a pipe, and for its
+# Times builds of the command on seven kinds of 1 GB file: from the file, from a pipe, and for its
 # final columns. It writes the files into FOLDER if they aren't there, and discards the output.
 #
 #     bench/load.py FOLDER PROGRAM...
@@ -60,6 +60,11 @@ def colored():
     return f"\x1b[3{rng.randint(1, 2)}m+{source()[:-1]}\x1b[m\n"
 
 
+def listing():
+    line = assembler()
+    return line if rng.random() < 0.5 else line[: line.index("\t;")] + "\t\r\n"
+
+
 OPTIONS = {
     source: [],
     assembler: ["--stops", "10,16,35"],
@@ -67,6 +72,7 @@ OPTIONS = {
     japanese: ["--stops", "20,40"],
     capture: [],
     colored: ["--terminal"],
+    listing: ["--trim", "--stops", "10,16,35"],
 }
 
 
