@@ -1,5 +1,9 @@
 // Takes trailing tabs out of a text, so that the expanders never see them.
-import ./columns { Output, line_endings }
+part proofs/trim
+
+import ./columns { Output, byte_at, line_endings, size_at, width_at }
+import ./listings { Listing, is_trailing }
+import ./meaning { is_inside, takes_column }
 
 // Appends the text without its trailing tabs. It also leaves out any tabs at the text's end, and
 // returns how many, since only what comes next can show whether those are trailing.

@@ -1,0 +1,99 @@
+// What `--trim` should give, for claims to use. None of this is built.
+//
+// It starts from what src/meaning.stet or src/captures.stet says of the same text, tabs and all.
+import ./captures { Capture, capture_of }
+import ./columns { Output, byte_at }
+import ./meaning { Input, input_of, report_line }
+import ./stops { Stops }
+import ./terminal
+
+// Whether this is a tab, and only tabs come between it and an LF, a CR or the end of the text.
+pub spec fn is_trailing(text: [u8], at: Int) -> Bool {
+  decreases text.size - at
+
+  if byte_at(text, at) != '\t' { return false }
+  at + 1 == text.size or byte_at(text, at + 1) is '\n' | '\r' or is_trailing(text, at + 1)
+}
+
+// A run of tabs is trailing or not as a whole, and what follows it decides which.
+pub proof fn run_is_trailing(text: [u8], from: Int, to: Int) {
+  require 0 <= from <= to <= text.size, byte_at(text, to) != '\t'
+  require every at in from..to { text[at] == '\t' }
+
+  claim every at in from..to {
+    is_trailing(text, at) == (to == text.size or byte_at(text, to) is '\n' | '\r')
+  }
+
+  decreases to - from
+
+  if from < to { run_is_trailing(text, from + 1, to) }
+}
+
+// A whole input, and the options that it's expanded with.
+pub spec data Listing { text: List<u8>, stops: Stops, output: Output, is_terminal: Bool }
+
+pub spec fn Listing.input(self) -> Input { input_of(@text, @stops, @output, columns.Cursor {}) }
+
+pub spec fn Listing.capture(self) -> Capture {
+  capture_of(@text, @stops, @output, terminal.Cursor {})
+}
+
+// The column after the first `size` bytes, without `--trim`.
+pub spec fn Listing.untrimmed_column(self, size: Int) -> Int {
+  if @is_terminal { @capture().column(size) } else { @input().column(size) }
+}
+
+// What's printed for the first `size` bytes without `--trim`.
+pub spec fn Listing.untrimmed(self, size: Int) -> List<u8> {
+  if @is_terminal { @capture().printed(size) } else { @input().printed(size) }
+}
+
+pub spec fn Listing.all_untrimmed(self) -> List<u8> {
+  if @is_terminal { @capture().all_printed() } else { @input().all_printed() }
+}
+
+// The number for the current line after the first `size` bytes. A trailing tab adds nothing to it.
+pub spec fn Listing.number(self, size: Int) -> Int {
+  claim result >= 0
+  decreases size
+
+  if size <= 0 or byte_at(@text, size - 1) == '\n' { return 0 }
+  if is_trailing(@text, size - 1) { return @number(size - 1) }
+  max(@untrimmed_column(size), if @is_terminal { @number(size - 1) } else { 0 })
+}
+
+pub spec fn Listing.ends_line(self, at: Int) -> Bool {
+  if @is_terminal { byte_at(@text, at) == '\n' } else { @input().ends_line(at) }
+}
+
+// What's printed for one byte. In text that's nothing for a trailing tab, and as usual for others.
+pub spec fn Listing.printed_for(self, at: Int) -> List<u8> {
+  if @output is :final_columns {
+    if @ends_line(at) { report_line(@number(at)) } else { [] }
+  } else if is_trailing(@text, at) {
+    []
+  } else if @is_terminal {
+    @capture().printed_for(at)
+  } else {
+    @input().printed_for(at)
+  }
+}
+
+// What's printed for the first `size` bytes.
+pub spec fn Listing.printed(self, size: Int) -> List<u8> {
+  decreases size
+
+  if size <= 0 { [] } else { @printed(size - 1) + @printed_for(size - 1) }
+}
+
+// Whether the last line has any bytes, even if they're all tabs, and no ending.
+pub spec fn Listing.is_unfinished(self) -> Bool {
+  last = @text.last() else return false
+  last != '\n' and (@is_terminal or last != '\r')
+}
+
+// All that's printed for an input that ends here.
+pub spec fn Listing.all_printed(self) -> List<u8> {
+  has_last_number = @output is :final_columns and @is_unfinished()
+  @printed(@text.size) + if has_last_number { report_line(@number(@text.size)) } else { [] }
+}
