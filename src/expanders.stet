@@ -1,6 +1,8 @@
 // Whichever expander the options choose, for code that works with both.
+import ./captures { capture_of }
 import ./columns { Output }
 import ./fast
+import ./meaning { input_of }
 import ./stops { Stops }
 import ./terminal
 
@@ -10,8 +12,36 @@ pub fn Expander.new(is_terminal: Bool) -> Expander {
   if is_terminal { :capture(terminal.Cursor {}) } else { :ordinary(columns.Cursor {}) }
 }
 
+// Whether the text takes this expander to `after`, and has this printed for it.
+pub spec fn Expander.moves(
+  self,
+  text: [u8],
+  stops: Stops,
+  output: Output,
+  after: Expander,
+  printed: [u8],
+) -> Bool {
+  match self {
+    :ordinary(start) => {
+      input = input_of(text, stops, output, start)
+      printed == input.printed(text.size)
+        and after is :ordinary(end)
+        and input.is_cursor(text.size, end)
+    }
+    :capture(start) => {
+      capture = capture_of(text, stops, output, start)
+      printed == capture.printed(text.size)
+        and after is :capture(end)
+        and capture.is_cursor(text.size, end)
+    }
+  }
+}
+
 // Appends what the command prints for this text.
 pub fn Expander.write(edit self, text: [u8], stops: Stops, output: Output, edit out: List<u8>) {
+  claim (old out).is_prefix_of(out)
+  claim (old self).moves(text, stops, output, self, out[(old out).size..])
+
   match edit self {
     :ordinary(cursor) => fast.write(text, stops, output, edit cursor, edit out)
     :capture(cursor) => terminal.write(text, stops, output, edit cursor, edit out)

@@ -8,6 +8,7 @@ import ./columns { Cursor, Output, is_line_ending }
 import ./cuts
 import ./expanders { Expander }
 import ./fast
+import ./listings { Listing }
 import ./meaning { Input, input_of, is_inside }
 import ./printing
 import ./stops { Stops }
@@ -179,42 +180,159 @@ pub fn expand_capture(take input: io.Reader, stops: Stops, output: Output) {
 // may yet be trailing are only counted, so a run of them takes no memory, however long it is.
 pub fn expand_trimmed(take input: io.Reader, stops: Stops, output: Output, is_terminal: Bool) {
   proved require input.position() == 0 and input.end == system.no_limit
-
-  max_bytes = max_piece_bytes(stops, output)
-  var expander = Expander.new(is_terminal), tabs = 0, kept = List<u8>(), out = List<u8>()
-  while input.fill(1) > 0 {
-    next = input.buffered()[0]
-    var tabs_due = 0
-    if tabs > 0 and next == '\t' {
-      // The run goes on.
-      size = input.buffered().skip(0, "\t")
-      tabs += size
-      input.skip(size)
-    } else if tabs > 0 and not is_line_ending(next) {
-      // The run wasn't trailing after all, and is expanded a piece at a time.
-      size = min(tabs, min(max_bytes, best_write_bytes))
-      kept.grow_by(size, '\t')
-      tabs -= size
-      tabs_due = tabs
-    } else {
-      if tabs > 0 { trim.mark_trailing_tabs(output, edit kept) }
-      size = next_piece_size(edit input, max_bytes) else panic("a byte has arrived")
-      tabs = trim.keep(input.buffered()[..size], output, edit kept)
-      input.skip(size)
+  claim never uses files except [files.read]
+  claim every contents: List<u8> {
+    if succeeds and io.holds(input.name, contents) {
+      io.printed() == Listing { text: contents, stops, output, is_terminal }.all_printed()
     }
-
-    expander.write(kept, stops, output, edit out)
-    kept.clear()
-    print_if_due(edit out, tabs_due + input.buffered().size)
   }
 
+  max_bytes = max_piece_bytes(stops, output)
+  var expander = Expander.new(is_terminal), tabs: Int = 0, kept = List<u8>(), out = List<u8>()
+  while input.fill(1) > 0 {
+    invariant input.name == old input.name and input.end == system.no_limit
+    invariant tabs >= 0 and kept.is_empty()
+    invariant every contents: List<u8> {
+      if io.holds(old input.name, contents) {
+        are_waiting(contents, input.position(), tabs)
+          and io.printed() is some(printed)
+          and has_expanded(
+            Listing { text: contents, stops, output, is_terminal },
+            input.position() - tabs,
+            expander,
+            printed + out,
+          )
+      }
+    }
+
+    spec (from, before, held) = (input.position() - tabs, expander, out)
+    ready_bytes = keep_next_piece(edit input, edit tabs, max_bytes, output, edit kept)
+    expander.write(kept, stops, output, edit out)
+    prove every contents: List<u8> {
+      if io.holds(old input.name, contents) {
+        io.printed() is some(printed)
+          and has_expanded(
+            Listing { text: contents, stops, output, is_terminal },
+            input.position() - tabs,
+            expander,
+            printed + out,
+          )
+      }
+    } by {
+      kept_part_continues(
+        Listing { text: contents, stops, output, is_terminal },
+        from,
+        input.position() - tabs,
+        kept,
+        before,
+        expander,
+        (io.printed() else []) + held,
+        out[held.size..],
+      )
+    }
+
+    kept.clear()
+    print_if_due(edit out, ready_bytes)
+  }
+
+  spec (from, before, held) = (input.position() - tabs, expander, out)
   if tabs > 0 { trim.mark_trailing_tabs(output, edit kept) }
   expander.write(kept, stops, output, edit out)
+  prove every contents: List<u8> {
+    if io.holds(old input.name, contents) {
+      io.printed() is some(printed)
+        and is_complete(
+          Listing { text: contents, stops, output, is_terminal },
+          expander,
+          printed + out,
+        )
+    }
+  } by {
+    last_run_completes(
+      Listing { text: contents, stops, output, is_terminal },
+      from,
+      kept,
+      before,
+      expander,
+      (io.printed() else []) + held,
+      out[held.size..],
+    )
+  }
+
   if output is :final_columns and expander.unfinished_line() is some(column) {
     columns.report(column, edit out)
   }
 
   printing.write(out)
+}
+
+// Appends the next piece to expand, which may be empty. `tabs` counts those that have been read but
+// not yet kept or left out. Returns how many more bytes are ready without waiting for input.
+fn keep_next_piece(
+  edit input: io.Reader,
+  edit tabs: Int,
+  max_bytes: Size,
+  output: Output,
+  edit kept: List<u8>,
+) -> Int {
+  spec from = (old input).position()
+  require max_bytes >= max_character_bytes and input.buffered().size > 0
+  proved require input.end == system.no_limit and tabs >= 0 and kept.is_empty()
+  claim input.name == old input.name and input.end == old input.end and tabs >= 0
+  claim every contents: List<u8> {
+    if succeeds
+        and io.holds(input.name, contents)
+        and are_waiting(contents, from, old tabs)
+        and (old input).buffered().is_prefix_of(contents[from..]) {
+      are_waiting(contents, input.position(), tabs)
+        and is_kept_part(contents, output, from - old tabs, input.position() - tabs, kept)
+    }
+  }
+
+  next = input.buffered()[0]
+  if tabs > 0 and next == '\t' {
+    // The run goes on.
+    size = input.buffered().skip(0, "\t")
+    tabs += size
+    input.skip(size)
+    return input.buffered().size
+  }
+
+  if tabs > 0 and not is_line_ending(next) {
+    // The run wasn't trailing after all, and is expanded a piece at a time.
+    size = min(tabs, min(max_bytes, best_write_bytes))
+    kept.grow_by(size, '\t')
+    prove every contents: List<u8> {
+      if are_waiting(contents, from, tabs) and from < contents.size and contents[from] == next {
+        is_kept_part(contents, output, from - tabs, from - tabs + size, kept)
+      }
+    } by {
+      listings.run_is_trailing(contents, from - tabs, from)
+      trim.keeps_text(contents, output, from - tabs, from - tabs + size)
+    }
+
+    tabs -= size
+    return tabs + input.buffered().size
+  }
+
+  if tabs > 0 { trim.mark_trailing_tabs(output, edit kept) }
+  size = next_piece_size(edit input, max_bytes) else panic("a byte has arrived")
+  spec piece = input.buffered()[..size]
+  tabs = trim.keep(input.buffered()[..size], output, edit kept)
+  prove every contents: List<u8> {
+    if io.holds(input.name, contents)
+        and are_waiting(contents, from, old tabs)
+        and from < contents.size
+        and contents[from] == next {
+      is_kept_part(contents, output, from - old tabs, from + size - tabs, kept)
+    }
+  } by {
+    if old tabs > 0 { trim.drops_run(contents, output, from - old tabs, from) }
+    trim.piece_keeps_alike(contents, output, from, from + size, size - tabs)
+  }
+
+  input.skip(size)
+  input.buffered().size
 }
 
 // Output is only held back if the next piece has arrived already.

@@ -8,13 +8,21 @@ import ./meaning { is_inside, takes_column }
 // Appends the text without its trailing tabs. It also leaves out any tabs at the text's end, and
 // returns how many, since only what comes next can show whether those are trailing.
 pub fn keep(text: [u8], output: Output, edit kept: List<u8>) -> Size {
+  claim result <= text.size and ends_with_run(text, text.size - result)
+  claim kept == old kept + kept_of(text, output, text.size - result)
+
   var at: Size = 0
   loop {
+    invariant at <= text.size and byte_at(text, at - 1) != '\t'
+    invariant kept == old kept + kept_of(text, output, at)
+
     end = at + text[at..].find_in_or_end(line_endings)
     line = text[at..end].trim_end_chars("\t")
     kept.extend(line)
     tabs = end - at - line.size
+    proof keeps_text(text, output, at, end - tabs)
     if end == text.size { return tabs }
+    proof drops_run(text, output, end - tabs, end)
     if tabs > 0 { mark_trailing_tabs(output, edit kept) }
     kept.push(text[end])
     at = end + 1

@@ -149,3 +149,49 @@ pub proof fn kept_text_expands_right(listing: Listing) {
     ordinary_text_is_alike(listing, listing.text.size)
   }
 }
+
+pub spec fn are_tabs(text: [u8], from: Int, to: Int) -> Bool {
+  0 <= from <= to <= text.size and every at in from..to { text[at] == '\t' }
+}
+
+// Whether any tabs at the text's end start here.
+pub spec fn ends_with_run(text: [u8], start: Int) -> Bool {
+  are_tabs(text, start, text.size) and byte_at(text, start - 1) != '\t'
+}
+
+// Part of a line is kept whole, unless it ends with a trailing tab.
+pub proof fn keeps_text(text: [u8], output: Output, from: Int, to: Int) {
+  require 0 <= from <= to <= text.size, from == to or not is_trailing(text, to - 1)
+  require every at in from..to { text[at] is not '\n' | '\r' }
+
+  claim kept_of(text, output, to) == kept_of(text, output, from) + text[from..to]
+
+  decreases to
+
+  if from < to { keeps_text(text, output, from, to - 1) }
+}
+
+pub proof fn drops_run(text: [u8], output: Output, from: Int, to: Int) {
+  require are_tabs(text, from, to), to == text.size or text[to] is '\n' | '\r'
+  claim kept_of(text, output, to)
+    == kept_of(text, output, from) + if from < to and output is :final_columns { [0] } else { [] }
+
+  listings.run_is_trailing(text, from, to)
+  prove every at in from..to { kept_of(text, output, at) == kept_of(text, output, from) }
+}
+
+// A piece shows which of its own tabs are trailing, apart from any at its end.
+pub proof fn piece_keeps_alike(text: [u8], output: Output, from: Int, to: Int, size: Int) {
+  spec piece = text[from..to]
+
+  require 0 <= from <= from + size <= to <= text.size
+  require size == 0 or is_trailing(piece, size - 1) == is_trailing(text, from + size - 1)
+  require from + size < to or byte_at(piece, size - 1) != '\t'
+
+  claim kept_of(text, output, from + size)
+    == kept_of(text, output, from) + kept_of(piece, output, size)
+
+  decreases size
+
+  if size > 0 { piece_keeps_alike(text, output, from, to, size - 1) }
+}
