@@ -1,14 +1,18 @@
 # Notes
 
 ## Open questions
-None.
+- With `--trim --terminal`, is a tab trailing if color codes come between it and the line's end? The
+  ticket's definition says no, but that breaks rule 8: `a`, tab, LF is reported as 1, and would be 8
+  with ESC `[0m` after the tab. Rule 8 is kept, so such a tab is trailing. The price is that those
+  color codes wait with the tab, in memory. If rule 8 needn't hold with `--trim`, that can go.
 
 ## Rules that must always hold
 1. The output and each line's reported column are what I'd get by expanding one character at a time,
    with any options.
 2. Each tab takes me to the first stop strictly beyond the current column. The one exception is a
    trailing tab with `--trim`, which makes no spaces and doesn't move the column. A tab is trailing
-   if only tabs come between it and an LF, a CR or the end of the input.
+   if only tabs come between it and an LF, a CR or the end of the input. With `--terminal`, color
+   codes among them make no difference (rule 8), unless one is the very last thing in the input.
 3. No tab is left in the output, even one that was within an escape sequence.
 4. Everything that isn't a tab comes out unchanged and in order.
 5. A line ending puts me back at column 0.
@@ -38,11 +42,11 @@ None.
   wherever it ends, even if it's a file.
 - Output keeps up with a slow pipe or a terminal, and doesn't wait for a line or an escape sequence
   to end. Only the first bytes of a UTF-8 character wait for the rest of it. With `--trim`, a run of
-  tabs waits too, for the first byte after it.
+  tabs waits too, for the first byte that shows whether it's trailing.
 - With `--trim`, a line of nothing but tabs between a CR and an LF comes out as CR LF, which a later
   run would read as one line ending. `--columns` counts the input's lines, and so reports both.
-- With `--trim` and `--terminal`, a tab before an escape sequence isn't trailing, even if nothing
-  visible follows.
+- With `--trim` and `--terminal`, a tab before any other escape sequence than a color code, such as
+  ESC `[K`, isn't trailing. A color code is ESC `[`, any bytes from 0x20 to 0x3F, and `m`.
 - Spaces around a column in `--stops` are ignored.
 - If the output's reader goes away, the program ends quietly with 141.
 - With `--terminal`, a backspace within a title or a link is part of it, and moves nothing.

@@ -50,9 +50,7 @@ pub fn printed(
 ) -> List<u8> {
   var expanded = List<u8>(), report = "", at = 0, column = 0, furthest = 0
   while at < text.size {
-    is_trimmed = trims
-      and text[at] == '\t'
-      and text[at..].first_where(byte => byte != '\t') is none | some('\n' | '\r')
+    is_trimmed = trims and text[at] == '\t' and is_trailing(text[at + 1..])
     (size, next) = if is_trimmed {
       (1, column)
     } else {
@@ -73,6 +71,23 @@ pub fn printed(
   }
 
   if output is :text { expanded } else { report.into_bytes() }
+}
+
+// Whether a tab with this after it is trailing. A color code before a character changes nothing.
+fn is_trailing(rest: [u8]) -> Bool {
+  var at = 0
+  while rest.get(at) is some('\t' | 0x1b) {
+    if rest[at] == '\t' {
+      at += 1
+      continue
+    }
+
+    end = at + sequence_size(rest[at..])
+    if rest.get(at + 1) != '[' or rest[end - 1] != 'm' or end == rest.size { return false }
+    at = end
+  }
+
+  rest.get(at) is none | some('\n' | '\r')
 }
 
 // Returns the size of the first character or sequence, and the column that it leads to.

@@ -72,8 +72,6 @@ pub proof fn same_bytes_same_character(a: [u8], i: Int, b: [u8], j: Int) {
   unfold width_at(b, j)
 }
 
-pub const line_endings = ascii_set("\n\r")
-
 pub fn is_line_ending(byte: u8) -> Bool { byte == '\n' or byte == '\r' }
 
 // CR LF is one line ending, so its LF doesn't end a second line.

@@ -7,26 +7,41 @@ import ./meaning { Input, input_of, report_line }
 import ./stops { Stops }
 import ./terminal
 
-// Whether this is a tab, and only tabs come between it and an LF, a CR or the end of the text.
-pub spec fn is_trailing(text: [u8], at: Int) -> Bool {
+// Whether only tabs come between here and an LF, a CR or the end of the text. In a capture, there
+// may also be color codes before any of those tabs, or before the LF or CR.
+pub spec fn is_line_over(text: [u8], is_terminal: Bool, at: Int, is_in_color: Bool) -> Bool {
   decreases text.size - at
 
-  if byte_at(text, at) != '\t' { return false }
-  at + 1 == text.size or byte_at(text, at + 1) is '\n' | '\r' or is_trailing(text, at + 1)
+  if at >= text.size { return not is_in_color and byte_at(text, at - 1) == '\t' }
+  match byte_at(text, at) {
+    0x20..=0x3f if is_in_color => is_line_over(text, is_terminal, at + 1, true)
+    'm' if is_in_color => is_line_over(text, is_terminal, at + 1, false)
+    _ if is_in_color => false
+    '\n' | '\r' => true
+    '\t' => is_line_over(text, is_terminal, at + 1, false)
+    0x1b if is_terminal and byte_at(text, at + 1) == '[' =>
+      is_line_over(text, is_terminal, at + 2, true)
+    else => false
+  }
 }
 
-// A run of tabs is trailing or not as a whole, and what follows it decides which.
-pub proof fn run_is_trailing(text: [u8], from: Int, to: Int) {
-  require 0 <= from <= to <= text.size, byte_at(text, to) != '\t'
-  require every at in from..to { text[at] == '\t' }
+pub spec fn is_trailing(text: [u8], is_terminal: Bool, at: Int) -> Bool {
+  byte_at(text, at) == '\t' and is_line_over(text, is_terminal, at + 1, false)
+}
+
+// Unless an ESC follows it in a capture, a run of tabs is trailing just if an LF, a CR or the end
+// of the text does.
+pub proof fn run_is_trailing(text: [u8], is_terminal: Bool, from: Int, to: Int) {
+  require 0 <= from <= to <= text.size, every at in from..to { text[at] == '\t' }
+  require byte_at(text, to) != '\t', not is_terminal or byte_at(text, to) != 0x1b
 
   claim every at in from..to {
-    is_trailing(text, at) == (to == text.size or byte_at(text, to) is '\n' | '\r')
+    is_trailing(text, is_terminal, at) == (to == text.size or byte_at(text, to) is '\n' | '\r')
   }
 
   decreases to - from
 
-  if from < to { run_is_trailing(text, from + 1, to) }
+  if from < to { run_is_trailing(text, is_terminal, from + 1, to) }
 }
 
 // A whole input, and the options that it's expanded with.
@@ -52,13 +67,21 @@ pub spec fn Listing.all_untrimmed(self) -> List<u8> {
   if @is_terminal { @capture().all_printed() } else { @input().all_printed() }
 }
 
-// The number for the current line after the first `size` bytes. A trailing tab adds nothing to it.
+// Whether the first `size` bytes have a trailing tab since their last LF or CR.
+pub spec fn Listing.is_in_tail(self, size: Int) -> Bool {
+  decreases size
+
+  if size <= 0 or byte_at(@text, size - 1) is '\n' | '\r' { return false }
+  is_trailing(@text, @is_terminal, size - 1) or @is_in_tail(size - 1)
+}
+
+// The number for the current line after the first `size` bytes. Its tail adds nothing to it.
 pub spec fn Listing.number(self, size: Int) -> Int {
   claim result >= 0
   decreases size
 
   if size <= 0 or byte_at(@text, size - 1) == '\n' { return 0 }
-  if is_trailing(@text, size - 1) { return @number(size - 1) }
+  if @is_in_tail(size) { return @number(size - 1) }
   max(@untrimmed_column(size), if @is_terminal { @number(size - 1) } else { 0 })
 }
 
@@ -70,7 +93,7 @@ pub spec fn Listing.ends_line(self, at: Int) -> Bool {
 pub spec fn Listing.printed_for(self, at: Int) -> List<u8> {
   if @output is :final_columns {
     if @ends_line(at) { report_line(@number(at)) } else { [] }
-  } else if is_trailing(@text, at) {
+  } else if is_trailing(@text, @is_terminal, at) {
     []
   } else if @is_terminal {
     @capture().printed_for(at)

@@ -202,8 +202,32 @@ test "--trim works with --terminal" with scenarios {
   expect_lines("--trim --terminal", [
     ("{esc}[31mFAIL{esc}[0m\tx\t\r\n", "{esc}[31mFAIL{esc}[0m    x\r\n"),
     ("10%\t\r100%\tok\t\n", "10%\r100%    ok\n"),
-    ("a\t{esc}[0m\n", "a       {esc}[0m\n"),
   ])
+}
+
+test "with --trim and --terminal, a color code doesn't keep a tab from being trailing"
+    with scenarios {
+  lines = [
+    ("a\t{esc}[0m\n", "a{esc}[0m\n", "1\n"),
+    ("a\t{esc}[1;31m\t{esc}[m{esc}[m\r\n", "a{esc}[1;31m{esc}[m{esc}[m\r\n", "1\n"),
+    ("a\t{esc}[1m\tb\n", "a       {esc}[1m        b\n", "17\n"),
+    ("a\t{esc}[m\t", "a{esc}[m", "1\n"),
+  ]
+  if each(false, true) {
+    expect_lines("--trim --terminal", lines.map(line => (line.0, line.1)))
+  } else {
+    expect_lines("--trim --terminal --columns", lines.map(line => (line.0, line.2)))
+  }
+}
+
+test "with --trim, any other sequence does, as does a color code that ends the input"
+    with scenarios {
+  rest = each("[K\n", "[2D\n", "(B\n", "]0;m\u{7}\n", "[3\n", "\n", "[3{esc}[m\n", "[3", "", "[m")
+  expect_lines("--trim --terminal -e 4", [("a\t{esc}{rest}", "a   {esc}{rest}")])
+}
+
+test "with --trim alone, a color code is text" with scenarios {
+  expect_lines("--trim -e 4", [("a\t{esc}[m\t\n", "a   {esc}[m\n")])
 }
 
 test "with --trim, trailing tabs add nothing to a capture's furthest column" with scenarios {

@@ -3,11 +3,13 @@
 // column.
 part proofs/pieces
 
-import ./columns { Cursor, Output, line_endings }
+import ./columns { Cursor, Output }
 import ./cuts
 import ./fast
 import ./meaning { Input, input_of, is_inside }
 import ./stops { Stops }
+
+const line_endings = ascii_set("\n\r")
 
 // The output starts with this much room for the first line, so that a piece takes only one write.
 const first_line_room = 1024

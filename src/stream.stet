@@ -4,7 +4,7 @@ part proofs/stream
 import io
 import system
 import ./captures { Capture, capture_of }
-import ./columns { Cursor, Output, is_line_ending }
+import ./columns { Cursor, Output }
 import ./cuts
 import ./expanders { Expander }
 import ./fast
@@ -13,7 +13,7 @@ import ./meaning { Input, input_of, is_inside }
 import ./printing
 import ./stops { Stops }
 import ./terminal
-import ./trim
+import ./trim { Held }
 
 const max_character_bytes = 4
 
@@ -100,7 +100,7 @@ pub fn expand_start(
     }
 
     input.skip(size)
-    print_if_due(edit out, input.buffered().size)
+    print_if_due(edit out, has_next_piece(input))
     if enough_bytes is some(enough) and input.position() >= enough and input.buffered().is_empty() {
       return cursor
     }
@@ -167,7 +167,7 @@ pub fn expand_capture(take input: io.Reader, stops: Stops, output: Output) {
     }
 
     input.skip(size)
-    print_if_due(edit out, input.buffered().size)
+    print_if_due(edit out, has_next_piece(input))
   }
 
   if output is :final_columns and cursor.unfinished_line() is some(column) {
@@ -176,8 +176,7 @@ pub fn expand_capture(take input: io.Reader, stops: Stops, output: Output) {
   }
 }
 
-// Does what `expand` or `expand_capture` does, except that trailing tabs make no spaces. Tabs that
-// may yet be trailing are only counted, so a run of them takes no memory, however long it is.
+// Does what `expand` or `expand_capture` does, except that trailing tabs make no spaces.
 pub fn expand_trimmed(take input: io.Reader, stops: Stops, output: Output, is_terminal: Bool) {
   proved require input.position() == 0 and input.end == system.no_limit
   claim never uses files except [files.read]
@@ -187,157 +186,52 @@ pub fn expand_trimmed(take input: io.Reader, stops: Stops, output: Output, is_te
     }
   }
 
-  max_bytes = max_piece_bytes(stops, output)
-  var expander = Expander.new(is_terminal), tabs: Int = 0, kept = List<u8>(), out = List<u8>()
-  while input.fill(1) > 0 {
-    invariant input.name == old input.name and input.end == system.no_limit
-    invariant tabs >= 0 and kept.is_empty()
-    invariant every contents: List<u8> {
-      if io.holds(old input.name, contents) {
-        are_waiting(contents, input.position(), tabs)
-          and io.printed() is some(printed)
-          and has_expanded(
-            Listing { text: contents, stops, output, is_terminal },
-            input.position() - tabs,
-            expander,
-            printed + out,
-          )
-      }
-    }
-
-    spec (from, before, held) = (input.position() - tabs, expander, out)
-    ready_bytes = keep_next_piece(edit input, edit tabs, max_bytes, output, edit kept)
+  max_bytes = min(max_piece_bytes(stops, output), best_write_bytes)
+  var expander = Expander.new(is_terminal), held = Held.new(), kept = List<u8>(), out = List<u8>()
+  while keep_next_piece(edit input, edit held, max_bytes, output, is_terminal, edit kept) {
     expander.write(kept, stops, output, edit out)
-    prove every contents: List<u8> {
-      if io.holds(old input.name, contents) {
-        io.printed() is some(printed)
-          and has_expanded(
-            Listing { text: contents, stops, output, is_terminal },
-            input.position() - tabs,
-            expander,
-            printed + out,
-          )
-      }
-    } by {
-      kept_part_continues(
-        Listing { text: contents, stops, output, is_terminal },
-        from,
-        input.position() - tabs,
-        kept,
-        before,
-        expander,
-        (io.printed() else []) + held,
-        out[held.size..],
-      )
-    }
-
     kept.clear()
-    print_if_due(edit out, ready_bytes)
-  }
-
-  spec (from, before, held) = (input.position() - tabs, expander, out)
-  if tabs > 0 { trim.mark_trailing_tabs(output, edit kept) }
-  expander.write(kept, stops, output, edit out)
-  prove every contents: List<u8> {
-    if io.holds(old input.name, contents) {
-      io.printed() is some(printed)
-        and is_complete(
-          Listing { text: contents, stops, output, is_terminal },
-          expander,
-          printed + out,
-        )
-    }
-  } by {
-    last_run_completes(
-      Listing { text: contents, stops, output, is_terminal },
-      from,
-      kept,
-      before,
-      expander,
-      (io.printed() else []) + held,
-      out[held.size..],
-    )
+    print_if_due(edit out, held.is_decided() or has_next_piece(input))
   }
 
   if output is :final_columns and expander.unfinished_line() is some(column) {
     columns.report(column, edit out)
+    printing.write(out)
   }
-
-  printing.write(out)
 }
 
-// Appends the next piece to expand, which may be empty. `tabs` counts those that have been read but
-// not yet kept or left out. Returns how many more bytes are ready without waiting for input.
+// Appends what's kept of the next piece, which may be nothing. Returns false at the end.
 fn keep_next_piece(
   edit input: io.Reader,
-  edit tabs: Int,
+  edit held: Held,
   max_bytes: Size,
   output: Output,
+  is_terminal: Bool,
   edit kept: List<u8>,
-) -> Int {
-  spec from = (old input).position()
-  require max_bytes >= max_character_bytes and input.buffered().size > 0
-  proved require input.end == system.no_limit and tabs >= 0 and kept.is_empty()
-  claim input.name == old input.name and input.end == old input.end and tabs >= 0
-  claim every contents: List<u8> {
-    if succeeds
-        and io.holds(input.name, contents)
-        and are_waiting(contents, from, old tabs)
-        and (old input).buffered().is_prefix_of(contents[from..]) {
-      are_waiting(contents, input.position(), tabs)
-        and is_kept_part(contents, output, from - old tabs, input.position() - tabs, kept)
-    }
+) -> Bool {
+  require max_bytes >= max_character_bytes
+  proved require input.end == system.no_limit
+
+  if held.is_decided() {
+    held.release(max_bytes, output, edit kept)
+  } else if input.fill(1) == 0 {
+    if held.is_empty() { return false }
+    held.end_input()
+  } else if not held.is_empty() or input.buffered()[0] == '\t' {
+    input.skip(held.read(input.buffered(), is_terminal))
+  } else {
+    size = next_piece_size(edit input, max_bytes) else panic("a byte has arrived")
+    input.skip(trim.keep(input.buffered()[..size], output, is_terminal, edit kept))
   }
 
-  next = input.buffered()[0]
-  if tabs > 0 and next == '\t' {
-    // The run goes on.
-    size = input.buffered().skip(0, "\t")
-    tabs += size
-    input.skip(size)
-    return input.buffered().size
-  }
-
-  if tabs > 0 and not is_line_ending(next) {
-    // The run wasn't trailing after all, and is expanded a piece at a time.
-    size = min(tabs, min(max_bytes, best_write_bytes))
-    kept.grow_by(size, '\t')
-    prove every contents: List<u8> {
-      if are_waiting(contents, from, tabs) and from < contents.size and contents[from] == next {
-        is_kept_part(contents, output, from - tabs, from - tabs + size, kept)
-      }
-    } by {
-      listings.run_is_trailing(contents, from - tabs, from)
-      trim.keeps_text(contents, output, from - tabs, from - tabs + size)
-    }
-
-    tabs -= size
-    return tabs + input.buffered().size
-  }
-
-  if tabs > 0 { trim.mark_trailing_tabs(output, edit kept) }
-  size = next_piece_size(edit input, max_bytes) else panic("a byte has arrived")
-  spec piece = input.buffered()[..size]
-  tabs = trim.keep(input.buffered()[..size], output, edit kept)
-  prove every contents: List<u8> {
-    if io.holds(input.name, contents)
-        and are_waiting(contents, from, old tabs)
-        and from < contents.size
-        and contents[from] == next {
-      is_kept_part(contents, output, from - old tabs, from + size - tabs, kept)
-    }
-  } by {
-    if old tabs > 0 { trim.drops_run(contents, output, from - old tabs, from) }
-    trim.piece_keeps_alike(contents, output, from, from + size, size - tabs)
-  }
-
-  input.skip(size)
-  input.buffered().size
+  true
 }
 
+inline fn has_next_piece(input: io.Reader) -> Bool { input.buffered().size >= max_character_bytes }
+
 // Output is only held back if the next piece has arrived already.
-inline fn print_if_due(edit out: List<u8>, ready_bytes: Int) {
-  if out.size >= best_write_bytes or ready_bytes < max_character_bytes {
+inline fn print_if_due(edit out: List<u8>, is_more_ready: Bool) {
+  if out.size >= best_write_bytes or not is_more_ready {
     printing.write(out)
     out.clear()
   }

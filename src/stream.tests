@@ -168,7 +168,7 @@ test "a far stop doesn't multiply the writes for tabs that have waited"
     with Stdin = trickle("\t".repeat(70) + "|") {
   near = List.filled_by(70, at => at + 1)
   writes = written_trimmed(:text, each(false, true), 1 << 40, near.map(stop => stop))
-  expect writes.map(piece => piece.size) == [68, 2, 1]
+  expect writes.map(piece => piece.size) == [70, 1]
 }
 
 // Takes a tab for each true and an item for each false, since runs of tabs would otherwise be rare.
@@ -206,6 +206,22 @@ test "a trimmed capture matches the model, however it arrives" (
     with Stdin =
       in_reads(capture_model.joined(with_more_tabs(others, Fragment.tab, are_tabs)), read_sizes) {
   text = capture_model.joined(with_more_tabs(others, Fragment.tab, are_tabs))
+  expect written_trimmed(output, true).join([])
+    == capture_model.printed(text, [], 4, output, trims: true)
+}
+
+test "a color code after a tab waits with it, and no other sequence waits longer than it has to"
+    with Stdin = trickle("\t\u{1b}[m\n\t\u{1b}[2K") {
+  expect written_trimmed(:text, true)
+    == ["\u{1b}[m", "\n", "    \u{1b}[2", "K"].map(piece => copy piece.bytes)
+}
+
+test "every short mix of tabs, color codes and endings matches the model"
+    with Stdin = FakeStdin.new("") {
+  parts = ["\t", "\u{1b}[1m", "\u{1b}[", "\n", "m", ""]
+  text = "a\t" + each(parts) + each(parts) + each(parts)
+  Stdin.input = copy text.bytes
+  output = each(Output.all)
   expect written_trimmed(output, true).join([])
     == capture_model.printed(text, [], 4, output, trims: true)
 }

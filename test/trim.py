@@ -11,6 +11,17 @@ import tempfile
 PROGRAM = os.environ["PROGRAM"]
 TRAILING = re.compile(rb"(?<!\t)\t+(?=[\n\r]|\Z)")
 
+# In a capture, color codes may come after any of those tabs, but not last in the input.
+RUN = re.compile(rb"\t(?:\t+|\x1b\[[\x20-\x3f]*m(?!\Z))*")
+
+
+def replace_trailing(data, replacement, flags):
+    def replace(run):
+        is_trailing = data[run.end() : run.end() + 1] in (b"", b"\n", b"\r")
+        return run[0].replace(b"\t", replacement) if is_trailing else run[0]
+
+    return RUN.sub(replace, data) if "--terminal" in flags else TRAILING.sub(replacement, data)
+
 
 def run(arguments, data=b""):
     return subprocess.check_output([PROGRAM, *arguments], input=data)
@@ -21,13 +32,14 @@ def check_against_untrimmed(flags):
     words += ["\x1b", "\x1b[", "\x1b]", "\x1b[31m", "\x1b[7C", "3", "D"]
     pieces = [word.encode() for word in words] + [b"\xe6", b"\xbc", b"\xf0\x9f"]
     long_runs = b"".join(b"a" + b"\t" * 300_000 + end for end in [b"\n", b"b", b"\r"])
+    long_runs += b"".join(b"a" + b"\t\t\x1b[1m" * 30_000 + end for end in [b"\n", b"b"])
     data = (b"".join(random.Random(1).choices(pieces, k=300_000)) + long_runs) * 3 + b"\n\t"
     with open("listing", "wb") as file:
         file.write(data)
 
     # For a report, a DEL takes no columns, and keeps a line of nothing but tabs from vanishing.
-    text = run(flags, TRAILING.sub(b"", data))
-    report = run([*flags, "--columns"], TRAILING.sub(b"\x7f", data))
+    text = run(flags, replace_trailing(data, b"", flags))
+    report = run([*flags, "--columns"], replace_trailing(data, b"\x7f", flags))
     for options, expected in [([*flags, "--trim"], text), ([*flags, "--trim", "--columns"], report)]:
         assert run([*options, "listing"]) == expected, ("file", options)
         assert run(options, data) == expected, ("pipe", options)

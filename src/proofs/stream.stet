@@ -65,84 +65,3 @@ proof fn captured_piece_continues(
     cuts.part_has_same_column(capture.text, from, to, from + size - 1)
   }
 }
-
-// The expander has been given what's kept of the first `size` bytes, and this is its output.
-spec fn has_expanded(listing: Listing, size: Int, expander: Expander, printed: [u8]) -> Bool {
-  (kept, end) = (trim.kept_listing(listing), trim.place(listing, size))
-  printed == kept.untrimmed(end) and match expander {
-    :ordinary(cursor) => not listing.is_terminal and kept.input().is_cursor(end, cursor)
-    :capture(cursor) => listing.is_terminal and kept.capture().is_cursor(end, cursor)
-  }
-}
-
-// Whether this is what's kept of the bytes from one character to a later one.
-spec fn is_kept_part(text: [u8], output: Output, from: Int, to: Int, part: [u8]) -> Bool {
-  0 <= from <= to <= text.size
-    and not is_inside(text, from)
-    and not is_inside(text, to)
-    and trim.kept_of(text, output, to) == trim.kept_of(text, output, from) + part
-}
-
-// The first `size` bytes end between characters, and with this many tabs.
-spec fn are_waiting(text: [u8], size: Int, tabs: Int) -> Bool {
-  trim.are_tabs(text, size - tabs, size) and not is_inside(text, size)
-}
-
-proof fn kept_part_continues(
-  listing: Listing,
-  from: Int,
-  to: Int,
-  part: [u8],
-  before: Expander,
-  after: Expander,
-  printed: [u8],
-  added: [u8],
-) {
-  spec (kept, start) = (trim.kept_listing(listing), trim.place(listing, from))
-
-  require is_kept_part(listing.text, listing.output, from, to, part)
-  require has_expanded(listing, from, before, printed)
-  require before.moves(part, listing.stops, listing.output, after, added)
-
-  claim has_expanded(listing, to, after, printed + added)
-
-  trim.kept_only_grows(listing.text, listing.output, to, listing.text.size)
-  trim.has_same_columns(listing, from)
-  trim.has_same_columns(listing, to)
-  match before {
-    :ordinary(cursor) => piece_continues(kept.input(), start, cursor, part)
-    :capture(cursor) => captured_piece_continues(kept.capture(), start, cursor, part, part.size)
-  }
-}
-
-// All that's left to print is the number of any last line that has no ending.
-spec fn is_complete(listing: Listing, expander: Expander, printed: [u8]) -> Bool {
-  listing.all_printed()
-    == if listing.output is :final_columns and expander.unfinished_line() is some(column) {
-      printed + meaning.report_line(column)
-    } else {
-      printed
-    }
-}
-
-proof fn last_run_completes(
-  listing: Listing,
-  from: Int,
-  part: [u8],
-  before: Expander,
-  after: Expander,
-  printed: [u8],
-  added: [u8],
-) {
-  spec size = listing.text.size
-
-  require trim.are_tabs(listing.text, from, size), has_expanded(listing, from, before, printed)
-  require part == if from < size and listing.output is :final_columns { [0] } else { [] }
-  require before.moves(part, listing.stops, listing.output, after, added)
-
-  claim is_complete(listing, after, printed + added)
-
-  trim.drops_run(listing.text, listing.output, from, size)
-  kept_part_continues(listing, from, size, part, before, after, printed, added)
-  trim.kept_text_expands_right(listing)
-}
