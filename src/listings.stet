@@ -67,12 +67,14 @@ pub spec fn Listing.all_untrimmed(self) -> List<u8> {
   if @is_terminal { @capture().all_printed() } else { @input().all_printed() }
 }
 
+pub spec fn Listing.is_trailing(self, at: Int) -> Bool { is_trailing(@text, @is_terminal, at) }
+
 // Whether the first `size` bytes have a trailing tab since their last LF or CR.
 pub spec fn Listing.is_in_tail(self, size: Int) -> Bool {
   decreases size
 
   if size <= 0 or byte_at(@text, size - 1) is '\n' | '\r' { return false }
-  is_trailing(@text, @is_terminal, size - 1) or @is_in_tail(size - 1)
+  @is_trailing(size - 1) or @is_in_tail(size - 1)
 }
 
 // The number for the current line after the first `size` bytes. Its tail adds nothing to it.
@@ -93,7 +95,7 @@ pub spec fn Listing.ends_line(self, at: Int) -> Bool {
 pub spec fn Listing.printed_for(self, at: Int) -> List<u8> {
   if @output is :final_columns {
     if @ends_line(at) { report_line(@number(at)) } else { [] }
-  } else if is_trailing(@text, @is_terminal, at) {
+  } else if @is_trailing(at) {
     []
   } else if @is_terminal {
     @capture().printed_for(at)

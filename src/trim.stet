@@ -1,6 +1,10 @@
 // Takes trailing tabs out of a text, so that the expanders never see them.
-import ./columns { Output, is_line_ending }
+part proofs/trim
+
+import ./columns { Output, byte_at, is_line_ending, size_at, width_at }
 import ./escapes { Sequence, escape }
+import ./listings { Listing, is_line_over, is_trailing }
+import ./meaning { is_inside, takes_column }
 
 // Appends the text without its trailing tabs, and returns how far it got. It stops at any tabs that
 // have to be held, because the next byte is missing or may start a color code.
