@@ -9,15 +9,26 @@ import ./meaning { is_inside, takes_column }
 // Appends the text without its trailing tabs, and returns how far it got. It stops at any tabs that
 // have to be held, because the next byte is missing or may start a color code.
 pub fn keep(text: [u8], output: Output, is_terminal: Bool, edit kept: List<u8>) -> Size {
+  claim can_stop_at(text, is_terminal, result)
+  claim kept == old kept + kept_of(text, output, is_terminal, result)
+
   var at: Size = 0, copied: Size = 0
   loop {
+    invariant copied <= at <= text.size and is_settled(text, is_terminal, at)
+    invariant byte_at(text, at - 1) != '\t' or at < text.size and text[at] != '\t'
+    invariant kept + text[copied..at] == old kept + kept_of(text, output, is_terminal, at)
+
+    spec before = at
     start = at + text[at..].find_or_end('\t')
     at = text.skip(start, "\t")
+    proof keeps_part(text, output, is_terminal, before, start, false)
     if at == text.size or is_terminal and text[at] == escape {
       kept.extend(text[copied..start])
       return start
     }
 
+    proof listings.run_is_trailing(text, is_terminal, start, at)
+    proof keeps_part(text, output, is_terminal, start, at, is_line_ending(text[at]))
     if is_line_ending(text[at]) {
       kept.extend(text[copied..start])
       blank_out(at - start, output, edit kept)
@@ -41,6 +52,8 @@ pub type Held {
   sequence: Sequence = :outside,
   are_trailing: Bool? = none,
 }
+  claim @runs_released <= @runs.size and every run in @runs[@runs_released..] { run.count > 0 }
+  claim @are_trailing is not none or @runs_released == 0
 
 data Run { byte: u8, count: Int }
 
@@ -52,8 +65,24 @@ pub fn Held.is_decided(self) -> Bool { @are_trailing is not none }
 
 // Holds bytes from the text's start until one decides the matter, and returns how many it took.
 pub fn Held.read(edit self, text: [u8], is_terminal: Bool) -> Size {
+  proved require not @is_decided() and (not @is_empty() or byte_at(text, 0) == '\t')
+  claim result <= text.size and @bytes() == (old self).bytes() + text[..result]
+  claim every whole: List<u8>, from: Int {
+    if (old self).is_at(whole, is_terminal, from) and is_part(text, whole, from) {
+      @is_at(whole, is_terminal, from + result)
+    }
+  }
+
   var at: Size = 0
   while at < text.size {
+    invariant at <= text.size and not @is_decided() and @bytes() == (old self).bytes() + text[..at]
+    invariant every whole: List<u8>, from: Int {
+      if (old self).is_at(whole, is_terminal, from) and is_part(text, whole, from) {
+        @is_at(whole, is_terminal, from + at)
+      }
+    }
+
+    spec before = self
     byte = text[at]
     if not can_wait(@sequence, byte, is_terminal) {
       @are_trailing = @sequence is :outside and is_line_ending(byte)
@@ -61,17 +90,33 @@ pub fn Held.read(edit self, text: [u8], is_terminal: Bool) -> Size {
     }
 
     count = if byte == '\t' { text.skip(at, "\t") - at } else { 1 }
-    if edit @runs.last() is some(run) and run.byte == byte {
-      run.count += count
-    } else {
-      @runs.push(Run { byte, count })
+    @add(byte, count)
+    prove @bytes() == before.bytes() + text[at..at + count]
+    prove every whole: List<u8>, from: Int {
+      if before.is_at(whole, is_terminal, from + at) and is_part(text, whole, from) {
+        @is_at(whole, is_terminal, from + at + count)
+      }
+    } by {
+      holds_more(whole, is_terminal, from + at, from + at + count, before, self)
     }
 
-    @sequence = @sequence.after(byte)
     at += count
   }
 
   at
+}
+
+fn Held.add(edit self, byte: u8, count: Size) {
+  proved require count > 0 and not @is_decided()
+  claim @bytes() == (old self).bytes() + repeated_byte(byte, count)
+  claim @sequence == (old @sequence).after(byte) and not @is_decided()
+
+  @sequence = @sequence.after(byte)
+  if edit @runs.last() is some(run) and run.byte == byte {
+    run.count += count
+  } else {
+    @runs.push(Run { byte, count })
+  }
 }
 
 // Whether the byte is another tab, or may be part of a color code.
@@ -84,12 +129,30 @@ table can_wait(sequence: Sequence, byte: u8, is_terminal: Bool) -> Bool {
 }
 
 // A color code that ends the input isn't between two characters, so it counts as any text would.
-pub fn Held.end_input(edit self) { @are_trailing = @runs.last()?.byte == '\t' }
+pub fn Held.end_input(edit self) {
+  proved require not @is_decided() and not @is_empty()
+  claim @bytes() == (old self).bytes()
+  claim every whole: List<u8>, is_terminal: Bool {
+    if (old self).is_at(whole, is_terminal, whole.size) { @is_at(whole, is_terminal, whole.size) }
+  }
+
+  @are_trailing = @runs.last()?.byte == '\t'
+}
 
 // Appends what's kept of the next bytes, up to a size of `max_bytes`.
 pub fn Held.release(edit self, max_bytes: Size, output: Output, edit kept: List<u8>) {
+  spec before = (old self).bytes()
+  spec are_trailing = old @are_trailing == true
+  proved require @is_decided()
+  claim (old kept).is_prefix_of(kept)
+  claim (old self).releases(output, self, kept[(old kept).size..])
+
   var room = max_bytes
+  spec var done = 0
   while @runs_released < @runs.size and room > 0 {
+    invariant 0 <= done <= before.size and @bytes() == before[done..]
+    invariant kept == old kept + kept_alike(before[..done], are_trailing, output)
+
     edit run = @runs[@runs_released]
     count = min(run.count, room)
     if run.byte == '\t' and @are_trailing == true {
@@ -100,6 +163,7 @@ pub fn Held.release(edit self, max_bytes: Size, output: Output, edit kept: List<
 
     run.count -= count
     room -= count
+    spec done += count
     if run.count == 0 { @runs_released += 1 }
   }
 

@@ -65,3 +65,52 @@ proof fn captured_piece_continues(
     cuts.part_has_same_column(capture.text, from, to, from + size - 1)
   }
 }
+
+// The expander has been given what's kept of the first `size` bytes, and this is its output.
+spec fn has_expanded(listing: Listing, size: Int, expander: Expander, printed: [u8]) -> Bool {
+  (kept, end) = (trim.kept_listing(listing), trim.place(listing, size))
+  printed == kept.untrimmed(end) and match expander {
+    :ordinary(cursor) => not listing.is_terminal and kept.input().is_cursor(end, cursor)
+    :capture(cursor) => listing.is_terminal and kept.capture().is_cursor(end, cursor)
+  }
+}
+
+// Whether this is what's kept of the bytes from one character to a later one.
+spec fn is_kept_part(listing: Listing, from: Int, to: Int, part: [u8]) -> Bool {
+  0 <= from <= to <= listing.text.size
+    and not is_inside(listing.text, from)
+    and not is_inside(listing.text, to)
+    and trim.kept_start(listing, to) == trim.kept_start(listing, from) + part
+}
+
+// The first `size` bytes end between characters, and with those that are held.
+spec fn has_read(listing: Listing, size: Int, held: Held) -> Bool {
+  held.is_at(listing.text, listing.is_terminal, size) and not is_inside(listing.text, size)
+}
+
+proof fn kept_part_continues(
+  listing: Listing,
+  from: Int,
+  to: Int,
+  part: [u8],
+  before: Expander,
+  after: Expander,
+  printed: [u8],
+  added: [u8],
+) {
+  spec (kept, start) = (trim.kept_listing(listing), trim.place(listing, from))
+
+  require is_kept_part(listing, from, to, part)
+  require has_expanded(listing, from, before, printed)
+  require before.moves(part, listing.stops, listing.output, after, added)
+
+  claim has_expanded(listing, to, after, printed + added)
+
+  trim.kept_only_grows(listing, to, listing.text.size)
+  trim.has_same_columns(listing, from)
+  trim.has_same_columns(listing, to)
+  match before {
+    :ordinary(cursor) => piece_continues(kept.input(), start, cursor, part)
+    :capture(cursor) => captured_piece_continues(kept.capture(), start, cursor, part, part.size)
+  }
+}

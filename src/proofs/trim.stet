@@ -193,3 +193,156 @@ pub proof fn kept_text_expands_right(listing: Listing) {
     ordinary_text_is_alike(listing, listing.text.size)
   }
 }
+
+// What's kept of a part whose tabs are all trailing, or all not.
+pub spec fn kept_alike(part: [u8], are_trailing: Bool, output: Output) -> List<u8> {
+  part.flat_map(byte => kept_for(byte, are_trailing, output))
+}
+
+spec fn tabs_are_alike(
+  text: [u8],
+  is_terminal: Bool,
+  from: Int,
+  to: Int,
+  are_trailing: Bool,
+) -> Bool {
+  every at in from..to {
+    byte_at(text, at) != '\t' or is_trailing(text, is_terminal, at) == are_trailing
+  }
+}
+
+proof fn keeps_part(
+  text: [u8],
+  output: Output,
+  is_terminal: Bool,
+  from: Int,
+  to: Int,
+  are_trailing: Bool,
+) {
+  spec part = text[from..to]
+
+  require 0 <= from <= to <= text.size, tabs_are_alike(text, is_terminal, from, to, are_trailing)
+
+  claim kept_of(text, output, is_terminal, to)
+    == kept_of(text, output, is_terminal, from) + kept_alike(part, are_trailing, output)
+  claim are_trailing or kept_alike(part, false, output) == part
+  claim if every byte in part { byte == '\t' } {
+    kept_alike(part, true, output) == if output is :text { [] } else { repeated_byte(0, to - from) }
+  }
+
+  decreases to
+
+  if from < to {
+    keeps_part(text, output, is_terminal, from, to - 1, are_trailing)
+  }
+}
+
+// Whether no tab in the first `size` bytes is followed by what may be a color code.
+pub spec fn is_settled(text: [u8], is_terminal: Bool, size: Int) -> Bool {
+  every at in 0..size {
+    not (is_terminal and byte_at(text, at) == '\t' and byte_at(text, at + 1) == 0x1b)
+  }
+}
+
+// Whether the first `size` bytes show which of their own tabs are trailing.
+pub spec fn can_stop_at(text: [u8], is_terminal: Bool, size: Int) -> Bool {
+  0 <= size <= text.size
+    and (size == text.size or text[size] == '\t')
+    and byte_at(text, size - 1) != '\t'
+    and is_settled(text, is_terminal, size)
+}
+
+pub spec fn is_part(part: [u8], whole: [u8], from: Int) -> Bool {
+  0 <= from and from + part.size <= whole.size and part == whole[from..from + part.size]
+}
+
+// As far as it's settled, a piece keeps just what the whole text does there.
+pub proof fn piece_keeps_alike(listing: Listing, from: Int, piece: [u8], size: Int) {
+  require is_part(piece, listing.text, from), 0 <= size <= piece.size
+  require is_settled(piece, listing.is_terminal, size)
+  require size == 0
+    or is_trailing(piece, listing.is_terminal, size - 1) == listing.is_trailing(from + size - 1)
+
+  claim kept_start(listing, from + size)
+    == kept_start(listing, from) + kept_of(piece, listing.output, listing.is_terminal, size)
+
+  decreases size
+
+  if size > 0 { piece_keeps_alike(listing, from, piece, size - 1) }
+}
+
+pub spec fn Held.bytes(self) -> List<u8> {
+  @runs[@runs_released..].flat_map(run => repeated_byte(run.byte, run.count))
+}
+
+// Whether it holds the bytes just before `end`, and is right about their tabs.
+pub spec fn Held.is_at(self, text: [u8], is_terminal: Bool, end: Int) -> Bool {
+  from = end - @bytes().size
+  is_part(@bytes(), text, from)
+    and (every at in from..end { text[at] < 0x80 })
+    and (@is_decided() or @sequence is :outside or from < end and text[end - 1] != '\t')
+    and tabs_are_alike(
+      text,
+      is_terminal,
+      from,
+      end,
+      @are_trailing else leads_to_end(text, is_terminal, end, @sequence),
+    )
+}
+
+// What's released is what the whole text keeps there, and the rest is still held.
+pub proof fn release_keeps_alike(
+  listing: Listing,
+  end: Int,
+  before: Held,
+  after: Held,
+  kept: [u8],
+) {
+  spec (from, to) = (end - before.bytes().size, end - after.bytes().size)
+
+  require before.is_at(listing.text, listing.is_terminal, end),
+    before.releases(listing.output, after, kept)
+
+  claim after.is_at(listing.text, listing.is_terminal, end)
+  claim from <= to and kept_start(listing, to) == kept_start(listing, from) + kept
+
+  keeps_part(
+    listing.text,
+    listing.output,
+    listing.is_terminal,
+    from,
+    to,
+    before.are_trailing == true,
+  )
+}
+
+// Whether `after` holds the last of these bytes, and this is what's kept of the others.
+pub spec fn Held.releases(self, output: Output, after: Held, kept: [u8]) -> Bool {
+  size = @bytes().size - after.bytes().size
+  @is_decided()
+    and size >= 0
+    and after.bytes() == @bytes()[size..]
+    and kept == kept_alike(@bytes()[..size], @are_trailing == true, output)
+    and if after.is_empty() {
+      after.sequence is :outside
+    } else {
+      after.are_trailing == @are_trailing
+    }
+}
+
+// One more byte, or a run of tabs, leaves the matter open.
+proof fn holds_more(text: [u8], is_terminal: Bool, from: Int, to: Int, before: Held, after: Held) {
+  require 0 <= from < to <= text.size, before.is_at(text, is_terminal, from)
+  require to == from + 1 or every at in from..to { text[at] == '\t' }
+  require not before.is_decided(), can_wait(before.sequence, text[from], is_terminal)
+  require not after.is_decided(), after.sequence == before.sequence.after(text[from])
+  require after.bytes() == before.bytes() + text[from..to]
+
+  claim after.is_at(text, is_terminal, to)
+
+  one_more_byte(text, is_terminal, from, before.sequence)
+  prove every at in from + 1..=to {
+    leads_to_end(text, is_terminal, at, after.sequence)
+      == leads_to_end(text, is_terminal, from, before.sequence)
+  }
+}
