@@ -59,7 +59,7 @@ pub proof fn ordinary_text_is_unaffected(text: [u8], stops: Stops, output: Outpu
 }
 
 // The only difference on the way is that a line is reported at its LF, and not at a CR before that.
-proof fn ordinary_start(text: [u8], stops: Stops, output: Output, size: Int) {
+pub proof fn ordinary_start(text: [u8], stops: Stops, output: Output, size: Int) {
   spec capture = capture_of(text, stops, output, Cursor {})
   spec input = input_of(text, stops, output, columns.Cursor {})
   spec is_after_cr = input.byte_before(size) == '\r'
@@ -115,14 +115,14 @@ pub proof fn color_changes_nothing(capture: Capture, colored: Capture, at: Int, 
   same_after_color(capture, colored, at, size, capture.text.size)
 }
 
-spec fn are_alike(a: Capture, a_size: Int, b: Capture, b_size: Int) -> Bool {
+pub spec fn are_alike(a: Capture, a_size: Int, b: Capture, b_size: Int) -> Bool {
   a.sequence(a_size) == b.sequence(b_size)
     and a.column(a_size) == b.column(b_size)
     and a.furthest(a_size) == b.furthest(b_size)
     and (a.output is :text or a.printed(a_size) == b.printed(b_size))
 }
 
-proof fn same_before_color(capture: Capture, colored: Capture, at: Int, size: Int, end: Int) {
+pub proof fn same_before_color(capture: Capture, colored: Capture, at: Int, size: Int, end: Int) {
   require has_color_added(capture, colored, at, size), 0 <= end <= at
   claim are_alike(capture, end, colored, end) and capture.column(end) <= capture.furthest(end)
   decreases end
@@ -134,7 +134,7 @@ proof fn same_before_color(capture: Capture, colored: Capture, at: Int, size: In
   }
 }
 
-proof fn same_after_color(capture: Capture, colored: Capture, at: Int, size: Int, end: Int) {
+pub proof fn same_after_color(capture: Capture, colored: Capture, at: Int, size: Int, end: Int) {
   require has_color_added(capture, colored, at, size), at <= end <= capture.text.size
   claim are_alike(capture, end, colored, end + size)
   decreases end
