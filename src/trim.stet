@@ -75,12 +75,8 @@ pub fn Held.read(edit self, text: [u8], is_terminal: Bool) -> Size {
 
   var at: Size = 0
   while at < text.size {
+    // It holds all that it has read, and the tabs among that are still in doubt.
     invariant at <= text.size and not @is_decided() and @bytes() == (old self).bytes() + text[..at]
-    invariant every whole: List<u8>, from: Int {
-      if (old self).is_at(whole, is_terminal, from) and is_part(text, whole, from) {
-        @is_at(whole, is_terminal, from + at)
-      }
-    }
 
     spec before = self
     byte = text[at]

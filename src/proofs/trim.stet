@@ -70,10 +70,7 @@ proof fn has_same_byte(listing: Listing, at: Int) {
 
   decreases listing.text.size - at
 
-  if at < listing.text.size {
-    kept_only_grows(listing, at + 1, listing.text.size)
-    has_same_byte(listing, at + 1)
-  }
+  if at < listing.text.size { has_same_byte(listing, at + 1) }
 }
 
 proof fn has_same_character(listing: Listing, at: Int) {
@@ -84,7 +81,6 @@ proof fn has_same_character(listing: Listing, at: Int) {
   claim size_at(kept, place(listing, at)) == size_at(text, at)
   claim width_at(kept, place(listing, at)) == width_at(text, at)
 
-  has_same_byte(listing, at)
   has_same_byte(listing, at + 1)
   if at + 2 <= text.size { has_same_byte(listing, at + 2) }
   if at + 3 <= text.size { has_same_byte(listing, at + 3) }
@@ -129,12 +125,7 @@ pub proof fn tail_leads_to_end(listing: Listing, size: Int) {
 
   decreases size
 
-  if size > 0 {
-    tail_leads_to_end(listing, size - 1)
-    if listing.is_terminal {
-      one_more_byte(listing.text, true, size - 1, listing.capture().sequence(size - 1))
-    }
-  }
+  if size > 0 { tail_leads_to_end(listing, size - 1) }
 }
 
 pub proof fn ordinary_text_is_alike(listing: Listing, size: Int) {
