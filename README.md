@@ -21,6 +21,7 @@ Build it with `stet build -o tmp/tabstops`, and then:
 | `-e`, `--every N` | The distance between stops after the last listed one, or from column 0 if there's no list. It's 8 by default. |
 | `-c`, `--columns` | Print each line's final column instead of its text. |
 | `--terminal` | Count columns as a terminal does, for captures with colors or progress bars. |
+| `--trim` | Leave out trailing tabs. |
 
 Input is read as UTF-8. Any other byte passes through and takes one column. LF, CR LF and CR each end
 a line. Files and lines may be of any length, but a tab's spaces have to fit in memory to be printed.
@@ -67,11 +68,33 @@ by text, tab or move. Only LF ends a line. A last line without one is reported i
 **Its limits:** rows, wrapping and saved positions aren't followed. And after a CR or a move left, a
 tab's spaces erase earlier text that the tab itself would have skipped over.
 
+## Trailing tabs
+
+A tab is trailing if only tabs come between it and an LF, a CR or the end of the input. With `--trim`,
+it makes no spaces and doesn't move the column. Other tabs are expanded as usual:
+
+    $ printf 'RTS\t\t\n\t\nNOP\t; wait\t\n' | tmp/tabstops --trim --columns
+    3
+    0
+    14
+
+- Spaces are text. They stay, and a tab before one isn't trailing.
+- A line of nothing but tabs comes out empty, and keeps its ending. `--columns` reports it as 0, even
+  a last one with no ending.
+- On a slow pipe, output waits at a tab until it's known whether that tab is trailing. All that came
+  before it is printed at once. A run of tabs may be of any length.
+
+**With `--terminal` too,** a color code never changes what a tab becomes. So a tab is still trailing
+if there are color codes between it and its line's end, and those pass through. Any other sequence
+keeps the tab, as does a color code that's the very last thing in the input. Color codes right after a
+tab wait with it, so they have to fit in memory: a megabyte of them in a row takes about 12 MB.
+
 ## What's proved
 
-src/meaning.stet says what an expansion should give, as src/captures.stet does for `--terminal`, and
-the claims tie the code to that. They hold for any bytes and any stops, unless a column overflows 64
-bits or memory runs out. They take the claims of Stet's own libraries as given.
+src/meaning.stet says what an expansion should give, as src/captures.stet does for `--terminal` and
+src/listings.stet for `--trim`, and the claims tie the code to that. They hold for any bytes and any
+stops, unless a column overflows 64 bits or memory runs out. They take the claims of Stet's own
+libraries as given. The first two parts below are about runs without `--trim`.
 
 ### Without `--terminal`
 
@@ -115,6 +138,20 @@ while it's read (src/stream.stet). Of what's printed (src/capture_rules.stet):
 - On input with no ESC, no backspace and no CR except just before LF, it's the expansion that
   src/meaning.stet gives, so `--terminal` changes nothing.
 
+### With `--trim`
+
+**A run that succeeds prints nothing for a trailing tab, and the same as without `--trim` for every
+other byte.** In a report, trailing tabs add nothing to a line's number. That holds with `--terminal`
+or without, however long the input is and however it arrives, if a file doesn't change while it's
+read (src/stream.stet). Of what's printed (src/trim_rules.stet):
+
+- Visible text never moves. From the last LF or CR up to any visible character, the output is byte for
+  byte what it is without `--trim`.
+- `--columns` reports as many lines as it does without `--trim`.
+- No tab is left, and every other byte passes through unchanged and in order.
+- On input with no trailing tabs, `--trim` changes nothing.
+- The last two rules of `--terminal` above, on color codes and on ordinary input, still hold.
+
 ## What's checked as it runs
 
 - On several cores, pieces are written one at a time and in the order of their numbers. The program
@@ -128,9 +165,10 @@ while it's read (src/stream.stet). Of what's printed (src/capture_rules.stet):
 - The rest of a run on several cores: that every piece is dealt out and has the right number, that a
   pipe is read in order and passes from one core to two without loss, and that every turn comes.
 - That far stops don't make a run very slow, or make `--columns` take more memory.
-- That a gigabyte takes seconds with `--terminal`. Its memory was only measured by hand.
-- That output keeps up with a slow pipe, even within an escape sequence, and what's printed when a
-  read or a write fails.
+- That a gigabyte takes seconds with `--terminal` or `--trim`. Their memory was only measured by hand.
+- That a run with `--trim` doesn't crash or hang, however long or wide its trailing tabs are.
+- That output keeps up with a slow pipe, even within an escape sequence or up to a tab that waits, and
+  what's printed when a read or a write fails.
 - Reading the options, opening the input, choosing how many cores to use, and the exit codes.
 
 ## Speed
@@ -157,6 +195,10 @@ times as long.
 long as the table says, 1 GB of source code with color on every line takes 1.6 s from a file and 1.9 s
 from a pipe. A table of numbers takes 5 s.
 
+`--trim` always uses one core too. On a machine that's about as fast as the table says, a 1 GB listing
+takes 1.3 s from a file and 1.4 s from a pipe, in under 3 MB of memory. A gigabyte of tabs that turn
+out not to be trailing takes 8 s, in 3 MB.
+
 bench/bench.stet times both expanders on 16 MB files in memory, on one of those cores:
 
 | File | By character | By run | By run, for final columns |
@@ -177,3 +219,6 @@ says where an input can be cut.
 
 `--terminal` uses none of those stages. src/terminal.stet follows the column, and src/escapes.stet
 finds the sequences.
+
+`--trim` comes before either expander. src/trim.stet takes the trailing tabs out of each piece, and
+holds those that it can't yet tell about.

@@ -19,7 +19,8 @@ data Options {
   // would have skipped over
   terminal: Bool,
   // leave out trailing tabs, which have only tabs between them and an LF, a CR
-  // or the end of the input. They make no spaces, and add nothing to --columns
+  // or the end of the input. They make no spaces, and add nothing to --columns.
+  // With --terminal, color codes before the line's ending make no difference
   trim: Bool,
 }
 
