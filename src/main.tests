@@ -223,11 +223,11 @@ test "with --trim and --terminal, a color code doesn't keep a tab from being tra
 test "with --trim, any other sequence does, as does a color code that ends the input"
     with scenarios {
   rest = each("[K\n", "[2D\n", "(B\n", "]0;m\u{7}\n", "[3\n", "\n", "[3{esc}[m\n", "[3", "", "[m")
-  expect_lines("--trim --terminal -e 4", [("a\t{esc}{rest}", "a   {esc}{rest}")])
+  expect_lines("--trim --terminal", [("a\t{esc}{rest}", "a       {esc}{rest}")])
 }
 
 test "with --trim alone, a color code is text" with scenarios {
-  expect_lines("--trim -e 4", [("a\t{esc}[m\t\n", "a   {esc}[m\n")])
+  expect_lines("--trim", [("a\t{esc}[m\t\n", "a       {esc}[m\n")])
 }
 
 test "with --trim, trailing tabs add nothing to a capture's furthest column" with scenarios {
@@ -237,13 +237,6 @@ test "with --trim, trailing tabs add nothing to a capture's furthest column" wit
     ("abcdefghijk\rab\t\t\n", "11\n"),
     ("\t", "0\n"),
   ])
-}
-
-test "with --trim, trailing tabs can't be too wide" with scenarios {
-  line = "a" + "\t".repeat(200) + "\n"
-  (flags, printed) =
-    each(("", "a\n"), (" -c", "1\n"), (" --terminal", "a\n"), (" --terminal -c", "1\n"))
-  expect_lines("--trim --every {1 << 56}{flags}", [(line, printed)])
 }
 
 test "with --trim, empty input still has no lines" with scenarios {

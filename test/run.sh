@@ -31,6 +31,17 @@ printf '%128s\n' '' | tr ' ' '\t' > tabs
 expect_exit 101 "$PROGRAM" --columns --every 72057594037927936 tabs
 diff /dev/null out
 
+# With --trim, trailing tabs can't be too wide, or too many.
+printf 'a%200s\n' '' | tr ' ' '\t' > tabs
+for terminal in '' --terminal; do
+  for file in tabs -; do
+    expect_exit 0 "$PROGRAM" --trim $terminal --every 72057594037927936 $file < tabs
+    echo a | diff - out
+    expect_exit 0 "$PROGRAM" --trim $terminal --columns --every 72057594037927936 $file < tabs
+    echo 1 | diff - out
+  done
+done
+
 expect_exit 2 "$PROGRAM" missing
 expect_text err 'no such file or folder'
 
