@@ -91,60 +91,60 @@ tab wait with it, so they have to fit in memory: a megabyte of them in a row tak
 
 ## What's proved
 
-src/meaning.stet says what an expansion should give, as src/captures.stet does for `--terminal` and
-src/listings.stet for `--trim`, and the claims tie the code to that. They hold for any bytes and any
-stops, unless a column overflows 64 bits or memory runs out. They take the claims of Stet's own
-libraries as given. The first two parts below are about runs without `--trim`.
+The rules below are proved for any bytes and any stops, with these limits:
 
-### Without `--terminal`
+- **A large input is only partly covered, unless you use `--terminal` or `--trim`.** A file of 1 MiB or
+  more, or a pipe of 512 KiB or more, usually goes to the code for several cores, even with
+  `STET_CORES=1`. Expanding its pieces is proved, but the run as a whole is only tested.
+- The proofs say what a run prints if it succeeds. That it does succeed, and doesn't crash or hang, is
+  only tested.
+- How wide a character is, beyond ASCII, is only tested.
+- They suppose that a file doesn't change while it's read, that columns fit in 64 bits, that memory
+  doesn't run out, and that Stet's own libraries do what they claim.
+
+### Without `--terminal` or `--trim`
 
 **Copying tab-free runs whole gives the same output and the same final columns as expanding one
-character at a time,** and doesn't crash or hang where that wouldn't. This covers every stage of
-src/fast.stet, including the vector code. Of both expanders:
+character at a time,** and that copying doesn't crash or hang where the slower way wouldn't. This
+includes the vector code (src/fast.stet). With either way (src/meaning.stet):
 
-- Each tab advances to the first stop strictly beyond the current column, with that many spaces.
-- The output has no tabs, and every other byte passes through unchanged and in order.
-- A line ending resets the column to zero, and any other character moves it by its width. What that
-  width is, for a character beyond ASCII, is only tested.
+- Each tab becomes the spaces up to the first stop strictly beyond the current column.
+- No tab is left, and every other byte passes through unchanged and in order.
+- A line ending resets the column to zero, and any other character moves it by its width.
 - With `--columns`, each line is reported once, in order, with the column that it reached. CR LF ends
-  one line.
+  one line, and a last line with no ending is reported too.
 
-**It makes no difference how the input is split.**
+**It makes no difference how the input is split as it arrives** (src/stream.stet). For a large input,
+just these parts of that rule are proved (src/pieces.stet and src/relay.stet):
 
-- For a file under 1 MiB or a pipe under 512 KiB, a run that succeeds prints exactly the expansion of
-  the whole input, however that arrives, including the final column of a last line with no ending
-  (src/stream.stet). This supposes that a file doesn't change while it's read. A longer input usually
-  goes to the code for several cores, even on a machine with one, or with `STET_CORES=1`.
-- Pieces that are cut at any bytes give that same output if they're finished in order, although
-  their later lines are expanded first (`expand_in_pieces` in src/pieces.stet).
-- On several cores, a file's numbered pieces have all of its bytes, once each. A core finishes the
-  piece that it started, with the carry that its turn gave it, and passes on the carry that it left
-  (src/relay.stet). The proof stops there, and doesn't cover a whole run on several cores.
+- Wherever the input is cut into pieces, their outputs add up to the right one, if they're put
+  together in order.
+- A file's pieces hold each of its bytes once.
+- Each piece carries on from the column that the piece written before it left.
 
 ### With `--terminal`
 
 **Copying tab-free runs whole gives the same output and columns as expanding one character at a
-time,** and doesn't crash or hang where that wouldn't (src/terminal.stet). A run that succeeds prints
-exactly that for the whole input, however long it is and however it arrives, if a file doesn't change
-while it's read (src/stream.stet). Of what's printed (src/capture_rules.stet):
+time,** and that copying doesn't crash or hang where the slower way wouldn't (src/terminal.stet). These
+rules hold however long the input is and however it arrives (src/captures.stet and
+src/capture_rules.stet):
 
-- Each tab advances to the first stop strictly beyond the current column. No tab is left, and every
-  other byte passes through unchanged and in order.
+- Each tab becomes the spaces up to the first stop strictly beyond the current column.
+- No tab is left, and every other byte passes through unchanged and in order.
 - Sequences end, are cut short and move the column as "Terminal captures" says
-  (src/escape_rules.stet). Damage never reaches the next line.
+  (src/escape_rules.stet). A broken sequence never affects the next line.
 - The number that's reported for a line is the furthest column that it reached.
 - Putting a color code between two characters, outside any sequence, never changes how many spaces a
-  tab becomes, or the report.
-- On input with no ESC, no backspace and no CR except just before LF, it's the expansion that
-  src/meaning.stet gives, so `--terminal` changes nothing.
+  tab becomes, or the number for a line.
+- On input with no ESC, no backspace and no CR except just before LF, `--terminal` changes nothing.
 
 ### With `--trim`
 
-**A run that succeeds prints nothing for a trailing tab, and the same as without `--trim` for every
-other byte.** In a report, trailing tabs add nothing to a line's number. That holds with `--terminal`
-or without, however long the input is and however it arrives, if a file doesn't change while it's
-read (src/stream.stet). Of what's printed (src/trim_rules.stet):
+These rules hold with `--terminal` or without, however long the input is and however it arrives
+(src/listings.stet and src/trim_rules.stet). "Trailing tabs" above says which tabs are trailing.
 
+- **A trailing tab prints nothing, and every other byte prints the same as without `--trim`.**
+- With `--columns`, trailing tabs add nothing to a line's number.
 - Visible text never moves. From the last LF or CR up to any visible character, the output is byte for
   byte what it is without `--trim`.
 - `--columns` reports as many lines as it does without `--trim`.
@@ -154,19 +154,21 @@ read (src/stream.stet). Of what's printed (src/trim_rules.stet):
 
 ## What's checked as it runs
 
-- On several cores, pieces are written one at a time and in the order of their numbers. The program
-  would stop rather than write one out of its turn.
+- On several cores, pieces are written one at a time and in order. The program would stop rather than
+  write one out of its turn.
 
 ## What's only tested
 
 - That wide characters take two columns, and combining marks none. The widths come from Unicode 17's
   tables, and test/large.py compares every such character that Python knows of with Python's. Spacing
   marks, such as many Indic vowel signs, are an exception, and do take a column (see NOTES.md).
-- The rest of a run on several cores: that every piece is dealt out and has the right number, that a
-  pipe is read in order and passes from one core to two without loss, and that every turn comes.
+- The rest of a run on several cores: that no piece is skipped or mistaken for another, that a pipe is
+  read in order and loses nothing when a second core joins in, and that the very end is printed, such as
+  the number for a last line with no ending.
+- That a run doesn't crash, hang or refuse good input, with any options. That includes `--trim` with
+  trailing tabs of any length or width.
 - That far stops don't make a run very slow, or make `--columns` take more memory.
 - That a gigabyte takes seconds with `--terminal` or `--trim`. Their memory was only measured by hand.
-- That a run with `--trim` doesn't crash or hang, however long or wide its trailing tabs are.
 - That output keeps up with a slow pipe, even within an escape sequence or up to a tab that waits, and
   what's printed when a read or a write fails.
 - Reading the options, opening the input, choosing how many cores to use, and the exit codes.
