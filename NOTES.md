@@ -24,6 +24,7 @@
 9. On input with no ESC, no backspace and no CR except just before LF, `--terminal` changes nothing.
 10. `--trim` never moves visible text to another column.
 11. `--trim` never changes how many lines `--columns` reports.
+12. The output never goes into the file that's being read.
 
 ## Other rules
 - A last line without a line ending gets none added, and still has its final column reported.
@@ -40,6 +41,9 @@
 - A file is read up to the size that it had at the start. If it shrinks meanwhile, that's an error.
   But standard input that's partly read already, or open for writing too, is read like a pipe, to
   wherever it ends, even if it's a file.
+- If the input is both standard output and standard error, as in `tabstops f >> f 2>&1`, it exits
+  with 2 and no message, since that would go into the file too (rule 12).
+- If /dev/stdout is there but can't be looked at, it writes nothing, and exits with 2.
 - Output keeps up with a slow pipe or a terminal, and doesn't wait for a line or an escape sequence
   to end. Only the first bytes of a UTF-8 character wait for the rest of it. With `--trim`, a run of
   tabs waits too, for the first byte that shows whether it's trailing.

@@ -28,8 +28,10 @@ a line. Files and lines may be of any length, but a tab's spaces have to fit in 
 
 It exits with 2 for a bad option or input that can't be read, and with 3 if output can't be written.
 
-It doesn't check whether its output is its input, so write to another file. `tabstops f > f` loses f,
-and `(read line; tabstops >> f) < f` reads its own output until the disk is full.
+**It won't write to its own input.** If the output is the same regular file, by any name or link, it
+writes nothing, says so and exits with 2. A terminal or /dev/null may be both. But `tabstops f > f`
+still loses f, because the shell empties it before the command starts. It can't see past a pipe, as in
+`cat f | tabstops >> f`, and it can't check at all where /dev/stdout leads nowhere, as without /proc.
 
 ## Terminal captures
 
@@ -102,6 +104,11 @@ The rules below are proved for any bytes and any stops, with these limits:
 - They suppose that a file doesn't change while it's read, that columns fit in 64 bits, that memory
   doesn't run out, and that Stet's own libraries do what they claim.
 
+### Refused input
+
+- With any options and any size of input, nothing is printed until the input has been checked against
+  the output (src/main.stet). That the check tells when they're one file is only tested.
+
 ### Without `--terminal` or `--trim`
 
 **Copying tab-free runs whole gives the same output and the same final columns as expanding one
@@ -171,6 +178,7 @@ These rules hold with `--terminal` or without, however long the input is and how
 - That a gigabyte takes seconds with `--terminal` or `--trim`. Their memory was only measured by hand.
 - That output keeps up with a slow pipe, even within an escape sequence or up to a tab that waits, and
   what's printed when a read or a write fails.
+- Telling whether the output is the file that's being read.
 - Reading the options, opening the input, choosing how many cores to use, and the exit codes.
 
 ## Speed

@@ -3,6 +3,7 @@ import io
 import ./columns { Output }
 import ./printing { WriteFailed, write }
 import ./relay
+import ./source
 import ./stops { Distance, Stops }
 import ./stream
 
@@ -64,8 +65,12 @@ const max_cores = 8
 const pipe_cores = 2
 
 fn run(options: Options, stops: Stops) {
-  path = options.file?.path()
-  var input = io.reader_or_stdin(path)
+  // Whichever way the input is expanded, nothing is printed unless it was accepted.
+  claim before io.write_stdout(_) { source.open returned _ }
+  claim never uses Console except [io.write_stdout]
+
+  file = source.open(options.file?.path())
+  var input = if file is some(opened) { opened.reader() } else { io.stdin() }
   output: Output = if options.columns { :final_columns } else { :text }
   if options.trim {
     stream.expand_trimmed(input, stops, output, options.terminal)
@@ -80,7 +85,7 @@ fn run(options: Options, stops: Stops) {
   piece_bytes = min(stream.max_piece_bytes(stops, output), best_piece_bytes)
   useful_cores = match input.size() {
     some(size) => min(size / least_bytes_per_core, max_cores)
-    none => if path is none { pipe_cores } else { 1 }
+    none => if file is none { pipe_cores } else { 1 }
   }
 
   if useful_cores <= 1 or piece_bytes < least_piece_bytes {
@@ -88,8 +93,8 @@ fn run(options: Options, stops: Stops) {
     return
   }
 
-  if open(path) is some(file) {
-    relay.expand_file(file, relay.Job.new(stops, output, piece_bytes, useful_cores), write)
+  if file is some(opened) {
+    relay.expand_file(opened, relay.Job.new(stops, output, piece_bytes, useful_cores), write)
     return
   }
 
@@ -99,17 +104,17 @@ fn run(options: Options, stops: Stops) {
   relay.expand_stdin(input.name, cursor, job, write)
 }
 
-// Returns none for standard input that has to be read in order.
-fn open(path: Path?) -> io.File? {
-  if path is some(named) { io.open(named) } else { io.open_stdin() }
-}
-
 fn main() -> u8 {
   options = cli.read<Options>(name) catch e { return cli.report(e) }
   stops = read_stops(options) catch e { return cli.report(e) }
   run(options, stops) catch failure {
     return match failure {
       io.Error(error) => io.report(2, "tabstops: {error}")
+      source.IsOutput(same) if same.has_messages_too() => 2
+      source.IsOutput(same) => io.report(
+        2,
+        "tabstops: {same.name} is also the output, so nothing was written. If you used >, the shell has emptied it",
+      )
       // The reader has all that it wants, as after `| head`. 141 is the code for SIGPIPE.
       WriteFailed(lost) if lost.error.reason is :closed => 141
       WriteFailed(lost) => io.report(3, "tabstops: the output is incomplete: {lost.error}")

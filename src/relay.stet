@@ -16,7 +16,7 @@ pub fn Job.new(take stops: Stops, output: Output, piece_bytes: Size, max_cores: 
 }
 
 // Reads up to the size that the file has now, as an `io.Reader` does, so the input ends even if the
-// output is being appended to it.
+// file keeps growing.
 pub fn expand_file<E: Copy>(file: io.File, job: Job, write: concurrent fn([u8]) fails E) {
   size = file.size()
   with Turns = TurnKeeper {} {

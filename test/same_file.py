@@ -49,7 +49,7 @@ def run_on(contents, command):
 def check_refusals():
     outputs = [">> f", "1<> f", ">> soft", "1<> hard"]
     for source, output, options, contents in itertools.product(INPUTS, outputs, OPTIONS, CONTENTS):
-        command = "{ " + source.format(run=f'"$PROGRAM" {options}') + "; } " + output
+        command = f"exec {output}; " + source.format(run=f'"$PROGRAM" {options}')
         result, after = run_on(contents, command)
         assert after == contents, f"{command} changed its input"
         assert result.returncode == 2 and b"is also the output" in result.stderr, (command, result)
@@ -57,14 +57,14 @@ def check_refusals():
 
 def check_that_the_message_stays_out():
     for source, output in itertools.product(INPUTS, [">> f 2>&1", "1<> f 2<> hard"]):
-        command = "{ " + source.format(run='"$PROGRAM"') + "; } " + output
+        command = f"exec {output}; " + source.format(run='"$PROGRAM"')
         result, after = run_on(CONTENTS[1], command)
         assert (result.returncode, after) == (2, CONTENTS[1]), command
 
 
 def check_that_other_files_are_written():
     for source, output in itertools.product(INPUTS, ["> g", ">> g 2>&1", "1<> g"]):
-        command = "{ " + source.format(run='"$PROGRAM" --every 2') + "; } " + output
+        command = f"exec {output}; " + source.format(run='"$PROGRAM" --every 2')
         result, after = run_on(CONTENTS[1], command)
         assert (result.returncode, after) == (0, CONTENTS[1]), (command, result)
         with open("g", "rb") as file:

@@ -1,0 +1,28 @@
+// Opens the input, and refuses one that a run would only damage.
+import io
+
+// Standard output is the input's own file, which `stat` describes.
+pub data IsOutput { name: Text, stat: io.Stat }
+
+// Returns none for standard input that has to be read in order. The file is only opened here, so
+// the one that was checked is the one that's read.
+pub fn open(path: Path?) -> io.File? {
+  // Looking takes two spare descriptors, so it comes before the input takes one.
+  output = io.stat("/dev/stdout")
+  file = if path is some(named) { io.open(named) } else { io.open_stdin() }
+  if output is some(stat) and stat.kind is :file {
+    input = if file is some(opened) { opened.stat() } else { io.stat("/dev/stdin") }
+    if is_same(input, stat) {
+      fail IsOutput { name: file?.name else "standard input", stat }
+    }
+  }
+
+  file
+}
+
+// Whether standard error is that file too, as after `2>&1`, so that even a message would damage it.
+pub fn IsOutput.has_messages_too(self) -> Bool { is_same(io.stat("/dev/stderr"), @stat) }
+
+fn is_same(first: io.Stat?, second: io.Stat) -> Bool {
+  first is some(stat) and stat.is_same_file(second)
+}
