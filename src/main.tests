@@ -253,3 +253,19 @@ test "the help describes --trim, which has no short form" with scenarios {
     expect help.contains("\n  --trim ") and help.contains("trailing tabs")
   })
 }
+
+const utf16_refusal =
+  "starts with UTF-16's byte-order mark, so convert it first, as with `iconv -f UTF-16 -t UTF-8`\n"
+
+test "UTF-16 is refused" with scenarios {
+  with_tool(() => {
+    text = "a\tb\nLOOP\tMOVE\n".bytes.flat_map(byte => [byte, 0])
+    expect run_command("", input: concat([[0xff, 0xfe], text]))
+      == CommandResult { exit_code: 2, stderr: "tabstops: \"standard input\" {utf16_refusal}" }
+  })
+}
+
+test "UTF-8's own byte-order mark passes through, as do the characters U+FF and U+FE"
+    with scenarios {
+  expect_lines("", [("\u{feff}a\tb\n", "\u{feff}a       b\n"), ("ÿþ\tb\n", "ÿþ      b\n")])
+}
