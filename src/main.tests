@@ -269,3 +269,54 @@ test "UTF-8's own byte-order mark passes through, as do the characters U+FF and 
     with scenarios {
   expect_lines("", [("\u{feff}a\tb\n", "\u{feff}a       b\n"), ("ÿþ\tb\n", "ÿþ      b\n")])
 }
+
+type Arrival = file | at_once | byte_by_byte
+
+// Returns the exit code and the output.
+fn run_on_bytes(options: Str, input: [u8], arrival: Arrival) -> (Int?, List<u8>) {
+  write_file("bytes", input)
+  process = start_command(if arrival is :file { "{options} bytes" } else { options })
+  if arrival is not :file {
+    for piece in input.chunks(if arrival is :at_once { 100 } else { 1 }) {
+      process.type_bytes(piece)
+      scenarios.wait(1s)
+    }
+  }
+
+  process.close_input()
+  (process.wait_for_exit(1m), process.stdout_bytes())
+}
+
+test "an input is refused just if it starts with FF FE or FE FF, however it arrives"
+    with scenarios {
+  (options, arrival) = (each("", "--terminal", "--trim", "--trim --terminal"), each(Arrival.all))
+  starts: List<List<u8>> = [[], [0xff], [0xfe], ['a']]
+  with_tool(
+    () => for first in starts {
+      for second in starts {
+        for rest in [List<u8>(), [0xff, 0xfe, '\t', 0xfe, 0xff]] {
+          input = first + second + rest
+          text = run_on_bytes("{options} --every 1", input, arrival)
+          report = run_on_bytes("{options} --every 1 --columns", input, arrival)
+          if input is [0xff, 0xfe, ..] | [0xfe, 0xff, ..] {
+            expect text == (2, []) and report == (2, [])
+          } else {
+            expect text == (0, input.replace("\t", " "))
+            expect report == (0, if input.is_empty() { [] } else { concat(["{input.size}\n"]) })
+          }
+        }
+      }
+    }
+  )
+}
+
+test "only a first FF or FE waits for the next byte" with scenarios {
+  with_tool(() => {
+    process = start_command("")
+    for byte in [u8(each('a', '\n')), 0xff, 0xfe] {
+      process.type_bytes([byte])
+      scenarios.wait(1s)
+      expect process.stdout_bytes().last() == byte
+    }
+  })
+}

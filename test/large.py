@@ -125,6 +125,25 @@ def check_open_pipes():
         assert tool.wait(30) == 141, "a core that waits for input keeps the program running"
 
 
+def check_utf16():
+    # Each is large enough for several cores, and the last has a mark at the start of every piece.
+    text = "\ufeff" + "LOOP\tMOVE\n" * 200_000
+    later = b"ab" + b"\xff\xfe" * 10**6
+    for data, expected in [(text.encode("utf-16-le"), b""), (text.encode("utf-16-be"), b""), (later, later)]:
+        with open("wide", "wb") as file:
+            file.write(data)
+        for command in ['"$PROGRAM" wide', '"$PROGRAM" < wide', 'cat wide | "$PROGRAM"']:
+            result = subprocess.run(command, shell=True, capture_output=True)
+            assert result.returncode == (0 if expected else 2), (command, data[:2])
+            assert result.stdout == expected, (command, data[:2])
+
+    # The input starts where the reading does.
+    with open("wide", "rb", buffering=0) as file:
+        file.seek(2)
+        result = subprocess.run([PROGRAM], stdin=file, capture_output=True)
+        assert (result.returncode, result.stdout) == (2, b""), "a partly read file"
+
+
 def check_wide_tabs():
     assert run(["--every", "10000000"], b"a\tb\t") == b"a".ljust(10**7) + b"b".ljust(10**7)
     assert run(["--stops", f"2,{1 << 56}"], b"a\tb") == b"a b"
@@ -151,5 +170,6 @@ check_mixed_text()
 check_tables()
 check_every_width()
 check_open_pipes()
+check_utf16()
 check_wide_tabs()
 check_far_stops_are_quick()
