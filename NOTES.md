@@ -25,11 +25,14 @@
 10. `--trim` never moves visible text to another column.
 11. `--trim` never changes how many lines `--columns` reports.
 12. The output never goes into the file that's being read.
+13. A refused input prints nothing, however it arrives. That's one that is also the output, or whose
+    first two bytes are FF FE or FE FF.
 
 ## Other rules
 - A last line without a line ending gets none added, and still has its final column reported.
 - Empty input has no lines.
-- A byte-order mark passes through, and takes no columns.
+- UTF-8's byte-order mark passes through, and takes no columns. UTF-16's passes through as two bytes
+  anywhere but at the start, which for standard input that's partly read is where the reading starts.
 - Spacing combining marks (category Mc, such as the Devanagari vowel sign ा) take a column, as they
   do on a terminal, or two for the few that are also wide.
 - Characters of ambiguous East Asian width take one column.
@@ -45,8 +48,9 @@
   with 2 and no message, since that would go into the file too (rule 12).
 - If /dev/stdout is there but can't be looked at, it writes nothing, and exits with 2.
 - Output keeps up with a slow pipe or a terminal, and doesn't wait for a line or an escape sequence
-  to end. Only the first bytes of a UTF-8 character wait for the rest of it. With `--trim`, a run of
-  tabs waits too, for the first byte that shows whether it's trailing.
+  to end. Only the first bytes of a UTF-8 character wait for the rest of it, and an FF or FE that
+  starts the input for the next byte. With `--trim`, a run of tabs waits too, for the first byte that
+  shows whether it's trailing.
 - With `--trim`, a line of nothing but tabs between a CR and an LF comes out as CR LF, which a later
   run would read as one line ending. `--columns` counts the input's lines, and so reports both.
 - With `--trim` and `--terminal`, a tab before any other escape sequence than a color code, such as

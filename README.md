@@ -26,7 +26,13 @@ Build it with `stet build -o tmp/tabstops`, and then:
 Input is read as UTF-8. Any other byte passes through and takes one column. LF, CR LF and CR each end
 a line. Files and lines may be of any length, but a tab's spaces have to fit in memory to be printed.
 
-It exits with 2 for a bad option or input that can't be read, and with 3 if output can't be written.
+**Convert other encodings first,** as with `iconv`. Input that starts with UTF-16's byte-order mark, FF
+FE or FE FF, is refused, and nothing is printed. No other encoding is guessed at. So UTF-16 without
+that mark comes out garbled, and an older encoding such as code page 437 may come out of line, with no
+warning.
+
+It exits with 2 for a bad option or for input that's refused or can't be read, and with 3 if output
+can't be written.
 
 **It won't write to its own input.** If the output is the same regular file, by any name or link, it
 writes nothing, says so and exits with 2. A terminal or /dev/null may be both. But `tabstops f > f`
@@ -106,8 +112,11 @@ The rules below are proved for any bytes and any stops, with these limits:
 
 ### Refused input
 
-- With any options and any size of input, nothing is printed until the input has been checked against
-  the output (src/main.stet). That the check tells when they're one file is only tested.
+- With any options and any size of input, nothing is printed until the input has passed both checks,
+  for the output's own file and for UTF-16 (src/main.stet). Telling that two files are one is only
+  tested.
+- Unless a read fails, an input is refused as UTF-16 just if it starts with FF FE or FE FF, however it
+  arrives (src/source.stet).
 
 ### Without `--terminal` or `--trim`
 

@@ -66,11 +66,12 @@ const pipe_cores = 2
 
 fn run(options: Options, stops: Stops) {
   // Whichever way the input is expanded, nothing is printed unless it was accepted.
-  claim before io.write_stdout(_) { source.open returned _ }
+  claim before io.write_stdout(_) { source.open returned _ and source.refuse_utf16 returned _ }
   claim never uses Console except [io.write_stdout]
 
   file = source.open(options.file?.path())
   var input = if file is some(opened) { opened.reader() } else { io.stdin() }
+  source.refuse_utf16(edit input)
   output: Output = if options.columns { :final_columns } else { :text }
   if options.trim {
     stream.expand_trimmed(input, stops, output, options.terminal)
@@ -114,6 +115,10 @@ fn main() -> u8 {
       source.IsOutput(same) => io.report(
         2,
         "tabstops: {same.name} is also the output, so nothing was written. If you used >, the shell has emptied it",
+      )
+      source.IsUtf16(input) => io.report(
+        2,
+        "tabstops: {input.name} starts with UTF-16's byte-order mark, so convert it first, as with `iconv -f UTF-16 -t UTF-8`",
       )
       // The reader has all that it wants, as after `| head`. 141 is the code for SIGPIPE.
       WriteFailed(lost) if lost.error.reason is :closed => 141

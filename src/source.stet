@@ -1,5 +1,6 @@
 // Opens the input, and refuses one that a run would only damage.
 import io
+import system
 
 // Standard output is the input's own file, which `stat` describes.
 pub data IsOutput { name: Text, stat: io.Stat }
@@ -25,4 +26,22 @@ pub fn IsOutput.has_messages_too(self) -> Bool { is_same(io.stat("/dev/stderr"),
 
 fn is_same(first: io.Stat?, second: io.Stat) -> Bool {
   first is some(stat) and stat.is_same_file(second)
+}
+
+pub data IsUtf16 { name: Text }
+
+// Fails if the input starts with UTF-16's byte-order mark. It leaves all of the input to be read.
+pub fn refuse_utf16(edit input: io.Reader) {
+  proved require input.position() == 0 and input.end == system.no_limit
+  claim input.position() == 0 and input.end == old input.end and input.name == old input.name
+  claim never uses files except [files.read]
+  claim every contents: List<u8> {
+    if io.holds(input.name, contents) {
+      fails io.Error or (fails IsUtf16) == (contents is [0xff, 0xfe, ..] | [0xfe, 0xff, ..])
+    }
+  }
+
+  // Any other first byte is printed without waiting for a second.
+  if input.fill(1) == 0 or input.buffered()[0] < 0xfe or input.fill(2) < 2 { return }
+  if input.buffered().be16(0) is some(0xfffe | 0xfeff) { fail IsUtf16 { name: input.name } }
 }
