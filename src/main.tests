@@ -123,6 +123,44 @@ test "with --terminal, later tabs start from where a move leads" with scenarios 
   ])
 }
 
+test "with --terminal, ESC k starts a title" with scenarios {
+  expect_lines("--terminal", [
+    ("{esc}kmake{esc}\\ok\tx\n", "{esc}kmake{esc}\\ok      x\n"),
+    ("{esc}kvi 漢\u{7}abc\tx\n", "{esc}kvi 漢\u{7}abc     x\n"),
+    ("{esc}kcut\tab\tx\n", "{esc}kcut        ab      x\n"),
+  ])
+}
+
+test "with --terminal, moves to another row and repeats are followed" with scenarios {
+  expect_lines("--terminal", [
+    ("abc{esc}[H{esc}[2J{esc}[3Jok\tx\n", "abc{esc}[H{esc}[2J{esc}[3Jok      x\n"),
+    ("abc{esc}[Eok\tx\n", "abc{esc}[Eok      x\n"),
+    ("abc{esc}[2Fok\tx\n", "abc{esc}[2Fok      x\n"),
+    ("{esc}[1;4Hok\tx\n", "{esc}[1;4Hok   x\n"),
+    ("abc{esc}[;14f\tx\n", "abc{esc}[;14f   x\n"),
+    ("abc{esc}[7H\tx\n", "abc{esc}[7H        x\n"),
+    ("abc{esc}[7;0H\tx\n", "abc{esc}[7;0H        x\n"),
+    ("-{esc}[4b\tx\n", "-{esc}[4b   x\n"),
+    ("-{esc}[b\tx\n", "-{esc}[b      x\n"),
+  ])
+}
+
+test "with --terminal, any other form of those moves nothing" with scenarios {
+  forms = ["1;2;3H", "?1;7H", "1;2E", "2;2b", "1;7"]
+  expect_lines("--terminal", forms.map(form => ("abc{esc}[{form}\tx\n", "abc{esc}[{form}     x\n")))
+}
+
+test "with --terminal, a move to another row doesn't end a reported line" with scenarios {
+  expect_lines("--terminal --columns", [
+    ("{esc}kmake{esc}\\ok\n", "2\n"),
+    ("abcde{esc}[Eok\n", "5\n"),
+    ("{esc}[30;20Hok\n", "21\n"),
+    ("{esc}[1;99999999999999999999H\n", "9998\n"),
+    ("漢{esc}[0m{esc}[3b\n", "5\n"),
+    ("abc{esc}[5;H\tx", "9\n"),
+  ])
+}
+
 test "with --terminal, a damaged sequence is cut short" with scenarios {
   expect_lines("--terminal", [
     ("a{esc}[3\t1m\tx\n", "a{esc}[3       1m      x\n"),
