@@ -14,10 +14,15 @@ pub table Fragment | bytes: [u8] {
   escape           | "\u{1b}"
   control          | "\u{1b}["
   title            | "\u{1b}]"
+  screen_title     | "\u{1b}k"
   color            | "\u{1b}[1;31m"
   go_right         | "\u{1b}[5C"
   go_left          | "\u{1b}[3D"
   go_to            | "\u{1b}[12G"
+  go_to_row        | "\u{1b}[3;14H"
+  next_row         | "\u{1b}[2E"
+  repeat           | "\u{1b}[4b"
+  row              | "\u{1b}[7;"
   zero             | "0"
   digits           | "27"
   semicolon        | ";"
@@ -26,6 +31,9 @@ pub table Fragment | bytes: [u8] {
   right            | "C"
   left             | "D"
   absolute         | "G"
+  position         | "H"
+  other_position   | "f"
+  previous_row     | "F"
   end_of_color     | "m"
   device           | "P"
   words            | "some plain words"
@@ -113,7 +121,7 @@ fn first_step(text: [u8], column: Int, listed: [Int], interval: Int) -> (Int, In
 }
 
 fn sequence_size(text: [u8]) -> Int {
-  if text.get(1) is some(']' | 'P' | 'X' | '^' | '_') {
+  if text.get(1) is some(']' | 'P' | 'X' | '^' | '_' | 'k') {
     end = 2
       + (text[2..].find_where(byte => "\u{7}\u{1b}\t\r\n".bytes.has(byte)) else return text.size)
     return end + Int(text[end] == 0x07)
@@ -127,14 +135,18 @@ fn sequence_size(text: [u8]) -> Int {
 
 fn moved(sequence: [u8], column: Int) -> Int {
   [0x1b, '[', _, ..] = sequence else return column
-  digits = sequence[2..sequence.size - 1]
-  if not digits.all(byte => byte.is_digit()) { return column }
-  significant = digits[digits.skip(0, "0")..]
-  count = if significant.size > 4 { 9999 } else { significant.to_int() else 1 }
-  match sequence[sequence.size - 1] {
-    'C' => column + count
-    'D' => max(column - count, 0)
-    'G' => count - 1
+  fields = sequence[2..sequence.size - 1].split(';').list()
+  if not fields.all(field => field.all(byte => byte.is_digit())) { return column }
+  match (sequence[sequence.size - 1], fields.map(field => count_of(field))) {
+    ('C' | 'b', [count]) => column + count
+    ('D', [count]) => max(column - count, 0)
+    ('G', [count]) | ('H' | 'f', [_, count]) => count - 1
+    ('E' | 'F' | 'H' | 'f', [_]) => 0
     else => column
   }
+}
+
+fn count_of(digits: [u8]) -> Int {
+  significant = digits[digits.skip(0, "0")..]
+  if significant.size > 4 { 9999 } else { significant.to_int() else 1 }
 }

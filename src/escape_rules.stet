@@ -4,7 +4,7 @@ import ./captures { Capture }
 import ./escapes { Sequence }
 import ./columns
 
-spec fn opens_string(byte: u8) -> Bool { byte is ']' | 'P' | 'X' | '^' | '_' }
+spec fn opens_string(byte: u8) -> Bool { byte is ']' | 'P' | 'X' | '^' | '_' | 'k' }
 
 // Whether these bytes are an ESC and the start of a sequence, without its last byte.
 pub spec fn is_unfinished(text: [u8], from: Int, to: Int) -> Bool {
@@ -42,6 +42,26 @@ pub spec fn is_count(text: [u8], from: Int, to: Int) -> Bool {
     and every at in from + 2..to { text[at] is '0'..='9' }
 }
 
+// Whether they're ESC [, any digits, a semicolon at `middle`, and any more digits.
+pub spec fn is_position(text: [u8], from: Int, middle: Int, to: Int) -> Bool {
+  is_count(text, from, middle)
+    and middle < to <= text.size
+    and text[middle] == ';'
+    and every at in middle + 1..to { text[at] is '0'..='9' }
+}
+
+// Where the digits that end at `to` start.
+pub spec fn digits_start(text: [u8], to: Int) -> Int {
+  claim result <= to
+  decreases to
+
+  if to > 0 and columns.byte_at(text, to - 1) is '0'..='9' {
+    digits_start(text, to - 1)
+  } else {
+    to
+  }
+}
+
 // The number that these digits spell, however large, or 0 if there are none.
 pub spec fn number(text: [u8], from: Int, to: Int) -> Int {
   decreases to - from
@@ -67,15 +87,18 @@ pub proof fn unfinished_sequence_moves_nothing(capture: Capture, from: Int, to: 
 pub proof fn only_moves_move(capture: Capture, from: Int, last: Int) {
   spec text = capture.text
   spec before = capture.column(from)
-  spec count = min(max(number(text, from + 2, last), 1), 9999)
+  spec digits = digits_start(text, last)
+  spec count = min(max(number(text, digits, last), 1), 9999)
 
   require is_unfinished(text, from, last), last < text.size, finishes(text, from, last)
 
   claim capture.sequence(last + 1) is :outside
   claim capture.column(last + 1) == match text[last] {
-    'C' if is_count(text, from, last) => before + count
+    'C' | 'b' if is_count(text, from, last) => before + count
     'D' if is_count(text, from, last) => max(before - count, 0)
     'G' if is_count(text, from, last) => count - 1
+    'E' | 'F' | 'H' | 'f' if is_count(text, from, last) => 0
+    'H' | 'f' if is_position(text, from, digits - 1, last) => count - 1
     else => before
   }
 

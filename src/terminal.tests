@@ -45,10 +45,11 @@ test "a last line is reported if it has any bytes" {
 }
 
 test "every byte matches the model, in every part of a sequence" {
-  start = each("", "\u{1b}", "\u{1b}[", "\u{1b}[2", "\u{1b}[2;", "\u{1b}]", "\u{1b}(")
+  starts = ["", "[", "[2", "[;", "[2;", "[2;7", "[2;7;", "[?2;7", "]", "k", "("]
+  start = each([""] + starts.map(rest => "\u{1b}{rest}"))
   output = each(Output.all)
   for byte in 0..=0xff {
-    for end in ["Cd\t|", "md\t|"] {
+    for end in ["Cd\t|", "md\t|", "Hd\t|"] {
       text = concat(["abc", start, [u8(byte)], end])
       expect with_stops_of_four(text, output) == capture_model.printed(text, [], 4, output)
     }

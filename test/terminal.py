@@ -14,10 +14,15 @@ COMMAND = [os.environ["PROGRAM"], "--terminal"]
 
 # This matches a sequence, which may be cut short, or else one character.
 TOKEN = re.compile(
-    r"\x1b(?:\[[\x20-\x3f]*[\x40-\x7e]?|[\]PX^_][^\x07\x1b\t\r\n]*\x07?|[\x20-\x2f]*[\x30-\x7e]?)|.",
+    r"\x1b(?:\[[\x20-\x3f]*[\x40-\x7e]?|[\]PX^_k][^\x07\x1b\t\r\n]*\x07?|[\x20-\x2f]*[\x30-\x7e]?)|.",
     re.DOTALL,
 )
-MOVE = re.compile(r"\x1b\[([0-9]*)([CDG])")
+MOVE = re.compile(r"\x1b\[([0-9]*)([CDGEFb])")
+POSITION = re.compile(r"\x1b\[[0-9]*(?:;([0-9]*))?[Hf]")
+
+
+def count_of(digits):
+    return min(int(digits or 0) or 1, 9999)
 
 
 def column_after(token, column):
@@ -28,8 +33,11 @@ def column_after(token, column):
     if token == "\b":
         return max(column - 1, 0)
     if move := MOVE.fullmatch(token):
-        count = min(int(move[1] or 0) or 1, 9999)
-        return {"C": column + count, "D": max(column - count, 0), "G": count - 1}[move[2]]
+        count = count_of(move[1])
+        right, left = column + count, max(column - count, 0)
+        return {"C": right, "b": right, "D": left, "G": count - 1, "E": 0, "F": 0}[move[2]]
+    if position := POSITION.fullmatch(token):
+        return count_of(position[1]) - 1
     category = unicodedata.category(token[0])
     if category in ("Cc", "Mn"):  # ESC is a control character.
         return column
@@ -60,7 +68,7 @@ def expect_from_file_and_pipe(data, text, report):
 def check_damaged_capture():
     words = ["\t", "\t", "\t", "\n", "\r", "\b", "\a", "\0", "\x7f", "\x9b", "\x9c", "漢", "é", "\u0301"]
     words += ["\x1b", "\x1b", "\x1b[", "\x1b[", "\x1b[1;31m", "\x1b[7C", "\x1b[2D", "\x1b[30G", "x" * 70]
-    words += ["0", "3", "12", "99999", *"[]PX^_\\(; ?CDGm"]
+    words += ["0", "3", "12", "99999", "\x1b[2;", "\x1b[4;21H", *"[]PX^_k\\(;; ?CDGEFHfbm"]
     pieces = [word.encode() for word in words] + [b"\xff", b"\xe6\xbc"]
     data = b"".join(random.Random(1).choices(pieces, k=300_000)) + b"\n"
     text, report = reference(data)
@@ -74,6 +82,7 @@ def check_long_sequences():
     lines = [
         (b"\x1b[" + b"0" * size + b"3C", 3),
         (b"\x1b[" + b"9" * size + b"C", 9999),
+        (b"\x1b[" + b"9" * size + b";" + b"0" * size + b"4H", 3),
         (b"\x1b[" + b"1;" * size + b"m", 0),
         (b"\x1b]" + "漢x".encode() * size + b"\a", 0),
         (b"\x1b" + b"(" * size + b"B", 0),
@@ -81,7 +90,7 @@ def check_long_sequences():
     expect_from_file_and_pipe(
         b"".join(line + b"\t\n" for line, _ in lines),
         b"".join(line + b" " * (8 - column % 8) + b"\n" for line, column in lines),
-        b"8\n10000\n8\n8\n8\n",
+        b"8\n10000\n8\n8\n8\n8\n",
     )
 
 
