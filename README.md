@@ -51,7 +51,7 @@ With it, escape sequences and moves still pass through unchanged, but count as t
 **Nothing in an escape sequence takes a column.** A sequence may be of any length, and is one of:
 
 - ESC `[`, any bytes from 0x20 to 0x3F, and one from 0x40 to 0x7E, as in colors.
-- ESC and one of `] P X ^ _`, and then everything up to a BEL or the next ESC, as in titles and links.
+- ESC and one of `] P X ^ _ k`, and then everything up to a BEL or the next ESC, as in titles and links.
 - Otherwise ESC, any bytes from 0x20 to 0x2F, and one from 0x30 to 0x7E, as in ESC `(B`.
 
 A tab, CR, LF or ESC cuts any sequence short, as does any other byte that doesn't fit its form. That
@@ -66,15 +66,20 @@ byte then counts as usual, and what came before it moves nothing. Input may end 
 | ESC `[nC` | n columns right |
 | ESC `[nD` | n columns left |
 | ESC `[nG` | To column n − 1 |
+| ESC `[nE`, ESC `[nF` | To column 0 |
+| ESC `[r;nH`, ESC `[r;nf` | To column n − 1, or without the semicolon and n to column 0 |
+| ESC `[nb`, which repeats a character | n columns right |
 
-n is digits alone. If it's missing or 0 it means 1, and above 9999 it means 9999. No other sequence
-moves the column.
+r and n are digits alone, or missing. If n is missing or 0 it means 1, and above 9999 it means 9999. No
+other sequence moves the column, and nor does any other form of these.
 
 **`--columns` says how wide a screen each line needs,** which is the furthest column that it reached,
 by text, tab or move. Only LF ends a line. A last line without one is reported if it has any bytes.
 
-**Its limits:** rows, wrapping and saved positions aren't followed. And after a CR or a move left, a
-tab's spaces erase earlier text that the tab itself would have skipped over.
+**Its limits:** rows, wrapping and saved positions aren't followed, so a move to another row only
+changes the column. ESC `[nb` goes n columns right whatever came before it, so it's wrong if it repeats
+a wide character, or if there's nothing to repeat. And after a CR or a move, a tab's spaces erase
+earlier text that the tab itself would have skipped over.
 
 ## Trailing tabs
 

@@ -33,7 +33,11 @@ pub spec fn Capture.column(self, size: Int) -> Int {
   if byte == '\t' { return @stops.stop_after(before) }
   if byte is '\n' | '\r' { return 0 }
   if sequence.takes(byte) {
-    return if sequence is :counting(count) { moved(before, byte, max(count, 1)) } else { before }
+    return match sequence {
+      :counting(count) => moved(before, byte, max(count, 1))
+      :placing(count) if byte is 'H' | 'f' => max(count, 1) - 1
+      else => before
+    }
   }
 
   if byte == 0x08 { max(before - 1, 0) } else { before + Int(takes_column(@text, size - 1)) }
@@ -42,9 +46,10 @@ pub spec fn Capture.column(self, size: Int) -> Int {
 // Where ESC [, a count and this letter lead from the column.
 pub spec fn moved(column: Int, letter: u8, count: Int) -> Int {
   match letter {
-    'C' => column + count
+    'C' | 'b' => column + count
     'D' => max(column - count, 0)
     'G' => count - 1
+    'E' | 'F' | 'H' | 'f' => 0
     else => column
   }
 }

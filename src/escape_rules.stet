@@ -124,6 +124,7 @@ pub proof fn text_stays_outside(byte: u8) {
 
 proof fn reads_sequence(capture: Capture, from: Int, to: Int) {
   spec text = capture.text
+  spec digits = digits_start(text, to)
 
   require is_unfinished(text, from, to)
 
@@ -131,7 +132,11 @@ proof fn reads_sequence(capture: Capture, from: Int, to: Int) {
   claim if to == from + 1 {
     capture.sequence(to) is :started
   } else if is_count(text, from, to) {
-    capture.sequence(to) is :counting(count) and count == min(number(text, from + 2, to), 9999)
+    capture.sequence(to) is :counting(count)
+      and count == min(number(text, from + 2, to), 9999)
+      and digits == from + 2
+  } else if is_position(text, from, digits - 1, to) {
+    capture.sequence(to) is :placing(count) and count == min(number(text, digits, to), 9999)
   } else if text[from + 1] == '[' {
     capture.sequence(to) is :parameters
   } else if opens_string(text[from + 1]) {

@@ -14,8 +14,9 @@ pub type Sequence =
   | outside
   | started          // ESC
   | counting(Count)  // ESC [ and any digits, which may turn out to be a move
-  | parameters       // ESC [ and more than digits
-  | string           // ESC, one of ] P X ^ _, and any text
+  | placing(Count)   // ESC [, any digits for a row, a semicolon and any digits for a column
+  | parameters       // ESC [ and anything else from 0x20 to 0x3F
+  | string           // ESC, one of ] P X ^ _ k, and any text
   | intermediates    // ESC and one or more bytes from 0x20 to 0x2F
 
 // Whether the byte is part of this sequence. Any other byte cuts it short, and counts as usual.
@@ -23,7 +24,7 @@ pub inline fn Sequence.takes(self, byte: u8) -> Bool {
   match self {
     :outside => false
     :string => byte is not '\t' | '\r' | '\n' and byte != escape
-    :started | :counting(_) | :parameters | :intermediates => byte is 0x20..=0x7e
+    :started | :counting(_) | :placing(_) | :parameters | :intermediates => byte is 0x20..=0x7e
   }
 }
 
@@ -34,23 +35,30 @@ pub inline fn Sequence.after(self, byte: u8) -> Sequence {
 
   match self {
     :started if byte == '[' => :counting(0)
-    :started if byte is ']' | 'P' | 'X' | '^' | '_' => :string
+    :started if byte is ']' | 'P' | 'X' | '^' | '_' | 'k' => :string
     :started | :intermediates if byte <= 0x2f => :intermediates
-    :counting(count) if byte.is_digit() => :counting(min(10 * count + Int(byte - '0'), max_count))
-    :counting(_) | :parameters if byte <= 0x3f => :parameters
+    :counting(count) if byte.is_digit() => :counting(with_digit(count, byte))
+    :counting(_) if byte == ';' => :placing(0)
+    :placing(count) if byte.is_digit() => :placing(with_digit(count, byte))
+    :counting(_) | :placing(_) | :parameters if byte <= 0x3f => :parameters
     :string if byte != bell => :string
     else => :outside
   }
 }
 
+inline fn with_digit(count: Count, digit: u8) -> Count {
+  require digit.is_digit()
+
+  min(10 * count + Int(digit - '0'), max_count)
+}
+
 // Returns where a byte that the sequence takes leads from this column.
 pub inline fn Sequence.column_after(self, byte: u8, column: Int) -> Int {
-  :counting(count) = self else return column
-  distance = max(count, 1)
-  match byte {
-    'C' => column + distance
-    'D' => max(column - distance, 0)
-    'G' => distance - 1
+  match (self, byte) {
+    (:counting(count), 'C' | 'b') => column + max(count, 1)
+    (:counting(count), 'D') => max(column - max(count, 1), 0)
+    (:counting(count), 'G') | (:placing(count), 'H' | 'f') => max(count, 1) - 1
+    (:counting(_), 'E' | 'F' | 'H' | 'f') => 0
     else => column
   }
 }

@@ -26,7 +26,7 @@ test "ESC [ runs up to a byte from 0x40 to 0x7E" {
 }
 
 test "a string runs up to a BEL or the next ESC" {
-  opener = each("]", "P", "X", "^", "_")
+  opener = each("]", "P", "X", "^", "_", "k")
   expect masked("\u{1b}{opener}漢\u{8}\u{9c}m\u{7}a") == "##########a"
   expect masked("\u{1b}{opener}m\u{1b}\\a") == "#####a"
 }
@@ -53,6 +53,13 @@ test "C goes right, D goes left as far as column 0, and G counts from 1" {
   expect ["[12C", "[12D", "[21D", "[12G"].map(move => column_after_escape(move)) == [32, 8, 0, 11]
 }
 
+test "b goes right, E and F go to column 0, and H and f go to the column after a semicolon" {
+  expect ["[3b", "[b", "[5E", "[F", "[5H", "[f"].map(move => column_after_escape(move))
+    == [23, 21, 0, 0, 0, 0]
+  expect ["[5;12H", "[;12f", "[5;H", "[5;0f", "[5;10000H"].map(move => column_after_escape(move))
+    == [11, 11, 0, 0, 9998]
+}
+
 test "a count is from 1 to 9999" {
   expect ["[C", "[0C", "[00D", "[G", "[0G"].map(move => column_after_escape(move))
     == [21, 21, 19, 0, 0]
@@ -63,6 +70,11 @@ test "a count is from 1 to 9999" {
 }
 
 test "no other sequence moves" {
-  rest = each("[1;5C", "[?5C", "[5 C", "[5:D", "[+5G", "[5A", "[5H", "[5c", "C", "D", "(G", "]5C")
+  rest = each("[1;5C", "[?5C", "[5 C", "[5:D", "[+5G", "[5A", "[5c", "C", "D", "(G", "]5C")
+  expect column_after_escape(rest) == 20
+}
+
+test "nor does any other form of a repeat, or of a move to another row" {
+  rest = each("[1;5b", "[1;5E", "[;F", "[1;5;H", "[;;f", "[1:5H", "[?5H", "[1;5 H", "E", "H", "b")
   expect column_after_escape(rest) == 20
 }

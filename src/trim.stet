@@ -117,11 +117,11 @@ fn Held.add(edit self, byte: u8, count: Size) {
 
 // Whether the byte is another tab, or may be part of a color code.
 table can_wait(sequence: Sequence, byte: u8, is_terminal: Bool) -> Bool {
-  :outside                    | '\t'               | _    => true
-  :outside                    | 0x1b               | true => true
-  :started                    | '['                | _    => true
-  :counting(_) or :parameters | 0x20..=0x3f or 'm' | _    => true
-  _                           | _                  | _    => false
+  :outside | '\t' | _    => true
+  :outside | 0x1b | true => true
+  :started | '['  | _    => true
+  :counting(_) or :placing(_) or :parameters | 0x20..=0x3f or 'm' | _ => true
+  _        | _    | _    => false
 }
 
 // A color code that ends the input isn't between two characters, so it counts as any text would.

@@ -23,7 +23,7 @@ pub proof fn passes_color(capture: Capture, from: Int, to: Int) {
   claim capture.furthest(to) == max(capture.furthest(from), capture.column(to))
 
   prove every at in from + 2..to {
-    capture.sequence(at) is :counting(_) | :parameters
+    capture.sequence(at) is :counting(_) | :placing(_) | :parameters
       and capture.column(at) == capture.column(from)
       and capture.furthest(at) == max(capture.furthest(from), capture.column(from))
   }
@@ -36,7 +36,7 @@ proof fn next_column(capture: Capture, at: Int) {
   require at >= 0
 
   claim if capture.byte(at) == '\t' { after == capture.stops.stop_after(before) }
-  claim if capture.byte(at) == 'C' and capture.sequence(at) is :counting(count) {
+  claim if capture.byte(at) is 'C' | 'b' and capture.sequence(at) is :counting(count) {
     after == before + max(count, 1)
   }
 }

@@ -42,7 +42,7 @@ pub spec fn leads_to_end(text: [u8], is_terminal: Bool, at: Int, sequence: Seque
   match sequence {
     :outside => is_line_over(text, is_terminal, at, false)
     :started => byte_at(text, at) == '[' and is_line_over(text, is_terminal, at + 1, true)
-    :counting(_) | :parameters => is_line_over(text, is_terminal, at, true)
+    :counting(_) | :placing(_) | :parameters => is_line_over(text, is_terminal, at, true)
     :string | :intermediates => false
   }
 }
