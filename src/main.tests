@@ -258,14 +258,41 @@ test "with --trim and --terminal, a color code doesn't keep a tab from being tra
   }
 }
 
-test "with --trim, any other sequence does, as does a color code that ends the input"
-    with scenarios {
-  rest = each("[K\n", "[2D\n", "(B\n", "]0;m\u{7}\n", "[3\n", "\n", "[3{esc}[m\n", "[3", "", "[m")
+test "nor do the usual ways to end a color, even at the end of the input" with scenarios {
+  expect_lines("--trim --terminal", [
+    ("a\t{esc}[m{esc}[K\n", "a{esc}[m{esc}[K\n"),
+    ("b\t{esc}(B{esc}[m\r\n", "b{esc}(B{esc}[m\r\n"),
+    ("c\t{esc}[0K\t\r", "c{esc}[0K\r"),
+    ("d\t{esc}[Kx\n", "d       {esc}[Kx\n"),
+    ("e\t{esc}[0m", "e{esc}[0m"),
+  ])
+}
+
+test "a tab before one of those adds nothing to its line's number" with scenarios {
+  expect_lines("--trim --terminal --columns", [
+    ("a\t{esc}[m{esc}[K\n", "1\n"),
+    ("ab\t{esc}(B{esc}[m\n", "2\n"),
+    ("a\t{esc}[1K\n", "8\n"),
+    ("a\t{esc}(0\n", "8\n"),
+    ("a\t{esc}[E\n", "8\n"),
+    ("a\t{esc}[0\n", "8\n"),
+    ("abc\t{esc}[0m", "3\n"),
+  ])
+}
+
+test "any other sequence keeps the tab, as does one that's cut short" with scenarios {
+  whole = ["[00K\n", "[;K\n", "[2D\n", ")B\n", "((B\n", "]0;m\u{7}\n"]
+  cut_short = ["[3\n", "\n", "[3{esc}[m\n", "[3", "", "(", "[0"]
+  rest = each(whole[..] + cut_short)
   expect_lines("--trim --terminal", [("a\t{esc}{rest}", "a       {esc}{rest}")])
 }
 
 test "with --trim alone, a color code is text" with scenarios {
-  expect_lines("--trim", [("a\t{esc}[m\t\n", "a       {esc}[m\n")])
+  expect_lines("--trim", [
+    ("a\t{esc}[m\t\n", "a       {esc}[m\n"),
+    ("a\t{esc}[m{esc}[K\n", "a       {esc}[m{esc}[K\n"),
+    ("b\t{esc}[0m", "b       {esc}[0m"),
+  ])
 }
 
 test "with --trim, trailing tabs add nothing to a capture's furthest column" with scenarios {
