@@ -16,6 +16,9 @@ pub table Fragment | bytes: [u8] {
   title            | "\u{1b}]"
   screen_title     | "\u{1b}k"
   color            | "\u{1b}[1;31m"
+  erase            | "\u{1b}[K"
+  erase_with_zero  | "\u{1b}[0K"
+  usual_characters | "\u{1b}(B"
   go_right         | "\u{1b}[5C"
   go_left          | "\u{1b}[3D"
   go_to            | "\u{1b}[12G"
@@ -35,6 +38,7 @@ pub table Fragment | bytes: [u8] {
   other_position   | "f"
   previous_row     | "F"
   end_of_color     | "m"
+  end_of_erase     | "K"
   device           | "P"
   words            | "some plain words"
   wide             | "漢"
@@ -81,18 +85,15 @@ pub fn printed(
   if output is :text { expanded } else { report.into_bytes() }
 }
 
-// Whether a tab with this after it is trailing. A color code before a character changes nothing.
+// Whether a tab with this after it is trailing.
 fn is_trailing(rest: [u8]) -> Bool {
   var at = 0
   while rest.get(at) is some('\t' | 0x1b) {
-    if rest[at] == '\t' {
-      at += 1
-      continue
-    }
-
-    end = at + sequence_size(rest[at..])
-    if rest.get(at + 1) != '[' or rest[end - 1] != 'm' or end == rest.size { return false }
-    at = end
+    step = rest[at..][..if rest[at] == '\t' { 1 } else { sequence_size(rest[at..]) }]
+    is_color = step.starts_with("\u{1b}[") and step.ends_with("m")
+    is_listed = ["\t", "\u{1b}[K", "\u{1b}[0K", "\u{1b}(B"].any(text => step == text.bytes)
+    if not is_color and not is_listed { return false }
+    at += step.size
   }
 
   rest.get(at) is none | some('\n' | '\r')

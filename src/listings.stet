@@ -8,19 +8,27 @@ import ./stops { Stops }
 import ./terminal
 
 // Whether only tabs come between here and an LF, a CR or the end of the text. In a capture, there
-// may also be color codes before any of those tabs, or before the LF or CR.
+// may also be color codes, ESC [K, ESC [0K and ESC (B.
 pub spec fn is_line_over(text: [u8], is_terminal: Bool, at: Int, is_in_color: Bool) -> Bool {
   decreases text.size - at
 
-  if at >= text.size { return not is_in_color and byte_at(text, at - 1) == '\t' }
+  if at >= text.size { return not is_in_color }
   match byte_at(text, at) {
     0x20..=0x3f if is_in_color => is_line_over(text, is_terminal, at + 1, true)
     'm' if is_in_color => is_line_over(text, is_terminal, at + 1, false)
     _ if is_in_color => false
     '\n' | '\r' => true
     '\t' => is_line_over(text, is_terminal, at + 1, false)
-    0x1b if is_terminal and byte_at(text, at + 1) == '[' =>
-      is_line_over(text, is_terminal, at + 2, true)
+    0x1b if is_terminal => match (
+      byte_at(text, at + 1),
+      byte_at(text, at + 2),
+      byte_at(text, at + 3),
+    ) {
+      ('[', 'K', _) | ('(', 'B', _) => is_line_over(text, is_terminal, at + 3, false)
+      ('[', '0', 'K') => is_line_over(text, is_terminal, at + 4, false)
+      ('[', _, _) => is_line_over(text, is_terminal, at + 2, true)
+      else => false
+    }
     else => false
   }
 }

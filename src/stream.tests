@@ -216,12 +216,26 @@ test "a color code after a tab waits with it, and no other sequence waits longer
     == ["\u{1b}[m", "\n", "    \u{1b}[2", "K"].map(piece => copy piece.bytes)
 }
 
-test "every short mix of tabs, color codes and endings matches the model"
+test "every short mix of tabs, sequences and endings matches the model"
     with Stdin = FakeStdin.new("") {
-  parts = ["\t", "\u{1b}[1m", "\u{1b}[", "\n", "m", ""]
+  parts = ["\t", "\u{1b}[1m", "\u{1b}[K", "\u{1b}(B", "\u{1b}[", "0", "K", "\n", "m", ""]
   text = "a\t" + each(parts) + each(parts) + each(parts)
   Stdin.input = copy text.bytes
   output = each(Output.all)
   expect written_trimmed(output, true).join([])
     == capture_model.printed(text, [], 4, output, trims: true)
+}
+
+test "a tab is trailing or not as the model says, whatever byte comes in a sequence after it"
+    with Stdin = FakeStdin.new("") {
+  start = each("", "[", "[0", "[00", "[1", "[0;", "(", "((")
+  end = each("", "K", "B", "m")
+  var text = List<u8>()
+  for byte in 0..=0xff {
+    text.append(concat(["a\t\u{1b}", start, [u8(byte)], end, "\n"]))
+  }
+
+  Stdin.input = text
+  expect written_trimmed(:text, true).join([])
+    == capture_model.printed(text, [], 4, :text, trims: true)
 }

@@ -11,8 +11,8 @@ import tempfile
 PROGRAM = os.environ["PROGRAM"]
 TRAILING = re.compile(rb"(?<!\t)\t+(?=[\n\r]|\Z)")
 
-# In a capture, color codes may come after any of those tabs, but not last in the input.
-RUN = re.compile(rb"\t(?:\t+|\x1b\[[\x20-\x3f]*m(?!\Z))*")
+# In a capture, color codes, ESC [K, ESC [0K and ESC (B may come after any of those tabs.
+RUN = re.compile(rb"\t(?:\t+|\x1b\[[\x20-\x3f]*m|\x1b\[0?K|\x1b\(B)*")
 
 
 def replace_trailing(data, replacement, flags):
@@ -30,9 +30,10 @@ def run(arguments, data=b""):
 def check_against_untrimmed(flags):
     words = ["\t", "\t", "\t", "\t" * 9, "\n", "\r\n", "\r", " ", "x", "y" * 70, "\0", "\b", "漢", "\u0301"]
     words += ["\x1b", "\x1b[", "\x1b]", "\x1b[31m", "\x1b[7C", "3", "D"]
+    words += ["\x1b[K", "\x1b[0K", "\x1b(B", "\x1b(", "0", "K"]
     pieces = [word.encode() for word in words] + [b"\xe6", b"\xbc", b"\xf0\x9f"]
     long_runs = b"".join(b"a" + b"\t" * 300_000 + end for end in [b"\n", b"b", b"\r"])
-    long_runs += b"".join(b"a" + b"\t\t\x1b[1m" * 30_000 + end for end in [b"\n", b"b"])
+    long_runs += b"".join(b"a" + b"\t\t\x1b[1m\x1b[K\x1b(B" * 30_000 + end for end in [b"\n", b"b"])
     data = (b"".join(random.Random(1).choices(pieces, k=300_000)) + long_runs) * 3 + b"\n\t"
     with open("listing", "wb") as file:
         file.write(data)
