@@ -1,10 +1,7 @@
 # Notes
 
 ## Open questions
-- With `--trim --terminal`, is a tab trailing if color codes come between it and the line's end? The
-  ticket's definition says no, but that breaks rule 8: `a`, tab, LF is reported as 1, and would be 8
-  with ESC `[0m` after the tab. Rule 8 is kept, so such a tab is trailing. The price is that those
-  color codes wait with the tab, in memory. If rule 8 needn't hold with `--trim`, that can go.
+None.
 
 ## Rules that must always hold
 1. The output and each line's reported column are what I'd get by expanding one character at a time,
@@ -12,7 +9,8 @@
 2. Each tab takes me to the first stop strictly beyond the current column. The one exception is a
    trailing tab with `--trim`, which makes no spaces and doesn't move the column. A tab is trailing
    if only tabs come between it and an LF, a CR or the end of the input. With `--terminal`, color
-   codes among them make no difference (rule 8), unless one is the very last thing in the input.
+   codes, ESC `[K`, ESC `[0K` and ESC `(B` may come between too, but no other sequence, and none
+   that's cut short.
 3. No tab is left in the output, even one that was within an escape sequence.
 4. Everything that isn't a tab comes out unchanged and in order.
 5. A line ending puts me back at column 0.
@@ -53,8 +51,8 @@
   shows whether it's trailing.
 - With `--trim`, a line of nothing but tabs between a CR and an LF comes out as CR LF, which a later
   run would read as one line ending. `--columns` counts the input's lines, and so reports both.
-- With `--trim` and `--terminal`, a tab before any other escape sequence than a color code, such as
-  ESC `[K`, isn't trailing. A color code is ESC `[`, any bytes from 0x20 to 0x3F, and `m`.
+- With `--trim` and `--terminal`, ESC `[00K` keeps the tab before it, though a terminal reads it as
+  ESC `[K`.
 - Spaces around a column in `--stops` are ignored.
 - If the output's reader goes away, the program ends quietly with 141.
 - With `--terminal`, a backspace within a title or a link is part of it, and moves nothing.

@@ -97,10 +97,11 @@ it makes no spaces and doesn't move the column. Other tabs are expanded as usual
 - On a slow pipe, output waits at a tab until it's known whether that tab is trailing. All that came
   before it is printed at once. A run of tabs may be of any length.
 
-**With `--terminal` too,** a color code never changes what a tab becomes. So a tab is still trailing
-if there are color codes between it and its line's end, and those pass through. Any other sequence
-keeps the tab, as does a color code that's the very last thing in the input. Color codes right after a
-tab wait with it, so they have to fit in memory: a megabyte of them in a row takes about 12 MB.
+**With `--terminal` too,** a tab is still trailing if color codes, ESC `[K`, ESC `[0K` or ESC `(B` come
+between it and its line's end, or the end of the input. Those are the usual ways to end a color, and
+they pass through. Any other sequence keeps the tab, as does one that's cut short. A color code is ESC
+`[`, any bytes from 0x20 to 0x3F, and `m`. These sequences wait with the tab that they follow, so they
+have to fit in memory: a megabyte of them in a row takes about 12 MB.
 
 ## What's proved
 

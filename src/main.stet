@@ -21,7 +21,7 @@ data Options {
   terminal: Bool,
   // leave out trailing tabs, which have only tabs between them and an LF, a CR
   // or the end of the input. They make no spaces, and add nothing to --columns.
-  // With --terminal, color codes before the line's ending make no difference
+  // With --terminal, that looks past color codes, ESC [K, ESC [0K and ESC (B
   trim: Bool,
 }
 

@@ -2,12 +2,12 @@
 part proofs/trim
 
 import ./columns { Output, byte_at, is_line_ending, size_at, width_at }
-import ./escapes { Sequence, escape }
+import ./escapes { escape }
 import ./listings { Listing, is_line_over, is_trailing }
 import ./meaning { is_inside, takes_column }
 
 // Appends the text without its trailing tabs, and returns how far it got. It stops at any tabs that
-// have to be held, because the next byte is missing or may start a color code.
+// have to be held, because the next byte is missing or may start a sequence.
 pub fn keep(text: [u8], output: Output, is_terminal: Bool, edit kept: List<u8>) -> Size {
   claim can_stop_at(text, is_terminal, result)
   claim kept == old kept + kept_of(text, output, is_terminal, result)
@@ -43,19 +43,42 @@ inline fn blank_out(tabs: Size, output: Output, edit kept: List<u8>) {
   if output is :final_columns { kept.grow_by(tabs, 0) }
 }
 
-// Tabs that wait until it's known whether they're trailing. In a capture, so do the color codes
-// after them, since a color code mustn't change what a tab becomes. Repeated bytes are only
-// counted, so a run of tabs takes no more memory than one.
+// Tabs that wait until it's known whether they're trailing. In a capture, so do the sequences
+// after them that a trailing tab may have. Repeated bytes are only counted, so a run of tabs takes
+// no more memory than one.
 pub type Held {
   runs: List<Run> = [],
   runs_released: Size = 0,
-  sequence: Sequence = :outside,
+  progress: Progress = :outside,
   are_trailing: Bool? = none,
 }
   claim @runs_released <= @runs.size and every run in @runs[@runs_released..] { run.count > 0 }
   claim @are_trailing is not none or @runs_released == 0
 
 data Run { byte: u8, count: Int }
+
+// How much has been read of a color code, ESC [K, ESC [0K or ESC (B.
+pub type Progress =
+  | outside
+  | started      // ESC
+  | bracket      // ESC [
+  | zero         // ESC [0
+  | color        // ESC [ and anything else from 0x20 to 0x3F
+  | parenthesis  // ESC (
+
+// Returns none unless the byte is another tab, or may be part of one of those sequences.
+table progress_after(progress: Progress, byte: u8, is_terminal: Bool) -> Progress? {
+  :outside                    | '\t'        | _    => :outside
+  :outside                    | 0x1b        | true => :started
+  :started                    | '['         | _    => :bracket
+  :started                    | '('         | _    => :parenthesis
+  :bracket                    | '0'         | _    => :zero
+  :bracket or :zero or :color | 0x20..=0x3f | _    => :color
+  :bracket or :zero or :color | 'm'         | _    => :outside
+  :bracket or :zero           | 'K'         | _    => :outside
+  :parenthesis                | 'B'         | _    => :outside
+  _                           | _           | _    => none
+}
 
 pub fn Held.new() -> Held { Held {} }
 
@@ -80,13 +103,14 @@ pub fn Held.read(edit self, text: [u8], is_terminal: Bool) -> Size {
 
     spec before = self
     byte = text[at]
-    if not can_wait(@sequence, byte, is_terminal) {
-      @are_trailing = @sequence is :outside and is_line_ending(byte)
+    progress = progress_after(@progress, byte, is_terminal) else {
+      @are_trailing = @progress is :outside and is_line_ending(byte)
       break
     }
 
     count = if byte == '\t' { text.skip(at, "\t") - at } else { 1 }
     @add(byte, count)
+    @progress = progress
     prove @bytes() == before.bytes() + text[at..at + count]
     prove every whole: List<u8>, from: Int {
       if before.is_at(whole, is_terminal, from + at) and is_part(text, whole, from) {
@@ -105,9 +129,8 @@ pub fn Held.read(edit self, text: [u8], is_terminal: Bool) -> Size {
 fn Held.add(edit self, byte: u8, count: Size) {
   proved require count > 0 and not @is_decided()
   claim @bytes() == (old self).bytes() + repeated_byte(byte, count)
-  claim @sequence == (old @sequence).after(byte) and not @is_decided()
+  claim not @is_decided()
 
-  @sequence = @sequence.after(byte)
   if edit @runs.last() is some(run) and run.byte == byte {
     run.count += count
   } else {
@@ -115,16 +138,7 @@ fn Held.add(edit self, byte: u8, count: Size) {
   }
 }
 
-// Whether the byte is another tab, or may be part of a color code.
-table can_wait(sequence: Sequence, byte: u8, is_terminal: Bool) -> Bool {
-  :outside | '\t' | _    => true
-  :outside | 0x1b | true => true
-  :started | '['  | _    => true
-  :counting(_) or :placing(_) or :parameters | 0x20..=0x3f or 'm' | _ => true
-  _        | _    | _    => false
-}
-
-// A color code that ends the input isn't between two characters, so it counts as any text would.
+// The end of the input makes the tabs trailing, unless it cuts a sequence short.
 pub fn Held.end_input(edit self) {
   proved require not @is_decided() and not @is_empty()
   claim @bytes() == (old self).bytes()
@@ -132,7 +146,7 @@ pub fn Held.end_input(edit self) {
     if (old self).is_at(whole, is_terminal, whole.size) { @is_at(whole, is_terminal, whole.size) }
   }
 
-  @are_trailing = @runs.last()?.byte == '\t'
+  @are_trailing = @progress is :outside
 }
 
 // Appends what's kept of the next bytes, up to a size of `max_bytes`.
@@ -165,6 +179,6 @@ pub fn Held.release(edit self, max_bytes: Size, output: Output, edit kept: List<
 
   if @runs_released == @runs.size {
     @runs.clear()
-    (@runs_released, @sequence, @are_trailing) = (0, :outside, none)
+    (@runs_released, @progress, @are_trailing) = (0, :outside, none)
   }
 }

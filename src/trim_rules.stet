@@ -24,6 +24,7 @@ pub proof fn visible_text_stays(listing: Listing, line: Int, at: Int) {
     == listing.untrimmed(at + 1)[listing.untrimmed(line).size..]
 
   trim.tail_leads_to_end(listing, at)
+  trim.progress_is_in_sequence(listing, at)
   same_before_tail(listing, line, at + 1)
 }
 
@@ -174,28 +175,39 @@ proof fn same_end_after_color(
     same_end_after_color(listing, colored, at, size, from + 1, true)
   }
 
-  if from + 1 < listing.text.size {
+  if from + 2 <= listing.text.size {
     same_end_after_color(listing, colored, at, size, from + 2, true)
+  }
+
+  if from + 3 <= listing.text.size {
+    same_end_after_color(listing, colored, at, size, from + 3, false)
+  }
+
+  if from + 4 <= listing.text.size {
+    same_end_after_color(listing, colored, at, size, from + 4, false)
   }
 }
 
 proof fn same_end_before_color(listing: Listing, colored: Listing, at: Int, size: Int, from: Int) {
-  spec sequence = listing.capture().sequence(from)
+  spec progress = trim.progress_at(listing, from)
 
   require has_color_added(listing, colored, at, size), 0 <= from <= at
 
-  claim trim.leads_to_end(colored.text, true, from, sequence)
-    == trim.leads_to_end(listing.text, true, from, sequence)
+  claim trim.leads_to_end(colored.text, true, from, progress)
+    == trim.leads_to_end(listing.text, true, from, progress)
 
   decreases at - from
 
   if from == at {
+    trim.progress_is_in_sequence(listing, at)
     same_end_after_color(listing, colored, at, size, at, false)
     prove every k in at + 2..at + size {
       is_line_over(colored.text, true, k, true) == is_line_over(colored.text, true, at, false)
     }
   } else {
     same_end_before_color(listing, colored, at, size, from + 1)
+    trim.one_more_byte(listing.text, true, from, progress)
+    trim.one_more_byte(colored.text, true, from, progress)
   }
 }
 

@@ -36,25 +36,55 @@ pub proof fn kept_only_grows(listing: Listing, size: Int, larger: Int) {
   if size < larger { kept_only_grows(listing, size, larger - 1) }
 }
 
-// Whether a tab is trailing, if only tabs and color codes lead from it to `at`, and leave this much
-// of a color code unfinished.
-pub spec fn leads_to_end(text: [u8], is_terminal: Bool, at: Int, sequence: Sequence) -> Bool {
-  match sequence {
-    :outside => is_line_over(text, is_terminal, at, false)
-    :started => byte_at(text, at) == '[' and is_line_over(text, is_terminal, at + 1, true)
-    :counting(_) | :placing(_) | :parameters => is_line_over(text, is_terminal, at, true)
-    :string | :intermediates => false
+// Whether a tab is trailing, if all that leads from it to `at` may come after a trailing tab.
+pub spec fn leads_to_end(text: [u8], is_terminal: Bool, at: Int, progress: Progress) -> Bool {
+  match (progress, byte_at(text, at), byte_at(text, at + 1), byte_at(text, at + 2)) {
+    (:outside, _, _, _) => is_line_over(text, is_terminal, at, false)
+    (:bracket | :zero, 'K', _, _) | (:parenthesis, 'B', _, _) =>
+      is_line_over(text, is_terminal, at + 1, false)
+    (:started, '[', 'K', _) | (:started, '(', 'B', _) | (:bracket, '0', 'K', _) =>
+      is_line_over(text, is_terminal, at + 2, false)
+    (:started, '[', '0', 'K') => is_line_over(text, is_terminal, at + 3, false)
+    (:started, '[', _, _) => is_line_over(text, is_terminal, at + 1, true)
+    (:bracket | :zero | :color, _, _, _) => is_line_over(text, is_terminal, at, true)
+    else => false
   }
 }
 
-pub proof fn one_more_byte(text: [u8], is_terminal: Bool, at: Int, sequence: Sequence) {
+pub proof fn one_more_byte(text: [u8], is_terminal: Bool, at: Int, progress: Progress) {
   require 0 <= at < text.size
-  claim leads_to_end(text, is_terminal, at, sequence)
-    == if can_wait(sequence, text[at], is_terminal) {
-      leads_to_end(text, is_terminal, at + 1, sequence.after(text[at]))
+  claim leads_to_end(text, is_terminal, at, progress)
+    == if progress_after(progress, text[at], is_terminal) is some(next) {
+      leads_to_end(text, is_terminal, at + 1, next)
     } else {
-      sequence is :outside and is_line_ending(text[at])
+      progress is :outside and is_line_ending(text[at])
     }
+}
+
+// The progress after the first `size` bytes, which starts again at any byte that doesn't fit.
+pub spec fn progress_at(listing: Listing, size: Int) -> Progress {
+  decreases size
+
+  if size <= 0 { return :outside }
+  byte = byte_at(listing.text, size - 1)
+  progress_after(progress_at(listing, size - 1), byte, listing.is_terminal) else Progress.outside
+}
+
+// Any progress is through a sequence that src/escapes.stet sees too.
+pub proof fn progress_is_in_sequence(listing: Listing, size: Int) {
+  spec sequence = listing.capture().sequence(size)
+
+  claim match progress_at(listing, size) {
+    :outside => true
+    :started => listing.is_terminal and sequence is :started
+    :bracket | :zero | :color =>
+      listing.is_terminal and sequence is :counting(_) | :placing(_) | :parameters
+    :parenthesis => listing.is_terminal and sequence is :intermediates
+  }
+
+  decreases size
+
+  if size > 0 { progress_is_in_sequence(listing, size - 1) }
 }
 
 proof fn has_same_byte(listing: Listing, at: Int) {
@@ -109,23 +139,26 @@ pub proof fn has_same_columns(listing: Listing, at: Int) {
   }
 }
 
-// Nothing but trailing tabs and color codes comes between a trailing tab and its line's end.
+// Nothing but trailing tabs and whole sequences comes between a trailing tab and its line's end.
 pub proof fn tail_leads_to_end(listing: Listing, size: Int) {
-  spec sequence = if listing.is_terminal {
-    listing.capture().sequence(size)
-  } else {
-    Sequence.outside
-  }
+  spec progress = progress_at(listing, size)
 
   require 0 <= size <= listing.text.size
 
   claim if listing.is_in_tail(size) {
-    leads_to_end(listing.text, listing.is_terminal, size, sequence)
+    leads_to_end(listing.text, listing.is_terminal, size, progress)
+      and (not listing.is_terminal
+        or (progress is :outside) == (listing.capture().sequence(size) is :outside))
   }
 
   decreases size
 
-  if size > 0 { tail_leads_to_end(listing, size - 1) }
+  progress_is_in_sequence(listing, size)
+  if size > 0 {
+    tail_leads_to_end(listing, size - 1)
+    progress_is_in_sequence(listing, size - 1)
+    one_more_byte(listing.text, listing.is_terminal, size - 1, progress_at(listing, size - 1))
+  }
 }
 
 pub proof fn ordinary_text_is_alike(listing: Listing, size: Int) {
@@ -148,6 +181,7 @@ pub proof fn ordinary_text_is_alike(listing: Listing, size: Int) {
     kept_only_grows(listing, size, listing.text.size)
     has_same_columns(listing, size - 1)
     tail_leads_to_end(listing, size - 1)
+    progress_is_in_sequence(listing, size - 1)
   }
 }
 
@@ -170,7 +204,8 @@ pub proof fn capture_is_alike(listing: Listing, size: Int) {
     kept_only_grows(listing, size, listing.text.size)
     has_same_columns(listing, size - 1)
     tail_leads_to_end(listing, size - 1)
-    one_more_byte(listing.text, true, size - 1, whole.sequence(size - 1))
+    progress_is_in_sequence(listing, size - 1)
+    one_more_byte(listing.text, true, size - 1, progress_at(listing, size - 1))
   }
 }
 
@@ -228,7 +263,7 @@ proof fn keeps_part(
   }
 }
 
-// Whether no tab in the first `size` bytes is followed by what may be a color code.
+// Whether no tab in the first `size` bytes is followed by what may be a sequence.
 pub spec fn is_settled(text: [u8], is_terminal: Bool, size: Int) -> Bool {
   every at in 0..size {
     not (is_terminal and byte_at(text, at) == '\t' and byte_at(text, at + 1) == 0x1b)
@@ -271,13 +306,13 @@ pub spec fn Held.is_at(self, text: [u8], is_terminal: Bool, end: Int) -> Bool {
   from = end - @bytes().size
   is_part(@bytes(), text, from)
     and (every at in from..end { text[at] < 0x80 })
-    and (@is_decided() or @sequence is :outside or from < end and text[end - 1] != '\t')
+    and (@is_decided() or @progress is :outside or from < end)
     and tabs_are_alike(
       text,
       is_terminal,
       from,
       end,
-      @are_trailing else leads_to_end(text, is_terminal, end, @sequence),
+      @are_trailing else leads_to_end(text, is_terminal, end, @progress),
     )
 }
 
@@ -315,7 +350,7 @@ pub spec fn Held.releases(self, output: Output, after: Held, kept: [u8]) -> Bool
     and after.bytes() == @bytes()[size..]
     and kept == kept_alike(@bytes()[..size], @are_trailing == true, output)
     and if after.is_empty() {
-      after.sequence is :outside
+      after.progress is :outside
     } else {
       after.are_trailing == @are_trailing
     }
@@ -325,15 +360,15 @@ pub spec fn Held.releases(self, output: Output, after: Held, kept: [u8]) -> Bool
 proof fn holds_more(text: [u8], is_terminal: Bool, from: Int, to: Int, before: Held, after: Held) {
   require 0 <= from < to <= text.size, before.is_at(text, is_terminal, from)
   require to == from + 1 or every at in from..to { text[at] == '\t' }
-  require not before.is_decided(), can_wait(before.sequence, text[from], is_terminal)
-  require not after.is_decided(), after.sequence == before.sequence.after(text[from])
+  require not before.is_decided(), not after.is_decided()
+  require progress_after(before.progress, text[from], is_terminal) == after.progress
   require after.bytes() == before.bytes() + text[from..to]
 
   claim after.is_at(text, is_terminal, to)
 
-  one_more_byte(text, is_terminal, from, before.sequence)
+  one_more_byte(text, is_terminal, from, before.progress)
   prove every at in from + 1..=to {
-    leads_to_end(text, is_terminal, at, after.sequence)
-      == leads_to_end(text, is_terminal, from, before.sequence)
+    leads_to_end(text, is_terminal, at, after.progress)
+      == leads_to_end(text, is_terminal, from, before.progress)
   }
 }
