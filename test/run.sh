@@ -53,6 +53,11 @@ done
 expect_exit 2 sh -c '"$PROGRAM" f > f'
 expect_text err 'emptied'
 
+# A large file is expanded even if there are too few descriptors for all the cores.
+yes "$(printf 'a\tb\tccc')" | head -n 900000 > large
+expect_exit 0 sh -c 'ulimit -n 10; STET_CORES=4 exec "$PROGRAM" large'
+yes 'a       b       ccc' | head -n 900000 | cmp - out
+
 expect_exit 2 "$PROGRAM" missing
 expect_text err 'no such file or folder'
 
