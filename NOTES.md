@@ -1,7 +1,9 @@
 # Notes
 
 ## Open questions
-None.
+- Is it enough that `ulimit -v 50000` works only in a build with `--stack 262144`, as README.md gives?
+  A project can't make that flag its default, and a build without it needs about 62000. The only other
+  way found is to give up the extra cores, which would slow large files, so they're kept.
 
 ## Rules that must always hold
 1. The output and each line's reported column are what I'd get by expanding one character at a time,

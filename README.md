@@ -4,7 +4,7 @@ Turns tabs into spaces, using a list of tab stops and a repeating interval after
 Asian wide characters count as two columns and combining marks as none, so the output lines up on
 screen.
 
-Build it with `stet build -o tmp/tabstops`, and then:
+Build it with `stet build --stack 262144 -o tmp/tabstops`, and then:
 
     $ printf 'LOOP\tMOVE\tA,B\n漢字\tJMP\tLOOP\t; again\n' | tmp/tabstops --stops 6,12 --every 10
     LOOP  MOVE  A,B
@@ -103,6 +103,18 @@ they pass through. Any other sequence keeps the tab, as does one that's cut shor
 `[`, any bytes from 0x20 to 0x3F, and `m`. These sequences wait with the tab that they follow, so they
 have to fit in memory: a megabyte of them in a row takes about 12 MB.
 
+## Tight limits
+
+If a limit on open files, threads or memory leaves no room for more cores, it uses fewer, and prints
+the same. Two floors remain:
+
+- **Open files:** `ulimit -n 7`, and one more for each descriptor that it inherits beyond the usual
+  three. With fewer it prints nothing, and exits with 2.
+- **Address space:** about `ulimit -v 50000` if it's built as above, and 62000 without `--stack`. With
+  less it exits with 102. That's measured on x86-64 Linux, and stops that are hundreds of columns apart
+  need a megabyte or two more. Stet reserves this much at the start of any program that can use several
+  cores, so only giving those up would lower it.
+
 ## What's proved
 
 The rules below are proved for any bytes and any stops, with these limits:
@@ -189,6 +201,8 @@ These rules hold with `--terminal` or without, however long the input is and how
   the number for a last line with no ending.
 - That a run doesn't crash, hang or refuse good input, with any options. That includes `--trim` with
   trailing tabs of any length or width.
+- That a low limit on open files or threads only costs cores. The floor on address space was only
+  measured by hand.
 - That far stops don't make a run very slow, or make `--columns` take more memory.
 - That a gigabyte takes seconds with `--terminal` or `--trim`. Their memory was only measured by hand.
 - That output keeps up with a slow pipe, even within an escape sequence or up to a tab that waits, and
@@ -236,7 +250,8 @@ bench/bench.stet times both expanders on 16 MB files in memory, on one of those 
 
 src/fast.stet works on a few kilobytes at a time. src/marks.stet lists their tabs and line endings,
 src/widths.stet measures the runs between those, and src/near.stet works out the columns and copies
-the runs. src/relay.stet deals a large input out to the cores, in pieces (src/pieces.stet).
+the runs. src/relay.stet deals a large input out to the cores, in pieces (src/pieces.stet), and
+src/crew.stet starts as many cores as the system allows.
 
 Each of those stages has its own claims, with its lemmas in src/proofs/. src/views.stet ties a stage's
 slice to the whole input, src/batches.stet says what a list of marks stands for, and src/cuts.stet

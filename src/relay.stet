@@ -5,9 +5,11 @@ import cores
 import io
 import tasks
 import ./columns { Cursor, Output }
+import ./crew
 import ./pieces { Carry, Draft }
 import ./stops { Stops }
 
+// `cores` is how many to use if the system allows them all.
 pub type Job { stops: Stops, output: Output, piece_bytes: Size where it > 0, cores: CoreCount }
 pub type CoreCount = Int where 1 <= it <= 256
 
@@ -74,13 +76,14 @@ fn Job.run<E: Copy>(
   write: concurrent fn([u8]) fails E,
   read: concurrent fn(Size, edit [u8]) -> Size fails io.Error,
 ) {
-  cores.each(@cores, core => @run_core(core, write, read))
+  crew.each_core(@cores, (core, count) => @run_core(core, count, write, read))
   write(Turns.last_carry().finish(@stops, @output))
 }
 
 fn Job.run_core<E: Copy>(
   self,
   core: Size,
+  core_count: Size,
   write: concurrent fn([u8]) fails E,
   read: concurrent fn(Size, edit [u8]) -> Size fails io.Error,
 ) {
@@ -114,7 +117,7 @@ fn Job.run_core<E: Copy>(
     draft.finish(buffer[..size], @stops, @output, edit carry, write)
     Turns.end_write(number, carry)
     @key(number + 1).wake_all()
-    number += @cores
+    number += core_count
   }
 }
 
