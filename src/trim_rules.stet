@@ -206,8 +206,6 @@ proof fn same_end_before_color(listing: Listing, colored: Listing, at: Int, size
     }
   } else {
     same_end_before_color(listing, colored, at, size, from + 1)
-    trim.one_more_byte(listing.text, true, from, progress)
-    trim.one_more_byte(colored.text, true, from, progress)
   }
 }
 

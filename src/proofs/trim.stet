@@ -154,11 +154,7 @@ pub proof fn tail_leads_to_end(listing: Listing, size: Int) {
   decreases size
 
   progress_is_in_sequence(listing, size)
-  if size > 0 {
-    tail_leads_to_end(listing, size - 1)
-    progress_is_in_sequence(listing, size - 1)
-    one_more_byte(listing.text, listing.is_terminal, size - 1, progress_at(listing, size - 1))
-  }
+  if size > 0 { tail_leads_to_end(listing, size - 1) }
 }
 
 pub proof fn ordinary_text_is_alike(listing: Listing, size: Int) {
