@@ -13,17 +13,14 @@ pub spec fn is_line_over(text: [u8], is_terminal: Bool, at: Int, is_in_color: Bo
   decreases text.size - at
 
   if at >= text.size { return not is_in_color }
+  next_three = (byte_at(text, at + 1), byte_at(text, at + 2), byte_at(text, at + 3))
   match byte_at(text, at) {
     0x20..=0x3f if is_in_color => is_line_over(text, is_terminal, at + 1, true)
     'm' if is_in_color => is_line_over(text, is_terminal, at + 1, false)
     _ if is_in_color => false
     '\n' | '\r' => true
     '\t' => is_line_over(text, is_terminal, at + 1, false)
-    0x1b if is_terminal => match (
-      byte_at(text, at + 1),
-      byte_at(text, at + 2),
-      byte_at(text, at + 3),
-    ) {
+    0x1b if is_terminal => match next_three {
       ('[', 'K', _) | ('(', 'B', _) => is_line_over(text, is_terminal, at + 3, false)
       ('[', '0', 'K') => is_line_over(text, is_terminal, at + 4, false)
       ('[', _, _) => is_line_over(text, is_terminal, at + 2, true)
