@@ -1,38 +1,30 @@
 # Notes
 
-## Open questions
-- Is it enough that `ulimit -v 50000` works only in a build with `--stack 262144`, as README.md gives?
-  A project can't make that flag its default, and a build without it needs about 62000. The only other
-  way found is to give up the extra cores, which would slow large files, so they're kept.
-
 ## Rules that must always hold
 1. The output and each line's reported column are what I'd get by expanding one character at a time,
-   with any options.
+   with any options, and however my input is split as it arrives.
 2. Each tab takes me to the first stop strictly beyond the current column. The one exception is a
    trailing tab with `--trim`, which makes no spaces and doesn't move the column. A tab is trailing
    if only tabs come between it and an LF, a CR or the end of the input. With `--terminal`, color
    codes, ESC `[K`, ESC `[0K` and ESC `(B` may come between too, but no other sequence, and none
    that's cut short.
-3. No tab is left in the output, even one that was within an escape sequence.
-4. Everything that isn't a tab comes out unchanged and in order.
-5. A line ending puts me back at column 0.
-6. Wide characters take two columns, and combining marks take none. With `--terminal`, nothing in an
+3. No tab is left in the output, even one that was within an escape sequence, and everything else
+   comes out unchanged and in order.
+4. A line ending puts me back at column 0.
+5. Wide characters take two columns, and combining marks take none. With `--terminal`, nothing in an
    escape sequence takes a column.
-7. It makes no difference how my input is split as it arrives.
-8. With `--terminal`, putting a color code between two characters, outside any sequence, never
+6. With `--terminal`, putting a color code between two characters, outside any sequence, never
    changes how many spaces a tab becomes, or the number reported for a line.
-9. On input with no ESC, no backspace and no CR except just before LF, `--terminal` changes nothing.
-10. `--trim` never moves visible text to another column.
-11. `--trim` never changes how many lines `--columns` reports.
-12. The output never goes into the file that's being read.
-13. A refused input prints nothing, however it arrives. That's one that is also the output, or whose
-    first two bytes are FF FE or FE FF.
+7. On input with no ESC, no backspace and no CR except just before LF, `--terminal` changes nothing.
+8. `--trim` never moves visible text to another column, and never changes how many lines `--columns`
+   reports.
+9. An input is refused if it's also the output, or if its first two bytes are FF FE or FE FF, however
+   it arrives. A refused input prints nothing, and nothing ever goes into the file that's being read.
 
 ## Other rules
-- A last line without a line ending gets none added, and still has its final column reported.
 - Empty input has no lines.
-- UTF-8's byte-order mark passes through, and takes no columns. UTF-16's passes through as two bytes
-  anywhere but at the start, which for standard input that's partly read is where the reading starts.
+- UTF-8's byte-order mark takes no columns. UTF-16's passes through as two bytes anywhere but at the
+  start, which for standard input that's partly read is where the reading starts.
 - Spacing combining marks (category Mc, such as the Devanagari vowel sign ा) take a column, as they
   do on a terminal, or two for the few that are also wide.
 - Characters of ambiguous East Asian width take one column.
@@ -41,22 +33,18 @@
 - A stop or an interval is from 1 to 2^56, the largest size of a list. Printing a tab whose spaces
   don't fit in memory exits with 102, and a column of 2^63 or more exits with 101. With `--trim`,
   a trailing tab can cause neither.
+- Spaces around a column in `--stops` are ignored.
 - A file is read up to the size that it had at the start. If it shrinks meanwhile, that's an error.
   But standard input that's partly read already, or open for writing too, is read like a pipe, to
   wherever it ends, even if it's a file.
 - If the input is both standard output and standard error, as in `tabstops f >> f 2>&1`, it exits
-  with 2 and no message, since that would go into the file too (rule 12).
+  with 2 and no message, since that would go into the file too (rule 9).
 - If /dev/stdout is there but can't be looked at, it writes nothing, and exits with 2.
-- Output keeps up with a slow pipe or a terminal, and doesn't wait for a line or an escape sequence
-  to end. Only the first bytes of a UTF-8 character wait for the rest of it, and an FF or FE that
-  starts the input for the next byte. With `--trim`, a run of tabs waits too, for the first byte that
-  shows whether it's trailing.
+- If the output's reader goes away, the program ends quietly with 141.
+- Output doesn't wait for a line or an escape sequence to end. Apart from the tabs that `--trim` holds,
+  only the first bytes of a UTF-8 character wait for the rest of it, and an FF or FE that starts the
+  input for the next byte.
 - With `--trim`, a line of nothing but tabs between a CR and an LF comes out as CR LF, which a later
   run would read as one line ending. `--columns` counts the input's lines, and so reports both.
-- With `--trim` and `--terminal`, ESC `[00K` keeps the tab before it, though a terminal reads it as
-  ESC `[K`.
-- Spaces around a column in `--stops` are ignored.
-- If the output's reader goes away, the program ends quietly with 141.
-- With `--terminal`, a backspace within a title or a link is part of it, and moves nothing.
 - With `--terminal`, the one-character forms of ESC `[` and the like, from U+0080 to U+009F, neither
   start a sequence nor end a title.
