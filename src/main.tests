@@ -55,9 +55,9 @@ test "bad stops are refused before anything is printed" with scenarios {
   })
 }
 
-test "a missing file is reported" with scenarios {
+test "a missing file is reported, even if standard input has text" with scenarios {
   with_tool(() => {
-    expect run_command("x")
+    expect run_command(each("x", "--trim --terminal x"), input: each("", "a\tb\n"))
       == CommandResult { exit_code: 2, stderr: "tabstops: \"x\": no such file or folder\n" }
   })
 }
@@ -384,4 +384,50 @@ test "only a first FF or FE waits for the next byte" with scenarios {
       expect process.stdout_bytes().last() == byte
     }
   })
+}
+
+test "spaces around a column in --stops are ignored" with scenarios {
+  expect_lines("-s ' 4, 10 ' -e 3", [
+    ("abcd\tx\n", "abcd      x\n"),
+    ("abc漢\tx\n", "abc漢     x\n"),
+    ("e\u{301}\t\tx\ty\tz\r\n", "e\u{301}         x  y  z\r\n"),
+  ])
+}
+
+test "--columns goes by the widths and the line endings that the spec leaves open" with scenarios {
+  with_tool(() => {
+    expect run_command("--columns -", input: "a\u{c}b\u{b}c\u{85}d\n±\n👩\u{200d}🚀\n\r\r\n")
+      == CommandResult { stdout: "4\n1\n4\n0\n0\n" }
+  })
+}
+
+test "the interval may be as large as 2^56" with scenarios {
+  expect_lines("-c -e 72057594037927936", [
+    ("a\tb\t\n", "144115188075855872\n"),
+    ("\tx", "72057594037927937\n"),
+  ])
+}
+
+test "with --terminal, a backspace in a title moves nothing" with scenarios {
+  expect_lines("--terminal", [("ab{esc}]0;t\u{8}\u{7}\tx\n", "ab{esc}]0;t\u{8}\u{7}      x\n")])
+}
+
+test "with --terminal, U+9B doesn't start a sequence, and U+9C doesn't end a title" with scenarios {
+  expect_lines("--terminal", [
+    ("\u{9b}5C\tx\n", "\u{9b}5C      x\n"),
+    ("{esc}]0;t\u{9c}abc\u{7}\tx\n", "{esc}]0;t\u{9c}abc\u{7}        x\n"),
+  ])
+}
+
+test "with --trim, a line of nothing but tabs leaves its CR and its LF side by side"
+    with scenarios {
+  expect_lines("--trim", [("a\r\t\n", "a\r\n"), ("b\t\tc\n", "b               c\n"), ("\t\t", "")])
+}
+
+test "with --trim and --terminal, each run of tabs is judged by what follows it" with scenarios {
+  expect_lines("--trim --terminal", [
+    ("a\t{esc}[00K\n", "a       {esc}[00K\n"),
+    ("b\t{esc}[1m\t{esc}[0mc\t{esc}[m\t\n", "b       {esc}[1m        {esc}[0mc{esc}[m\n"),
+    ("d\t{esc}[3", "d       {esc}[3"),
+  ])
 }
