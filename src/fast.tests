@@ -1,18 +1,8 @@
 import random
 import sim
 import tasks
+import ./helpers { printed, stops_of }
 import ./model { Piece }
-
-// Expands the texts one after another, and returns all that the command would print.
-fn printed(texts: [List<u8>], stops: Stops, output: Output) -> List<u8> {
-  var cursor = Cursor {}, out = List<u8>()
-  for text in texts { write(text, stops, output, edit cursor, edit out) }
-  if output is :final_columns and cursor.unfinished_line() is some(column) {
-    columns.report(column, edit out)
-  }
-
-  out
-}
 
 test "matches the model, wherever the text is cut in two" (
   first: List<Piece>,
@@ -23,7 +13,7 @@ test "matches the model, wherever the text is cut in two" (
 ) {
   listed = model.rising(gaps)
   interval = 1 + Int(extra_interval)
-  stops = Stops.of(listed.map(stop => stop), interval) else panic("the stops rise")
+  stops = stops_of(listed, interval)
   expect printed([model.joined(first), model.joined(second)], stops, output)
     == model.expansion(first + second, listed, interval).printed(output)
 }
@@ -36,7 +26,7 @@ test "a report of columns takes little memory, however wide the tabs are" (
 ) {
   pieces = line.first_items(50).repeat(1 + copies % 20)
   (stop, interval) = (1 << (stop_bits % 53), 1 << (interval_bits % 53))
-  stops = Stops.of([stop], interval) else panic("one stop is a valid list")
+  stops = stops_of([stop], interval)
   report = tasks.isolated(limits: tasks.Limits { memory: 1 << 20 }, () => {
     printed([model.joined(pieces)], stops, :final_columns)
   })
@@ -45,7 +35,7 @@ test "a report of columns takes little memory, however wide the tabs are" (
 }
 
 test "runs of every size around a block's, with any piece at either end" {
-  stops = Stops.of([40], 7) else panic("one stop is a valid list")
+  stops = stops_of([40], 7)
   output = each(Output.all)
   odd_one = each(Piece.all)
   for size in 0..block + 4 {
@@ -90,7 +80,7 @@ fn any_text() -> List<u8> {
 
 test "long texts give the plain expander's results" (gaps: List<u8>, output: Output) {
   interval = sim.one_of([1, 4, 8, 10, 100, 250, 300])
-  stops = Stops.of(model.rising(gaps).map(stop => stop), interval) else panic("the stops rise")
+  stops = stops_of(model.rising(gaps), interval)
   start = Cursor {
     column: sim.one_of([0, 3, 254, 255, 1 << 40]),
     last_byte: sim.one_of(['x', '\r']),
@@ -100,7 +90,7 @@ test "long texts give the plain expander's results" (gaps: List<u8>, output: Out
 }
 
 test "the text may end anywhere in a group" {
-  stops = Stops.of([], 8) else panic("an empty list is valid")
+  stops = stops_of([], 8)
   output = each(Output.all)
   text = each("漢\t😀x\r\n", "no tabs\n", "\n\t").bytes.repeat(600)
   for size in shortest_text - 1..shortest_text + 2 * group by 7 {
@@ -109,13 +99,13 @@ test "the text may end anywhere in a group" {
 }
 
 test "the LF of a CR LF resets the column too" {
-  stops = Stops.of([], 8) else panic("an empty list is valid")
+  stops = stops_of([], 8)
   text = "\n" + "a\t".repeat(shortest_text)
   expect_plain_results(text, stops, each(Output.all), Cursor { column: 3, last_byte: '\r' })
 }
 
 test "lines may end, and tabs may start or stop, on either side of the furthest near column" {
-  stops = Stops.of([], each(1, 2, 127, 191, 192, 254, 255)) else panic("an empty list is valid")
+  stops = stops_of([], each(1, 2, 127, 191, 192, 254, 255))
   output = each(Output.all)
   for width in 252..=257 {
     for line in [
@@ -130,7 +120,7 @@ test "lines may end, and tabs may start or stop, on either side of the furthest 
 }
 
 test "a line may have more tabs than there are passes to settle them" {
-  stops = Stops.of([], 1) else panic("an empty list is valid")
+  stops = stops_of([], 1)
   output = each(Output.all)
   for tabs in 30..50 {
     expect_plain_results(("\t".repeat(tabs) + "\n").repeat(5), stops, output)
@@ -138,7 +128,7 @@ test "a line may have more tabs than there are passes to settle them" {
 }
 
 test "an uncommon character counts if a tab follows it, however many blocks later" {
-  stops = Stops.of([], 7) else panic("an empty list is valid")
+  stops = stops_of([], 7)
   output = each(Output.all)
   for gap in [0, 1, 50, 64, 130, 600, 9000] {
     line = "क😀\u{94d}" + "x".repeat(gap)
@@ -147,7 +137,7 @@ test "an uncommon character counts if a tab follows it, however many blocks late
 }
 
 test "a tab after many lines without one, with any piece on its line" {
-  stops = Stops.of([], 7) else panic("an empty list is valid")
+  stops = stops_of([], 7)
   odd_one = each(Piece.all).bytes
   copies = each(1, 12)
   for lines in 10..16 {
@@ -158,7 +148,7 @@ test "a tab after many lines without one, with any piece on its line" {
 }
 
 test "a column may come as near to overflowing as it does in the plain expander" {
-  stops = Stops.of([], 8) else panic("an empty list is valid")
+  stops = stops_of([], 8)
   text = "😀\r" + "a\r".repeat(shortest_text)  // The emoji is left unmeasured, as four columns.
   expect_plain_results(text, stops, each(Output.all), Cursor { column: Int.max_value() - 2 })
 }

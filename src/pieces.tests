@@ -1,8 +1,9 @@
+import ./helpers { stops_of }
 import ./model { Piece }
 
 // Starts every piece before it finishes any, as the cores may.
 fn printed(pieces: [[u8]], output: Output) -> List<u8> {
-  stops = Stops.of([], 4) else panic("an empty list is valid")
+  stops = stops_of([], 4)
   var drafts = pieces.map(_ => Draft.new(0)), carry = Carry {}, out = List<u8>()
   for at in reverse 0..pieces.size { drafts[at].start(pieces[at], stops, output) }
   for at, piece in pieces {
@@ -34,7 +35,7 @@ test "the function that states the rule matches the model too" (
   sizes: List<u8>,
   output: Output,
 ) {
-  stops = Stops.of([], 4) else panic("an empty list is valid")
+  stops = stops_of([], 4)
   expect expand_in_pieces(model.joined(pieces), sizes.map(size => size % 8), stops, output)
     == model.expansion(pieces, [], 4).printed(output)
 }

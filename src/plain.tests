@@ -1,8 +1,8 @@
 import ./columns { Column }
-import ./stops { Distance }
+import ./helpers { stops_of }
 
-fn run(text: [u8], listed: [Distance], interval: Distance) -> (List<u8>, List<Column>) {
-  stops = Stops.of(listed, interval) else panic("the test's stops don't rise")
+fn run(text: [u8], listed: [Int], interval: Int) -> (List<u8>, List<Column>) {
+  stops = stops_of(listed, interval)
   var text_cursor = Cursor {}, cursor = Cursor {}, out = List<u8>(), report = List<u8>()
   write(text, stops, :text, edit text_cursor, edit out)
   write(text, stops, :final_columns, edit cursor, edit report)
@@ -10,7 +10,7 @@ fn run(text: [u8], listed: [Distance], interval: Distance) -> (List<u8>, List<Co
   (out, report.words().map(word => word.to_int() else panic("a report has only numbers")))
 }
 
-fn expanded(text: Str, listed: [Distance] = [], interval: Distance = 4) -> Text {
+fn expanded(text: Str, listed: [Int] = [], interval: Int = 4) -> Text {
   run(text, listed, interval).0.into_text() else panic("the output isn't UTF-8")
 }
 

@@ -1,12 +1,12 @@
 import system { FakeDisk, FakeStdin, FakeStdout }
+import ./helpers { in_reads, stops_of }
 import ./model { Piece }
 import ./stream
 
 with Stdout = FakeStdout.new(), Fs, Disk, FileInfo, FileControl = FakeDisk.new()
 
 fn job_of(output: Output, piece_bytes: Size, core_count: CoreCount) -> Job {
-  stops = Stops.of([], 4) else panic("an empty list is valid")
-  Job { stops, output, piece_bytes, cores: core_count }
+  Job { stops: stops_of([], 4), output, piece_bytes, cores: core_count }
 }
 
 fn file_of(text: [u8]) -> io.File {
@@ -72,15 +72,7 @@ test "standard input matches the model, however it arrives" (
   read_sizes: List<u8>,
   core_count: u8,
   output: Output,
-) with Stdin = FakeStdin.new("") {
-  text = model.joined(parts)
-  var at = 0, time = 1s
-  for size in read_sizes.map(size => 1 + Int(size % 8)) + [text.size] {
-    end = min(at + size, text.size)
-    if end > at { Stdin.after(time, text[at..end]) }
-    (at, time) = (end, time + 1s)
-  }
-
+) with Stdin = in_reads(model.joined(parts), read_sizes) {
   expand_stdin("input", Cursor {}, job_of(output, 50, 1 + core_count % 4), write)
   expect Stdout.out == model.expansion(parts, [], 4).printed(output)
 }

@@ -1,6 +1,4 @@
-fn stops_of(listed: [Distance], interval: Distance) -> Stops {
-  Stops.of(listed, interval) else panic("the test's stops don't rise")
-}
+import ./helpers { stops_of }
 
 test "with no list, the stops are the multiples of the interval" {
   stops = stops_of([], 8)

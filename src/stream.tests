@@ -1,33 +1,14 @@
 import system { FakeStdin, FakeStdout }
 import ./capture_model { Fragment }
+import ./helpers { in_reads, stops_of, trickle }
 import ./model { Piece }
-import ./stops { Distance }
 
 with Stdout = FakeStdout.new()
 
-fn written(output: Output, interval: Int = 4, listed: [Distance] = []) -> List<List<u8>> {
-  stops = Stops.of(listed, interval) else panic("the test's stops don't rise")
+fn written(output: Output, interval: Int = 4, listed: [Int] = []) -> List<List<u8>> {
+  stops = stops_of(listed, interval)
   expand(io.stdin(), stops, output)
   Stdout.write_unbuffered.calls.map(call => copy call.args.data)
-}
-
-// Each byte arrives a second after the one before it.
-fn trickle(text: [u8]) -> FakeStdin {
-  var stdin = FakeStdin.new("")
-  for at, byte in text { stdin.after(1s * (at + 1), [byte]) }
-  stdin
-}
-
-// The text arrives in reads of up to eight bytes, and then whatever is left.
-fn in_reads(text: [u8], read_sizes: [u8]) -> FakeStdin {
-  var stdin = FakeStdin.new(""), at = 0, time = 1s
-  for size in read_sizes.map(size => 1 + Int(size % 8)) + [text.size] {
-    end = min(at + size, text.size)
-    if end > at { stdin.after(time, text[at..end]) }
-    (at, time) = (end, time + 1s)
-  }
-
-  stdin
 }
 
 test "characters may be split between reads" with Stdin = trickle("é漢😀\t|") {
@@ -65,9 +46,9 @@ test "the number of writes depends on the sizes of the input and output, and not
   near = List.filled_by(100, at => 8 * (at + 1))
   gap = min(1 << (far_bits % 57), (1 << 56) - 800)
   writes = if each(false, true) {
-    written(output, gap, near.map(stop => stop))
+    written(output, gap, near)
   } else {
-    written(output, 8, (near + [800 + gap]).map(stop => stop))
+    written(output, 8, near + [800 + gap])
   }
 
   printed = writes.join([])
@@ -102,14 +83,14 @@ test "matches the model, however the input arrives" (
 }
 
 test "it can stop early, but not inside a character" with Stdin = trickle("a漢b") {
-  stops = Stops.of([], 4) else panic("an empty list is valid")
+  stops = stops_of([], 4)
   var input = io.stdin()
   expect expand_start(edit input, 2, stops, :text) == Cursor { column: 3, last_byte: 0xa2 }
   expect expand_start(edit input, 9, stops, :text) is none
 }
 
 fn written_for_capture(output: Output, interval: Int = 4) -> List<List<u8>> {
-  expand_capture(io.stdin(), Stops.of([], interval) else panic("an empty list is valid"), output)
+  expand_capture(io.stdin(), stops_of([], interval), output)
   Stdout.write_unbuffered.calls.map(call => copy call.args.data)
 }
 
@@ -138,9 +119,9 @@ fn written_trimmed(
   output: Output,
   is_terminal: Bool,
   interval: Int = 4,
-  listed: [Distance] = [],
+  listed: [Int] = [],
 ) -> List<List<u8>> {
-  stops = Stops.of(listed, interval) else panic("the test's stops don't rise")
+  stops = stops_of(listed, interval)
   expand_trimmed(io.stdin(), stops, output, is_terminal)
   Stdout.write_unbuffered.calls.map(call => copy call.args.data).filter(bytes => bytes.size > 0)
 }
@@ -167,7 +148,7 @@ test "wide tabs that have waited are written a few at a time"
 test "a far stop doesn't multiply the writes for tabs that have waited"
     with Stdin = trickle("\t".repeat(70) + "|") {
   near = List.filled_by(70, at => at + 1)
-  writes = written_trimmed(:text, each(false, true), 1 << 40, near.map(stop => stop))
+  writes = written_trimmed(:text, each(false, true), 1 << 40, near)
   expect writes.map(piece => piece.size) == [70, 1]
 }
 

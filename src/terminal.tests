@@ -1,19 +1,9 @@
 import ./capture_model { Fragment }
+import ./helpers { printed, stops_of }
 import ./model { Piece }
 
-// Expands the texts one after another, and returns all that the command would print.
-fn printed(texts: [List<u8>], stops: Stops, output: Output) -> List<u8> {
-  var cursor = Cursor {}, out = List<u8>()
-  for text in texts { write(text, stops, output, edit cursor, edit out) }
-  if output is :final_columns and cursor.unfinished_line() is some(column) {
-    columns.report(column, edit out)
-  }
-
-  out
-}
-
 fn with_stops_of_four(text: [u8], output: Output) -> List<u8> {
-  printed([copy text], Stops.of([], 4) else panic("an empty list is valid"), output)
+  printed([copy text], stops_of([], 4), output, is_terminal: true)
 }
 
 fn expanded(text: Str) -> List<u8> { with_stops_of_four(text, :text) }
@@ -65,8 +55,8 @@ test "matches the model, wherever the text is cut in two" (
 ) {
   listed = model.rising(gaps)
   interval = 1 + Int(extra_interval)
-  stops = Stops.of(listed.map(stop => stop), interval) else panic("the stops rise")
-  expect printed([capture_model.joined(first), capture_model.joined(second)], stops, output)
+  texts = [capture_model.joined(first), capture_model.joined(second)]
+  expect printed(texts, stops_of(listed, interval), output, is_terminal: true)
     == capture_model.printed(capture_model.joined(first + second), listed, interval, output)
 }
 
