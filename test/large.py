@@ -2,14 +2,13 @@
 # Runs the built program, $PROGRAM, on large inputs, and compares it with an expander that's based on
 # Python's own UTF-8 decoder and Unicode tables.
 import functools
-import os
 import random
-import resource
 import select
 import subprocess
 import unicodedata
 
-PROGRAM = os.environ["PROGRAM"]
+from helpers import PROGRAM, processor_seconds, run
+
 STOPS, INTERVAL = [6, 7, 40, 300], 5
 OPTIONS = ["--stops", ",".join(map(str, STOPS)), "--every", str(INTERVAL)]
 
@@ -40,10 +39,6 @@ def reference(data, stops=STOPS, interval=INTERVAL):
                 column += width(char)
         report.append(f"{column}\n")
     return "".join(out).encode(errors="surrogateescape"), "".join(report).encode()
-
-
-def run(arguments, data=b""):
-    return subprocess.run([PROGRAM, *arguments], input=data, stdout=subprocess.PIPE, check=True).stdout
 
 
 def check_mixed_text():
@@ -147,11 +142,6 @@ def check_utf16():
 def check_wide_tabs():
     assert run(["--every", "10000000"], b"a\tb\t") == b"a".ljust(10**7) + b"b".ljust(10**7)
     assert run(["--stops", f"2,{1 << 56}"], b"a\tb") == b"a b"
-
-
-def processor_seconds():
-    usage = resource.getrusage(resource.RUSAGE_CHILDREN)
-    return usage.ru_utime + usage.ru_stime
 
 
 def check_far_stops_are_quick():

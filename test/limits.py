@@ -6,7 +6,8 @@ import os
 import resource
 import subprocess
 
-PROGRAM = os.environ["PROGRAM"]
+from helpers import PROGRAM
+
 LEAST_FILES = 7  # README.md gives this floor.
 
 DATA = b"a\tb\tccc\n" * 900_000

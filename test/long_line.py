@@ -1,9 +1,8 @@
 #!/usr/bin/env python3
 # Runs the built program, $PROGRAM, on a line whose column doesn't fit in 32 bits.
-import os
 import subprocess
 
-PROGRAM = os.environ["PROGRAM"]
+from helpers import PROGRAM
 
 with subprocess.Popen([PROGRAM, "--columns"], stdin=subprocess.PIPE, stdout=subprocess.PIPE) as tool:
     mebibyte = b"x" * (1 << 20)

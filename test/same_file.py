@@ -6,7 +6,7 @@ import os
 import pty
 import subprocess
 
-PROGRAM = os.environ["PROGRAM"]
+from helpers import PROGRAM
 
 INPUTS = [
     "{run} f",

@@ -1,16 +1,16 @@
 #!/usr/bin/env python3
 # Runs the built program, $PROGRAM, with --terminal on large inputs, and compares it with an expander
 # that finds escape sequences by a regular expression.
-import os
 import random
 import re
-import resource
 import select
 import subprocess
 import tempfile
 import unicodedata
 
-COMMAND = [os.environ["PROGRAM"], "--terminal"]
+from helpers import PROGRAM, processor_seconds
+
+COMMAND = [PROGRAM, "--terminal"]
 
 # This matches a sequence, which may be cut short, or else one character.
 TOKEN = re.compile(
@@ -102,11 +102,6 @@ def check_slow_pipe():
             assert tool.stdout.read(100) == (b" " * 5 if byte == ord("\t") else bytes([byte]))
         tool.stdin.close()
         assert tool.wait(30) == 0
-
-
-def processor_seconds():
-    usage = resource.getrusage(resource.RUSAGE_CHILDREN)
-    return usage.ru_utime + usage.ru_stime
 
 
 def check_a_gigabyte_is_quick():

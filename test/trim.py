@@ -1,14 +1,13 @@
 #!/usr/bin/env python3
 # Runs the built program, $PROGRAM, with --trim on large inputs and slow pipes.
-import os
 import random
 import re
-import resource
 import select
 import subprocess
 import tempfile
 
-PROGRAM = os.environ["PROGRAM"]
+from helpers import PROGRAM, processor_seconds, run
+
 TRAILING = re.compile(rb"(?<!\t)\t+(?=[\n\r]|\Z)")
 
 # In a capture, color codes, ESC [K, ESC [0K and ESC (B may come after any of those tabs.
@@ -21,10 +20,6 @@ def replace_trailing(data, replacement, flags):
         return run[0].replace(b"\t", replacement) if is_trailing else run[0]
 
     return RUN.sub(replace, data) if "--terminal" in flags else TRAILING.sub(replacement, data)
-
-
-def run(arguments, data=b""):
-    return subprocess.check_output([PROGRAM, *arguments], input=data)
 
 
 def check_against_untrimmed(flags):
@@ -62,11 +57,6 @@ def check_slow_pipe(flags):
             assert tool.stdout.read(100) == expected, sent
         tool.stdin.close()
         assert tool.stdout.read() == b"" and tool.wait(30) == 0
-
-
-def processor_seconds():
-    usage = resource.getrusage(resource.RUSAGE_CHILDREN)
-    return usage.ru_utime + usage.ru_stime
 
 
 # Returns the report for many copies of a block, and then an end.
