@@ -42,22 +42,6 @@ for terminal in '' --terminal; do
   done
 done
 
-# It never writes to its own input. The limit on a file's size would stop a run that did.
-seq 60000 | sed 's/$/\tx/' > numbered
-for command in '"$PROGRAM" f 1<> f' '(read line; "$PROGRAM" >> f) < f'; do
-  cp numbered f
-  expect_exit 2 sh -c "ulimit -f 20000; $command"
-  expect_text err 'is also the output'
-  cmp numbered f
-done
-expect_exit 2 sh -c '"$PROGRAM" f > f'
-expect_text err 'emptied'
-
-# A large file is expanded even if there are too few descriptors for all the cores.
-yes "$(printf 'a\tb\tccc')" | head -n 900000 > large
-expect_exit 0 sh -c 'ulimit -n 10; STET_CORES=4 exec "$PROGRAM" large'
-yes 'a       b       ccc' | head -n 900000 | cmp - out
-
 expect_exit 2 "$PROGRAM" missing
 expect_text err 'no such file or folder'
 

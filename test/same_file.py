@@ -1,6 +1,6 @@
 #!/usr/bin/env python3
 # Gives the built program, $PROGRAM, every mix of ways to reach one file as both its input and its
-# output. The file must never change.
+# output. The program must never change the file.
 import itertools
 import os
 import pty
@@ -55,6 +55,11 @@ def check_refusals():
         assert result.returncode == 2 and b"is also the output" in result.stderr, (command, result)
 
 
+def check_that_an_emptied_file_is_explained():
+    result, _ = run_on(CONTENTS[1], '"$PROGRAM" f > f')
+    assert result.returncode == 2 and b"emptied" in result.stderr, result
+
+
 def check_that_the_message_stays_out():
     for source, output in itertools.product(INPUTS, [">> f 2>&1", "1<> f 2<> hard"]):
         command = f"exec {output}; " + source.format(run='"$PROGRAM"')
@@ -86,6 +91,7 @@ def check_that_a_device_may_be_both():
 os.mkdir("here")
 os.chdir("here")
 check_refusals()
+check_that_an_emptied_file_is_explained()
 check_that_the_message_stays_out()
 check_that_other_files_are_written()
 check_that_a_device_may_be_both()
