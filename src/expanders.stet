@@ -6,10 +6,10 @@ import ./meaning { input_of }
 import ./stops { Stops }
 import ./terminal
 
-pub type Expander = ordinary(columns.Cursor) | capture(terminal.Cursor)
+pub type Expander = fast(columns.Cursor) | terminal(terminal.Cursor)
 
 pub fn Expander.new(is_terminal: Bool) -> Expander {
-  if is_terminal { :capture(terminal.Cursor {}) } else { :ordinary(columns.Cursor {}) }
+  if is_terminal { :terminal(terminal.Cursor {}) } else { :fast(columns.Cursor {}) }
 }
 
 // Whether the text takes this expander to `after`, and has this printed for it.
@@ -22,16 +22,16 @@ pub spec fn Expander.moves(
   printed: [u8],
 ) -> Bool {
   match self {
-    :ordinary(start) => {
+    :fast(start) => {
       input = input_of(text, stops, output, start)
       printed == input.printed(text.size)
-        and after is :ordinary(end)
+        and after is :fast(end)
         and input.is_cursor(text.size, end)
     }
-    :capture(start) => {
+    :terminal(start) => {
       capture = capture_of(text, stops, output, start)
       printed == capture.printed(text.size)
-        and after is :capture(end)
+        and after is :terminal(end)
         and capture.is_cursor(text.size, end)
     }
   }
@@ -43,15 +43,15 @@ pub fn Expander.write(edit self, text: [u8], stops: Stops, output: Output, edit 
   claim (old self).moves(text, stops, output, self, out[(old out).size..])
 
   match edit self {
-    :ordinary(cursor) => fast.write(text, stops, output, edit cursor, edit out)
-    :capture(cursor) => terminal.write(text, stops, output, edit cursor, edit out)
+    :fast(cursor) => fast.write(text, stops, output, edit cursor, edit out)
+    :terminal(cursor) => terminal.write(text, stops, output, edit cursor, edit out)
   }
 }
 
 // Returns the number to report for a last line that has no ending.
 pub fn Expander.unfinished_line(self) -> columns.Column? {
   match self {
-    :ordinary(cursor) => cursor.unfinished_line()
-    :capture(cursor) => cursor.unfinished_line()
+    :fast(cursor) => cursor.unfinished_line()
+    :terminal(cursor) => cursor.unfinished_line()
   }
 }

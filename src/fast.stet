@@ -41,17 +41,17 @@ pub fn write(text: [u8], stops: Stops, output: Output, edit cursor: Cursor, edit
   spec view = View { input: Input { ..input, start: column }, at: 0 }
   proof if column != cursor.column { line_feed_resets(input, text.size) }
 
-  var expander = Expander { output, column, edge, printed_before: proof_only(out) }
-  rest = text[expander.write_batches(text, stops, edit out, proof_only(view))..]
+  var writer = BatchWriter { output, column, edge, printed_before: proof_only(out) }
+  rest = text[writer.write_batches(text, stops, edit out, proof_only(view))..]
 
   // The rest is padded with NULs, which take no columns, so that a batch can reach its last byte.
   var padded = copy rest
   padded.grow_by(group - 1 + margin, 0)
   spec done = text.size - rest.size
-  written = expander.write_batches(padded, stops, edit out, proof_only(view.after(done)))
+  written = writer.write_batches(padded, stops, edit out, proof_only(view.after(done)))
   proof passes_padding(view.input, done + written)
   if output is :text { out.truncate(out.size - (written - rest.size)) }
-  cursor = Cursor { column: expander.column, last_byte: text[text.size - 1] }
+  cursor = Cursor { column: writer.column, last_byte: text[text.size - 1] }
 }
 
 // A width that makes no difference may be counted too high, which mustn't overflow the column. The
@@ -60,7 +60,7 @@ fn has_headroom(text: [u8], stops: Stops, cursor: Cursor) -> Bool {
   cursor.column <= max_start and text.size <= max_size and stops.widest_tab() <= max_tab
 }
 
-type Expander {
+type BatchWriter {
   output: Output,
   column: Column,
   edge: Edge,
@@ -70,7 +70,7 @@ type Expander {
 }
 
 // Expands the text until less than a group and a margin is left, and returns how far it got.
-fn Expander.write_batches(
+fn BatchWriter.write_batches(
   edit self,
   text: [u8],
   stops: Stops,
@@ -112,7 +112,7 @@ fn Expander.write_batches(
 
 // Copies the run `text[start..end]` up to its last line, which is all of it that can affect a tab.
 // After a long run it also expands that line and the tab, if it can. Returns how far it got.
-fn Expander.skip_lines(
+fn BatchWriter.skip_lines(
   edit self,
   text: [u8],
   start: Size,
@@ -146,7 +146,7 @@ fn Expander.skip_lines(
 }
 
 // Expands the batch whose marks have been found. Far columns are followed one mark at a time.
-fn Expander.write_batch(
+fn BatchWriter.write_batch(
   edit self,
   text: [u8],
   stops: Stops,

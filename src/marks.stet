@@ -1,6 +1,6 @@
 // Cuts a batch of text into tab-free runs, and adds up each run's width, with no branch per run.
 // A run ends at a *mark*, which is a tab, a line ending or the end of a block.
-part proofs/blocks, proofs/listing, proofs/runs
+part proofs/blocks, proofs/mark_order, proofs/runs
 
 import masks
 import ./columns { Output }

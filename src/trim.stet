@@ -49,7 +49,7 @@ inline fn blank_out(tabs: Size, output: Output, edit kept: List<u8>) {
 pub type Held {
   runs: List<Run> = [],
   runs_released: Size = 0,
-  progress: Progress = :outside,
+  sequence: TailSequence = :outside,
   are_trailing: Bool? = none,
 }
   claim @runs_released <= @runs.size and every run in @runs[@runs_released..] { run.count > 0 }
@@ -57,8 +57,10 @@ pub type Held {
 
 data Run { byte: u8, count: Int }
 
-// How much has been read of a color code, ESC [K, ESC [0K or ESC (B.
-pub type Progress =
+// How much has been read of a sequence that may follow a trailing tab, which is a color code,
+// ESC [K, ESC [0K or ESC (B. An `escapes.Sequence` wouldn't do, since it only keeps what affects
+// the column, and so can't tell ESC [0K from ESC [00K, or ESC (B from ESC )B.
+pub type TailSequence =
   | outside
   | started      // ESC
   | bracket      // ESC [
@@ -67,7 +69,7 @@ pub type Progress =
   | parenthesis  // ESC (
 
 // Returns none unless the byte is another tab, or may be part of one of those sequences.
-table progress_after(progress: Progress, byte: u8, is_terminal: Bool) -> Progress? {
+table tail_sequence_after(sequence: TailSequence, byte: u8, is_terminal: Bool) -> TailSequence? {
   :outside                    | '\t'        | _    => :outside
   :outside                    | 0x1b        | true => :started
   :started                    | '['         | _    => :bracket
@@ -103,14 +105,14 @@ pub fn Held.read(edit self, text: [u8], is_terminal: Bool) -> Size {
 
     spec before = self
     byte = text[at]
-    progress = progress_after(@progress, byte, is_terminal) else {
-      @are_trailing = @progress is :outside and is_line_ending(byte)
+    sequence = tail_sequence_after(@sequence, byte, is_terminal) else {
+      @are_trailing = @sequence is :outside and is_line_ending(byte)
       break
     }
 
     count = if byte == '\t' { text.skip(at, "\t") - at } else { 1 }
     @add(byte, count)
-    @progress = progress
+    @sequence = sequence
     prove @bytes() == before.bytes() + text[at..at + count]
     prove every whole: List<u8>, from: Int {
       if before.is_at(whole, is_terminal, from + at) and is_part(text, whole, from) {
@@ -146,7 +148,7 @@ pub fn Held.end_input(edit self) {
     if (old self).is_at(whole, is_terminal, whole.size) { @is_at(whole, is_terminal, whole.size) }
   }
 
-  @are_trailing = @progress is :outside
+  @are_trailing = @sequence is :outside
 }
 
 // Appends what's kept of the next bytes, up to a size of `max_bytes`.
@@ -179,6 +181,6 @@ pub fn Held.release(edit self, max_bytes: Size, output: Output, edit kept: List<
 
   if @runs_released == @runs.size {
     @runs.clear()
-    (@runs_released, @progress, @are_trailing) = (0, :outside, none)
+    (@runs_released, @sequence, @are_trailing) = (0, :outside, none)
   }
 }

@@ -24,7 +24,7 @@ pub proof fn visible_text_stays(listing: Listing, line: Int, at: Int) {
     == listing.untrimmed(at + 1)[listing.untrimmed(line).size..]
 
   trim.tail_leads_to_end(listing, at)
-  trim.progress_is_in_sequence(listing, at)
+  trim.tail_sequence_is_sequence(listing, at)
   same_before_tail(listing, line, at + 1)
 }
 
@@ -189,17 +189,17 @@ proof fn same_end_after_color(
 }
 
 proof fn same_end_before_color(listing: Listing, colored: Listing, at: Int, size: Int, from: Int) {
-  spec progress = trim.progress_at(listing, from)
+  spec sequence = trim.tail_sequence_at(listing, from)
 
   require has_color_added(listing, colored, at, size), 0 <= from <= at
 
-  claim trim.leads_to_end(colored.text, true, from, progress)
-    == trim.leads_to_end(listing.text, true, from, progress)
+  claim trim.leads_to_end(colored.text, true, from, sequence)
+    == trim.leads_to_end(listing.text, true, from, sequence)
 
   decreases at - from
 
   if from == at {
-    trim.progress_is_in_sequence(listing, at)
+    trim.tail_sequence_is_sequence(listing, at)
     same_end_after_color(listing, colored, at, size, at, false)
     prove every k in at + 2..at + size {
       is_line_over(colored.text, true, k, true) == is_line_over(colored.text, true, at, false)

@@ -1,8 +1,8 @@
 // Why copying runs whole gives what's meant.
 part of fast
 
-// The expander has printed all that comes before this position, and knows its column.
-spec fn Expander.is_at(self, view: View, stops: Stops, out: [u8]) -> Bool {
+// The writer has printed all that comes before this position, and knows its column.
+spec fn BatchWriter.is_at(self, view: View, stops: Stops, out: [u8]) -> Bool {
   input = view.input
   batches.starts_cleanly(input)
     and is_modest(input)

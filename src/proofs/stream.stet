@@ -70,8 +70,8 @@ proof fn captured_piece_continues(
 spec fn has_expanded(listing: Listing, size: Int, expander: Expander, printed: [u8]) -> Bool {
   (kept, end) = (trim.kept_listing(listing), trim.place(listing, size))
   printed == kept.untrimmed(end) and match expander {
-    :ordinary(cursor) => not listing.is_terminal and kept.input().is_cursor(end, cursor)
-    :capture(cursor) => listing.is_terminal and kept.capture().is_cursor(end, cursor)
+    :fast(cursor) => not listing.is_terminal and kept.input().is_cursor(end, cursor)
+    :terminal(cursor) => listing.is_terminal and kept.capture().is_cursor(end, cursor)
   }
 }
 
@@ -110,7 +110,7 @@ proof fn kept_part_continues(
   trim.has_same_columns(listing, from)
   trim.has_same_columns(listing, to)
   match before {
-    :ordinary(cursor) => piece_continues(kept.input(), start, cursor, part)
-    :capture(cursor) => captured_piece_continues(kept.capture(), start, cursor, part, part.size)
+    :fast(cursor) => piece_continues(kept.input(), start, cursor, part)
+    :terminal(cursor) => captured_piece_continues(kept.capture(), start, cursor, part, part.size)
   }
 }

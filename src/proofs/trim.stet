@@ -37,8 +37,8 @@ pub proof fn kept_only_grows(listing: Listing, size: Int, larger: Int) {
 }
 
 // Whether a tab is trailing, if all that leads from it to `at` may come after a trailing tab.
-pub spec fn leads_to_end(text: [u8], is_terminal: Bool, at: Int, progress: Progress) -> Bool {
-  match (progress, byte_at(text, at), byte_at(text, at + 1), byte_at(text, at + 2)) {
+pub spec fn leads_to_end(text: [u8], is_terminal: Bool, at: Int, sequence: TailSequence) -> Bool {
+  match (sequence, byte_at(text, at), byte_at(text, at + 1), byte_at(text, at + 2)) {
     (:outside, _, _, _) => is_line_over(text, is_terminal, at, false)
     (:bracket | :zero, 'K', _, _) | (:parenthesis, 'B', _, _) =>
       is_line_over(text, is_terminal, at + 1, false)
@@ -51,30 +51,31 @@ pub spec fn leads_to_end(text: [u8], is_terminal: Bool, at: Int, progress: Progr
   }
 }
 
-pub proof fn one_more_byte(text: [u8], is_terminal: Bool, at: Int, progress: Progress) {
+pub proof fn one_more_byte(text: [u8], is_terminal: Bool, at: Int, sequence: TailSequence) {
   require 0 <= at < text.size
-  claim leads_to_end(text, is_terminal, at, progress)
-    == if progress_after(progress, text[at], is_terminal) is some(next) {
+  claim leads_to_end(text, is_terminal, at, sequence)
+    == if tail_sequence_after(sequence, text[at], is_terminal) is some(next) {
       leads_to_end(text, is_terminal, at + 1, next)
     } else {
-      progress is :outside and is_line_ending(text[at])
+      sequence is :outside and is_line_ending(text[at])
     }
 }
 
-// The progress after the first `size` bytes, which starts again at any byte that doesn't fit.
-pub spec fn progress_at(listing: Listing, size: Int) -> Progress {
+// The tail sequence after the first `size` bytes, which starts again at any byte that doesn't fit.
+pub spec fn tail_sequence_at(listing: Listing, size: Int) -> TailSequence {
   decreases size
 
   if size <= 0 { return :outside }
   byte = byte_at(listing.text, size - 1)
-  progress_after(progress_at(listing, size - 1), byte, listing.is_terminal) else Progress.outside
+  tail_sequence_after(tail_sequence_at(listing, size - 1), byte, listing.is_terminal)
+    else TailSequence.outside
 }
 
-// Any progress is through a sequence that src/escapes.stet sees too.
-pub proof fn progress_is_in_sequence(listing: Listing, size: Int) {
+// A tail sequence is always one that src/escapes.stet sees too.
+pub proof fn tail_sequence_is_sequence(listing: Listing, size: Int) {
   spec sequence = listing.capture().sequence(size)
 
-  claim match progress_at(listing, size) {
+  claim match tail_sequence_at(listing, size) {
     :outside => true
     :started => listing.is_terminal and sequence is :started
     :bracket | :zero | :color =>
@@ -84,7 +85,7 @@ pub proof fn progress_is_in_sequence(listing: Listing, size: Int) {
 
   decreases size
 
-  if size > 0 { progress_is_in_sequence(listing, size - 1) }
+  if size > 0 { tail_sequence_is_sequence(listing, size - 1) }
 }
 
 proof fn has_same_byte(listing: Listing, at: Int) {
@@ -141,23 +142,23 @@ pub proof fn has_same_columns(listing: Listing, at: Int) {
 
 // Nothing but trailing tabs and whole sequences comes between a trailing tab and its line's end.
 pub proof fn tail_leads_to_end(listing: Listing, size: Int) {
-  spec progress = progress_at(listing, size)
+  spec sequence = tail_sequence_at(listing, size)
 
   require 0 <= size <= listing.text.size
 
   claim if listing.is_in_tail(size) {
-    leads_to_end(listing.text, listing.is_terminal, size, progress)
+    leads_to_end(listing.text, listing.is_terminal, size, sequence)
       and (not listing.is_terminal
-        or (progress is :outside) == (listing.capture().sequence(size) is :outside))
+        or (sequence is :outside) == (listing.capture().sequence(size) is :outside))
   }
 
   decreases size
 
-  progress_is_in_sequence(listing, size)
+  tail_sequence_is_sequence(listing, size)
   if size > 0 { tail_leads_to_end(listing, size - 1) }
 }
 
-pub proof fn ordinary_text_is_alike(listing: Listing, size: Int) {
+pub proof fn input_is_alike(listing: Listing, size: Int) {
   spec (whole, kept) = (listing.input(), kept_listing(listing).input())
   spec end = place(listing, size)
 
@@ -173,11 +174,11 @@ pub proof fn ordinary_text_is_alike(listing: Listing, size: Int) {
   decreases size
 
   if size > 0 {
-    ordinary_text_is_alike(listing, size - 1)
+    input_is_alike(listing, size - 1)
     kept_only_grows(listing, size, listing.text.size)
     has_same_columns(listing, size - 1)
     tail_leads_to_end(listing, size - 1)
-    progress_is_in_sequence(listing, size - 1)
+    tail_sequence_is_sequence(listing, size - 1)
   }
 }
 
@@ -200,8 +201,8 @@ pub proof fn capture_is_alike(listing: Listing, size: Int) {
     kept_only_grows(listing, size, listing.text.size)
     has_same_columns(listing, size - 1)
     tail_leads_to_end(listing, size - 1)
-    progress_is_in_sequence(listing, size - 1)
-    one_more_byte(listing.text, true, size - 1, progress_at(listing, size - 1))
+    tail_sequence_is_sequence(listing, size - 1)
+    one_more_byte(listing.text, true, size - 1, tail_sequence_at(listing, size - 1))
   }
 }
 
@@ -212,7 +213,7 @@ pub proof fn kept_text_expands_right(listing: Listing) {
   if listing.is_terminal {
     capture_is_alike(listing, listing.text.size)
   } else {
-    ordinary_text_is_alike(listing, listing.text.size)
+    input_is_alike(listing, listing.text.size)
   }
 }
 
@@ -302,13 +303,13 @@ pub spec fn Held.is_at(self, text: [u8], is_terminal: Bool, end: Int) -> Bool {
   from = end - @bytes().size
   is_part(@bytes(), text, from)
     and (every at in from..end { text[at] < 0x80 })
-    and (@is_decided() or @progress is :outside or from < end)
+    and (@is_decided() or @sequence is :outside or from < end)
     and tabs_are_alike(
       text,
       is_terminal,
       from,
       end,
-      @are_trailing else leads_to_end(text, is_terminal, end, @progress),
+      @are_trailing else leads_to_end(text, is_terminal, end, @sequence),
     )
 }
 
@@ -346,7 +347,7 @@ pub spec fn Held.releases(self, output: Output, after: Held, kept: [u8]) -> Bool
     and after.bytes() == @bytes()[size..]
     and kept == kept_alike(@bytes()[..size], @are_trailing == true, output)
     and if after.is_empty() {
-      after.progress is :outside
+      after.sequence is :outside
     } else {
       after.are_trailing == @are_trailing
     }
@@ -357,14 +358,14 @@ proof fn holds_more(text: [u8], is_terminal: Bool, from: Int, to: Int, before: H
   require 0 <= from < to <= text.size, before.is_at(text, is_terminal, from)
   require to == from + 1 or every at in from..to { text[at] == '\t' }
   require not before.is_decided(), not after.is_decided()
-  require progress_after(before.progress, text[from], is_terminal) == after.progress
+  require tail_sequence_after(before.sequence, text[from], is_terminal) == after.sequence
   require after.bytes() == before.bytes() + text[from..to]
 
   claim after.is_at(text, is_terminal, to)
 
-  one_more_byte(text, is_terminal, from, before.progress)
+  one_more_byte(text, is_terminal, from, before.sequence)
   prove every at in from + 1..=to {
-    leads_to_end(text, is_terminal, at, after.progress)
-      == leads_to_end(text, is_terminal, from, before.progress)
+    leads_to_end(text, is_terminal, at, after.sequence)
+      == leads_to_end(text, is_terminal, from, before.sequence)
   }
 }
