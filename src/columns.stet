@@ -1,4 +1,6 @@
-// How text that has no tabs moves the column. Both expanders go by these rules.
+// How many columns a character takes, where lines end, and how a line is reported. Every expander
+// goes by these widths, but src/terminal.stet has its own cursor, and its own rule for ending a
+// line.
 import unicode
 
 // How far the expansion has got, which is carried from one piece of the input to the next.

@@ -1,4 +1,4 @@
-// Whichever expander the options choose, for code that works with both.
+// Whichever of src/fast.stet and src/terminal.stet the options choose, with its cursor.
 import ./captures { capture_of }
 import ./columns { Output }
 import ./fast

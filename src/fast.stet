@@ -1,4 +1,5 @@
-// The expander that the command uses. It copies each tab-free run whole.
+// The expander that the command uses without `--terminal`. It copies each tab-free run whole, and
+// is proved to give what src/plain.stet does.
 part proofs/fast
 
 import ./batches { Batch }

@@ -1,4 +1,5 @@
-// The expander that takes one character at a time. It defines what the output should be.
+// The expander that takes one character at a time. It defines what the output should be without
+// `--terminal`.
 part proofs/plain
 
 import ./columns { Cursor, Output, character_at, ends_a_line, is_line_ending }

@@ -9,12 +9,17 @@ import ./crew
 import ./pieces { Carry, Draft }
 import ./stops { Stops }
 
-// `cores` is how many to use if the system allows them all.
-pub type Job { stops: Stops, output: Output, piece_bytes: Size where it > 0, cores: CoreCount }
+pub type Job {
+  stops: Stops,
+  output: Output,
+  piece_bytes: Size where it > 0,
+  wanted_cores: CoreCount,  // The system may let fewer start.
+}
+
 pub type CoreCount = Int where 1 <= it <= 256
 
 pub fn Job.new(take stops: Stops, output: Output, piece_bytes: Size, max_cores: CoreCount) -> Job {
-  Job { stops, output, piece_bytes, cores: min(max_cores, cores.count()) }
+  Job { stops, output, piece_bytes, wanted_cores: min(max_cores, cores.count()) }
 }
 
 // Reads up to the size that the file has now, as an `io.Reader` does, so the input ends even if the
@@ -76,7 +81,7 @@ fn Job.run<E: Copy>(
   write: concurrent fn([u8]) fails E,
   read: concurrent fn(Size, edit [u8]) -> Size fails io.Error,
 ) {
-  crew.each_core(@cores, (core, count) => @run_core(core, count, write, read))
+  crew.each_core(@wanted_cores, (core, count) => @run_core(core, count, write, read))
   write(Turns.last_carry().finish(@stops, @output))
 }
 
@@ -126,8 +131,9 @@ fn Job.wait_for(self, number: Int, is_turn: nonblocking fn() -> Bool) {
   if not @key(number).wait_until(forever, is_turn) { fail io.Error { path: "", reason: :canceled } }
 }
 
-// Each core waits on its own key, so that a turn wakes only the core that it has come to.
-fn Job.key(self, number: Int) -> tasks.Notify { turn_came.derive(number % @cores) }
+// A core waits on its piece's key. The cores hold consecutive pieces, and no more start than were
+// wanted, so no two wait on the same key, and a turn wakes only the core that it has come to.
+fn Job.key(self, number: Int) -> tasks.Notify { turn_came.derive(number % @wanted_cores) }
 
 const turn_came = tasks.Notify.new()
 

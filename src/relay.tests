@@ -6,7 +6,7 @@ import ./stream
 with Stdout = FakeStdout.new(), Fs, Disk, FileInfo, FileControl = FakeDisk.new()
 
 fn job_of(output: Output, piece_bytes: Size, core_count: CoreCount) -> Job {
-  Job { stops: stops_of([], 4), output, piece_bytes, cores: core_count }
+  Job { stops: stops_of([], 4), output, piece_bytes, wanted_cores: core_count }
 }
 
 fn file_of(text: [u8]) -> io.File {
