@@ -2,6 +2,7 @@ import cli
 import io
 import ./columns { Output }
 import ./printing { WriteFailed, write }
+import ./reading
 import ./relay
 import ./source
 import ./stops { Distance, Stops }
@@ -83,7 +84,7 @@ fn run(options: Options, stops: Stops) {
     return
   }
 
-  piece_bytes = min(stream.max_piece_bytes(stops, output), best_piece_bytes)
+  piece_bytes = min(reading.max_piece_bytes(stops, output), best_piece_bytes)
   useful_cores = match input.size() {
     some(size) => min(size / least_bytes_per_core, max_cores)
     none => if file is none { pipe_cores } else { 1 }

@@ -11,26 +11,13 @@ import ./fast
 import ./listings { Listing }
 import ./meaning { Input, input_of, is_inside }
 import ./printing
+import ./reading { has_next_piece }
 import ./stops { Stops }
 import ./terminal
 import ./trim { Held }
 
-const max_character_bytes = 4
-
-// Pieces are sized so that even one that's all tabs expands to no more than this, unless a few tabs
-// are wider by themselves.
-const max_expanded_bytes = 1 << 22
-
 // A wide gap between stops makes the pieces small, so their output is gathered up to this size.
 const best_write_bytes = 1 << 16
-
-// A column has up to 19 digits.
-const longest_report_line = 20
-
-pub fn max_piece_bytes(stops: Stops, output: Output) -> Size {
-  most_per_byte = if output is :text { stops.widest_tab() } else { longest_report_line }
-  max(max_expanded_bytes / most_per_byte, max_character_bytes)
-}
 
 // However the input arrives, this prints the expansion of all of it.
 pub fn expand(take input: io.Reader, stops: Stops, output: Output) {
@@ -68,13 +55,13 @@ pub fn expand_start(
     }
   }
 
-  max_bytes = max_piece_bytes(stops, output)
+  max_bytes = reading.max_piece_bytes(stops, output)
   var cursor = Cursor {}, out = List<u8>()
   loop {
     invariant input.name == old input.name and input.end == system.no_limit
 
     // Output is never held back while it waits for input, or when the input ends.
-    invariant out.is_empty() or input.buffered().size >= max_character_bytes
+    invariant out.is_empty() or has_next_piece(input)
     invariant every contents: List<u8> {
       if io.holds(old input.name, contents) {
         has_printed(input_of(contents, stops, output, Cursor {}), input.position(), cursor, out)
@@ -82,7 +69,7 @@ pub fn expand_start(
     }
 
     spec from = input.position()
-    size = next_piece_size(edit input, max_bytes) else break
+    size = reading.next_piece_size(edit input, max_bytes) else break
     spec (piece, before, held) = (input.buffered()[..size], cursor, out)
     fast.write(input.buffered()[..size], stops, output, edit cursor, edit out)
     prove every contents: List<u8> {
@@ -124,13 +111,13 @@ pub fn expand_capture(take input: io.Reader, stops: Stops, output: Output) {
     }
   }
 
-  max_bytes = max_piece_bytes(stops, output)
+  max_bytes = reading.max_piece_bytes(stops, output)
   var cursor = terminal.Cursor {}, out = List<u8>()
   loop {
     invariant input.name == old input.name and input.end == system.no_limit
 
     // Output is never held back while it waits for input, even within a sequence.
-    invariant out.is_empty() or input.buffered().size >= max_character_bytes
+    invariant out.is_empty() or has_next_piece(input)
     invariant every contents: List<u8> {
       if io.holds(old input.name, contents) {
         has_printed_capture(
@@ -143,7 +130,7 @@ pub fn expand_capture(take input: io.Reader, stops: Stops, output: Output) {
     }
 
     spec from = input.position()
-    size = next_piece_size(edit input, max_bytes) else break
+    size = reading.next_piece_size(edit input, max_bytes) else break
     spec (piece, before, held) = (input.buffered()[..size], cursor, out)
     terminal.write(input.buffered()[..size], stops, output, edit cursor, edit out)
     prove every contents: List<u8> {
@@ -187,7 +174,7 @@ pub fn expand_trimmed(take input: io.Reader, stops: Stops, output: Output, is_te
     }
   }
 
-  max_bytes = min(max_piece_bytes(stops, output), best_write_bytes)
+  max_bytes = min(reading.max_piece_bytes(stops, output), best_write_bytes)
   var expander = Expander.new(is_terminal), held = Held.new(), kept = List<u8>(), out = List<u8>()
   loop {
     spec done = input.position() - held.bytes().size
@@ -264,7 +251,7 @@ fn keep_next_piece(
   options: ProofOnly<Listing>,
 ) -> Bool {
   spec from = (old input).position()
-  require max_bytes >= max_character_bytes
+  require max_bytes >= reading.max_character_bytes
   proved require input.end == system.no_limit and kept.is_empty()
   proved require options.output == output and options.is_terminal == is_terminal
   claim input.name == old input.name and input.end == old input.end
@@ -308,7 +295,7 @@ fn keep_next_piece(
   } else if not held.is_empty() or input.buffered()[0] == '\t' {
     input.skip(held.read(input.buffered(), is_terminal))
   } else {
-    size = next_piece_size(edit input, max_bytes) else panic("a byte has arrived")
+    size = reading.next_piece_size(edit input, max_bytes) else panic("a byte has arrived")
     spec piece = input.buffered()[..size]
     taken = trim.keep(input.buffered()[..size], output, is_terminal, edit kept)
     prove every contents: List<u8> {
@@ -324,8 +311,6 @@ fn keep_next_piece(
 
   true
 }
-
-inline fn has_next_piece(input: io.Reader) -> Bool { input.buffered().size >= max_character_bytes }
 
 // Output is only held back if the next piece has arrived already.
 inline fn print_if_due(edit out: List<u8>, is_more_ready: Bool) {
@@ -356,59 +341,4 @@ spec fn has_printed_capture(
     and capture.is_cursor(size, cursor)
     and io.printed() is some(printed)
     and printed + held == capture.printed(size)
-}
-
-// Returns how many of the buffered bytes to expand next, or none at the end of the input. A piece
-// never splits a character, and only waits for more input if it would otherwise be empty. It has no
-// tabs past its first `max_bytes`.
-inline fn next_piece_size(edit input: io.Reader, max_bytes: Size) -> Size? {
-  spec from = (old input).position()
-  require max_bytes >= max_character_bytes
-  proved require input.end == system.no_limit
-  claim input.position() == from and input.name == old input.name and input.end == old input.end
-  claim if succeeds and result is some(size) { 0 < size <= input.buffered().size }
-  claim if (old input).buffered().size >= max_character_bytes { succeeds and result is not none }
-  claim every contents: List<u8> {
-    if succeeds
-        and io.holds(input.name, contents)
-        and from <= contents.size
-        and not is_inside(contents, from) {
-      if result is some(size) {
-        from + size <= contents.size
-          and input.buffered()[..size] == contents[from..from + size]
-          and not is_inside(contents, from + size)
-      } else {
-        from == contents.size
-      }
-    }
-  }
-
-  for wanted in 1..=max_character_bytes {
-    invariant input.position() == from
-      and input.name == old input.name
-      and input.end == old input.end
-
-    available = input.fill(wanted)
-    if available == 0 { return none }
-    if available < wanted { return available }  // The input ends partway through a character.
-    piece = with_next_run(input.buffered(), max_bytes)
-    size = cuts.whole_size(piece)
-    prove every contents: List<u8> {
-      if io.holds(input.name, contents) and not is_inside(contents, from) {
-        not is_inside(contents, from + size)
-      }
-    } by {
-      cuts.cut_is_between_characters(contents, from, from + piece.size, size)
-    }
-
-    if size > 0 { return size }
-  }
-
-  panic("four bytes can't be only part of a character")
-}
-
-// Returns the first `size` bytes, and the tab-free run after them, which doesn't grow.
-fn with_next_run(text: [u8], size: Size) -> [u8] {
-  start = min(size, text.size)
-  text[..start + text[start..].find_or_end('\t')]
 }
