@@ -52,8 +52,6 @@ pub proof fn run_is_trailing(text: [u8], is_terminal: Bool, from: Int, to: Int) 
 // A whole input, and the options that it's expanded with.
 pub spec data Listing { text: List<u8>, stops: Stops, output: Output, is_terminal: Bool }
 
-pub spec fn Listing.of(self, text: [u8]) -> Listing { Listing { ..self, text } }
-
 pub spec fn Listing.input(self) -> Input { input_of(@text, @stops, @output, columns.Cursor {}) }
 
 pub spec fn Listing.capture(self) -> Capture {

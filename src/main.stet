@@ -4,6 +4,7 @@ import ./columns { Output }
 import ./printing { WriteFailed, write }
 import ./reading
 import ./relay
+import ./settings { Settings }
 import ./source
 import ./stops { Distance, Stops }
 import ./stream
@@ -75,7 +76,13 @@ fn run(options: Options, stops: Stops) {
   source.refuse_utf16(edit input)
   output: Output = if options.columns { :final_columns } else { :text }
   if options.trim {
-    stream.expand_trimmed(input, stops, output, options.terminal)
+    stream.expand_trimmed(input, Settings {
+      stops,
+      output,
+      is_terminal: options.terminal,
+      trims: true,
+    })
+
     return
   }
 

@@ -12,9 +12,10 @@ import ./listings { Listing }
 import ./meaning { Input, input_of, is_inside }
 import ./printing
 import ./reading { has_next_piece }
+import ./settings { Settings }
 import ./stops { Stops }
 import ./terminal
-import ./trim { Held }
+import ./trim { Trimmer, is_kept_part }
 
 // A wide gap between stops makes the pieces small, so their output is gathered up to this size.
 const best_write_bytes = 1 << 16
@@ -164,59 +165,49 @@ pub fn expand_capture(take input: io.Reader, stops: Stops, output: Output) {
 }
 
 // Does what `expand` or `expand_capture` does, except that trailing tabs make no spaces.
-pub fn expand_trimmed(take input: io.Reader, stops: Stops, output: Output, is_terminal: Bool) {
-  spec options = Listing { text: [], stops, output, is_terminal }
+pub fn expand_trimmed(take input: io.Reader, settings: Settings) {
   proved require input.position() == 0 and input.end == system.no_limit
   claim never uses files except [files.read]
   claim every contents: List<u8> {
     if succeeds and io.holds(input.name, contents) {
-      io.printed() == options.of(contents).all_printed()
+      io.printed() == settings.listing(contents).all_printed()
     }
   }
 
+  (stops, output) = (settings.stops, settings.output)
   max_bytes = min(reading.max_piece_bytes(stops, output), best_write_bytes)
-  var expander = Expander.new(is_terminal), held = Held.new(), kept = List<u8>(), out = List<u8>()
+  var expander = Expander.new(settings.is_terminal), out = List<u8>()
+  var trimmer = Trimmer.new(settings, max_bytes)
   loop {
-    spec done = input.position() - held.bytes().size
+    spec done = trimmer.passed(input)
 
-    invariant input.name == old input.name and input.end == system.no_limit and kept.is_empty()
+    invariant input.name == old input.name and input.end == system.no_limit
 
     // Output is never held back while it waits for input, or when the input ends.
-    invariant out.is_empty() or held.is_decided() or has_next_piece(input)
+    invariant out.is_empty() or trimmer.has_next_piece(input)
     invariant every contents: List<u8> {
       if io.holds(old input.name, contents) {
-        has_read(options.of(contents), input.position(), held)
+        trimmer.has_read(contents, input.position())
           and io.printed() is some(printed)
-          and has_expanded(options.of(contents), done, expander, printed + out)
+          and has_expanded(settings.listing(contents), done, expander, printed + out)
       }
     }
 
     spec (before, unwritten) = (expander, out)
-    if not keep_next_piece(
-      edit input,
-      edit held,
-      max_bytes,
-      output,
-      is_terminal,
-      edit kept,
-      proof_only(options),
-    ) {
-      break
-    }
-
-    expander.write(kept, stops, output, edit out)
-    spec now_done = input.position() - held.bytes().size
+    if not trimmer.advance(edit input) { break }
+    expander.write(trimmer.kept, stops, output, edit out)
+    spec now_done = trimmer.passed(input)
     prove every contents: List<u8> {
       if io.holds(old input.name, contents) {
         io.printed() is some(printed)
-          and has_expanded(options.of(contents), now_done, expander, printed + out)
+          and has_expanded(settings.listing(contents), now_done, expander, printed + out)
       }
     } by {
       kept_part_continues(
-        options.of(contents),
+        settings.listing(contents),
         done,
         now_done,
-        kept,
+        trimmer.kept,
         before,
         expander,
         (io.printed() else []) + unwritten,
@@ -224,92 +215,20 @@ pub fn expand_trimmed(take input: io.Reader, stops: Stops, output: Output, is_te
       )
     }
 
-    kept.clear()
-    print_if_due(edit out, held.is_decided() or has_next_piece(input))
+    print_if_due(edit out, trimmer.has_next_piece(input))
   }
 
   prove every contents: List<u8> {
-    trim.kept_listing(options.of(contents)).all_untrimmed() == options.of(contents).all_printed()
+    trim.kept_listing(settings.listing(contents)).all_untrimmed()
+      == settings.listing(contents).all_printed()
   } by {
-    trim.kept_text_expands_right(options.of(contents))
+    trim.kept_text_expands_right(settings.listing(contents))
   }
 
   if output is :final_columns and expander.unfinished_line() is some(column) {
     columns.report(column, edit out)
     printing.write(out)
   }
-}
-
-// Appends what's kept of the next piece, which may be nothing. Returns false at the end.
-fn keep_next_piece(
-  edit input: io.Reader,
-  edit held: Held,
-  max_bytes: Size,
-  output: Output,
-  is_terminal: Bool,
-  edit kept: List<u8>,
-  options: ProofOnly<Listing>,
-) -> Bool {
-  spec from = (old input).position()
-  require max_bytes >= reading.max_character_bytes
-  proved require input.end == system.no_limit and kept.is_empty()
-  proved require options.output == output and options.is_terminal == is_terminal
-  claim input.name == old input.name and input.end == old input.end
-  claim if (old held).is_decided() or has_next_piece(old input) { succeeds and result }
-  claim every contents: List<u8> {
-    if succeeds
-        and io.holds(input.name, contents)
-        and has_read(options.of(contents), from, old held) {
-      if result {
-        has_read(options.of(contents), input.position(), held)
-          and is_kept_part(
-            options.of(contents),
-            from - (old held).bytes().size,
-            input.position() - held.bytes().size,
-            kept,
-          )
-      } else {
-        from == contents.size and (old held).bytes().is_empty()
-      }
-    }
-  }
-
-  if held.is_decided() {
-    held.release(max_bytes, output, edit kept)
-    prove every contents: List<u8> {
-      if has_read(options.of(contents), from, old held) {
-        has_read(options.of(contents), from, held)
-          and is_kept_part(
-            options.of(contents),
-            from - (old held).bytes().size,
-            from - held.bytes().size,
-            kept,
-          )
-      }
-    } by {
-      trim.release_keeps_alike(options.of(contents), from, old held, held, kept)
-    }
-  } else if input.fill(1) == 0 {
-    if held.is_empty() { return false }
-    held.end_input()
-  } else if not held.is_empty() or input.buffered()[0] == '\t' {
-    input.skip(held.read(input.buffered(), is_terminal))
-  } else {
-    size = reading.next_piece_size(edit input, max_bytes) else panic("a byte has arrived")
-    spec piece = input.buffered()[..size]
-    taken = trim.keep(input.buffered()[..size], output, is_terminal, edit kept)
-    prove every contents: List<u8> {
-      if io.holds(input.name, contents) and has_read(options.of(contents), from, held) {
-        is_kept_part(options.of(contents), from, from + taken, kept)
-      }
-    } by {
-      trim.piece_keeps_alike(options.of(contents), from, piece, taken)
-    }
-
-    input.skip(taken)
-  }
-
-  true
 }
 
 // Output is only held back if the next piece has arrived already.

@@ -122,7 +122,7 @@ fn written_trimmed(
   listed: [Int] = [],
 ) -> List<List<u8>> {
   stops = stops_of(listed, interval)
-  expand_trimmed(io.stdin(), stops, output, is_terminal)
+  expand_trimmed(io.stdin(), Settings { stops, output, is_terminal, trims: true })
   Stdout.write_unbuffered.calls.map(call => copy call.args.data).filter(bytes => bytes.size > 0)
 }
 

@@ -1,14 +1,89 @@
 // Takes trailing tabs out of a text, so that the expanders never see them.
 part proofs/trim
 
+import io
+import system
 import ./columns { Output, byte_at, is_line_ending, size_at, width_at }
 import ./escapes { escape }
 import ./listings { Listing, is_line_over, is_trailing }
 import ./meaning { is_inside, takes_column }
+import ./reading { max_character_bytes }
+import ./settings { Settings }
+
+// Reads an input, and gives out what's kept of it a piece at a time.
+pub type Trimmer {
+  pub readonly settings: read Settings,
+  max_bytes: Size where it >= max_character_bytes,
+  held: Held = Held {},
+  pub readonly kept: List<u8> = [],  // What's kept of the latest piece, which may be nothing.
+}
+
+// A piece will have no tabs past its first `max_bytes`.
+pub fn Trimmer.new(settings: Settings, max_bytes: Size) -> Trimmer {
+  Trimmer { settings, max_bytes }
+}
+
+// Whether the next piece is sure to come without a wait.
+pub inline fn Trimmer.has_next_piece(self, input: io.Reader) -> Bool {
+  @held.is_decided() or reading.has_next_piece(input)
+}
+
+// Moves on to the next piece, and returns false at the end of the input.
+pub fn Trimmer.advance(edit self, edit input: io.Reader) -> Bool {
+  spec at = (old input).position()
+  spec passed = (old self).passed(old input)
+  proved require input.end == system.no_limit
+  claim input.name == old input.name and input.end == old input.end
+  claim identical(@settings, old @settings)
+  claim if (old self).has_next_piece(old input) { succeeds and result }
+  claim every contents: List<u8> {
+    if succeeds and io.holds(input.name, contents) and (old self).has_read(contents, at) {
+      if result {
+        @has_read(contents, input.position())
+          and is_kept_part(@settings.listing(contents), passed, @passed(input), @kept)
+      } else {
+        passed == contents.size
+      }
+    }
+  }
+
+  @kept.clear()
+  if @held.is_decided() {
+    @held.release(@max_bytes, @settings.output, edit @kept)
+    prove every contents: List<u8> {
+      if (old self).has_read(contents, at) {
+        @has_read(contents, at)
+          and is_kept_part(@settings.listing(contents), passed, @passed(input), @kept)
+      }
+    } by {
+      release_keeps_alike(@settings.listing(contents), at, old @held, @held, @kept)
+    }
+  } else if input.fill(1) == 0 {
+    if @held.is_empty() { return false }
+    @held.end_input()
+  } else if not @held.is_empty() or input.buffered()[0] == '\t' {
+    input.skip(@held.read(input.buffered(), @settings.is_terminal))
+  } else {
+    size = reading.next_piece_size(edit input, @max_bytes) else panic("a byte has arrived")
+    spec piece = input.buffered()[..size]
+    taken = keep(input.buffered()[..size], @settings.output, @settings.is_terminal, edit @kept)
+    prove every contents: List<u8> {
+      if io.holds(input.name, contents) and @has_read(contents, at) {
+        is_kept_part(@settings.listing(contents), at, at + taken, @kept)
+      }
+    } by {
+      piece_keeps_alike(@settings.listing(contents), at, piece, taken)
+    }
+
+    input.skip(taken)
+  }
+
+  true
+}
 
 // Appends the text without its trailing tabs, and returns how far it got. It stops at any tabs that
 // have to be held, because the next byte is missing or may start a sequence.
-pub fn keep(text: [u8], output: Output, is_terminal: Bool, edit kept: List<u8>) -> Size {
+fn keep(text: [u8], output: Output, is_terminal: Bool, edit kept: List<u8>) -> Size {
   claim can_stop_at(text, is_terminal, result)
   claim kept == old kept + kept_of(text, output, is_terminal, result)
 
@@ -46,7 +121,7 @@ inline fn blank_out(tabs: Size, output: Output, edit kept: List<u8>) {
 // Tabs that wait until it's known whether they're trailing. In a capture, so do the sequences
 // after them that a trailing tab may have. Repeated bytes are only counted, so a run of tabs takes
 // no more memory than one.
-pub type Held {
+type Held {
   runs: List<Run> = [],
   runs_released: Size = 0,
   sequence: TailSequence = :outside,
@@ -82,14 +157,12 @@ table tail_sequence_after(sequence: TailSequence, byte: u8, is_terminal: Bool) -
   _                           | _           | _    => none
 }
 
-pub fn Held.new() -> Held { Held {} }
+fn Held.is_empty(self) -> Bool { @runs.is_empty() }
 
-pub fn Held.is_empty(self) -> Bool { @runs.is_empty() }
-
-pub fn Held.is_decided(self) -> Bool { @are_trailing is not none }
+fn Held.is_decided(self) -> Bool { @are_trailing is not none }
 
 // Holds bytes from the text's start until one decides the matter, and returns how many it took.
-pub fn Held.read(edit self, text: [u8], is_terminal: Bool) -> Size {
+fn Held.read(edit self, text: [u8], is_terminal: Bool) -> Size {
   proved require not @is_decided() and (not @is_empty() or byte_at(text, 0) == '\t')
   claim result <= text.size and @bytes() == (old self).bytes() + text[..result]
   claim every whole: List<u8>, from: Int {
@@ -141,7 +214,7 @@ fn Held.add(edit self, byte: u8, count: Size) {
 }
 
 // The end of the input makes the tabs trailing, unless it cuts a sequence short.
-pub fn Held.end_input(edit self) {
+fn Held.end_input(edit self) {
   proved require not @is_decided() and not @is_empty()
   claim @bytes() == (old self).bytes()
   claim every whole: List<u8>, is_terminal: Bool {
@@ -152,7 +225,7 @@ pub fn Held.end_input(edit self) {
 }
 
 // Appends what's kept of the next bytes, up to a size of `max_bytes`.
-pub fn Held.release(edit self, max_bytes: Size, output: Output, edit kept: List<u8>) {
+fn Held.release(edit self, max_bytes: Size, output: Output, edit kept: List<u8>) {
   spec before = (old self).bytes()
   spec are_trailing = old @are_trailing == true
   proved require @is_decided()

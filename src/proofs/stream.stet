@@ -75,19 +75,6 @@ spec fn has_expanded(listing: Listing, size: Int, expander: Expander, printed: [
   }
 }
 
-// Whether this is what's kept of the bytes from one character to a later one.
-spec fn is_kept_part(listing: Listing, from: Int, to: Int, part: [u8]) -> Bool {
-  0 <= from <= to <= listing.text.size
-    and not is_inside(listing.text, from)
-    and not is_inside(listing.text, to)
-    and trim.kept_start(listing, to) == trim.kept_start(listing, from) + part
-}
-
-// The first `size` bytes end between characters, and with those that are held.
-spec fn has_read(listing: Listing, size: Int, held: Held) -> Bool {
-  held.is_at(listing.text, listing.is_terminal, size) and not is_inside(listing.text, size)
-}
-
 proof fn kept_part_continues(
   listing: Listing,
   from: Int,

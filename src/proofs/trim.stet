@@ -28,6 +28,14 @@ pub spec fn kept_listing(listing: Listing) -> Listing {
 // Where the byte at `at` is among those that are kept, or else the next one that is.
 pub spec fn place(listing: Listing, at: Int) -> Int { kept_start(listing, at).size }
 
+// Whether this is what's kept of the bytes from one character to a later one.
+pub spec fn is_kept_part(listing: Listing, from: Int, to: Int, part: [u8]) -> Bool {
+  0 <= from <= to <= listing.text.size
+    and not is_inside(listing.text, from)
+    and not is_inside(listing.text, to)
+    and kept_start(listing, to) == kept_start(listing, from) + part
+}
+
 pub proof fn kept_only_grows(listing: Listing, size: Int, larger: Int) {
   require 0 <= size <= larger
   claim kept_start(listing, size).is_prefix_of(kept_start(listing, larger))
@@ -280,7 +288,7 @@ pub spec fn is_part(part: [u8], whole: [u8], from: Int) -> Bool {
 }
 
 // As far as it's settled, a piece keeps just what the whole text does there.
-pub proof fn piece_keeps_alike(listing: Listing, from: Int, piece: [u8], size: Int) {
+proof fn piece_keeps_alike(listing: Listing, from: Int, piece: [u8], size: Int) {
   require is_part(piece, listing.text, from), 0 <= size <= piece.size
   require is_settled(piece, listing.is_terminal, size)
   require size == 0
@@ -294,12 +302,20 @@ pub proof fn piece_keeps_alike(listing: Listing, from: Int, piece: [u8], size: I
   if size > 0 { piece_keeps_alike(listing, from, piece, size - 1) }
 }
 
-pub spec fn Held.bytes(self) -> List<u8> {
+// The text's first `size` bytes end between characters, and with those that are held.
+pub spec fn Trimmer.has_read(self, text: [u8], size: Int) -> Bool {
+  @held.is_at(text, @settings.is_terminal, size) and not is_inside(text, size)
+}
+
+// How many of the input's bytes it has read, and no longer holds.
+pub spec fn Trimmer.passed(self, input: io.Reader) -> Int { input.position() - @held.bytes().size }
+
+spec fn Held.bytes(self) -> List<u8> {
   @runs[@runs_released..].flat_map(run => repeated_byte(run.byte, run.count))
 }
 
 // Whether it holds the bytes just before `end`, and is right about their tabs.
-pub spec fn Held.is_at(self, text: [u8], is_terminal: Bool, end: Int) -> Bool {
+spec fn Held.is_at(self, text: [u8], is_terminal: Bool, end: Int) -> Bool {
   from = end - @bytes().size
   is_part(@bytes(), text, from)
     and (every at in from..end { text[at] < 0x80 })
@@ -314,13 +330,7 @@ pub spec fn Held.is_at(self, text: [u8], is_terminal: Bool, end: Int) -> Bool {
 }
 
 // What's released is what the whole text keeps there, and the rest is still held.
-pub proof fn release_keeps_alike(
-  listing: Listing,
-  end: Int,
-  before: Held,
-  after: Held,
-  kept: [u8],
-) {
+proof fn release_keeps_alike(listing: Listing, end: Int, before: Held, after: Held, kept: [u8]) {
   spec (from, to) = (end - before.bytes().size, end - after.bytes().size)
 
   require before.is_at(listing.text, listing.is_terminal, end),
@@ -340,7 +350,7 @@ pub proof fn release_keeps_alike(
 }
 
 // Whether `after` holds the last of these bytes, and this is what's kept of the others.
-pub spec fn Held.releases(self, output: Output, after: Held, kept: [u8]) -> Bool {
+spec fn Held.releases(self, output: Output, after: Held, kept: [u8]) -> Bool {
   size = @bytes().size - after.bytes().size
   @is_decided()
     and size >= 0
