@@ -25,7 +25,7 @@ pub fn Trimmer.new(settings: Settings, max_bytes: Size) -> Trimmer {
 
 // Whether the next piece is sure to come without a wait.
 pub inline fn Trimmer.has_next_piece(self, input: io.Reader) -> Bool {
-  @held.is_decided() or reading.has_next_piece(input)
+  @held.state is :decided(_) or reading.has_next_piece(input)
 }
 
 // Moves on to the next piece, and returns false at the end of the input.
@@ -48,34 +48,35 @@ pub fn Trimmer.advance(edit self, edit input: io.Reader) -> Bool {
   }
 
   @kept.clear()
-  if @held.is_decided() {
-    @held.release(@max_bytes, @settings.output, edit @kept)
-    prove every contents: List<u8> {
-      if (old self).has_read(contents, at) {
-        @has_read(contents, at)
-          and is_kept_part(@settings.listing(contents), passed, @passed(input), @kept)
+  match @held.state {
+    :empty if input.fill(1) == 0 => return false
+    :empty if input.buffered()[0] != '\t' => {
+      size = reading.next_piece_size(edit input, @max_bytes) else panic("a byte has arrived")
+      spec piece = input.buffered()[..size]
+      taken = keep(input.buffered()[..size], @settings.output, @settings.is_terminal, edit @kept)
+      prove every contents: List<u8> {
+        if io.holds(input.name, contents) and @has_read(contents, at) {
+          is_kept_part(@settings.listing(contents), at, at + taken, @kept)
+        }
+      } by {
+        piece_keeps_alike(@settings.listing(contents), at, piece, taken)
       }
-    } by {
-      release_keeps_alike(@settings.listing(contents), at, old @held, @held, @kept)
-    }
-  } else if input.fill(1) == 0 {
-    if @held.is_empty() { return false }
-    @held.end_input()
-  } else if not @held.is_empty() or input.buffered()[0] == '\t' {
-    input.skip(@held.read(input.buffered(), @settings.is_terminal))
-  } else {
-    size = reading.next_piece_size(edit input, @max_bytes) else panic("a byte has arrived")
-    spec piece = input.buffered()[..size]
-    taken = keep(input.buffered()[..size], @settings.output, @settings.is_terminal, edit @kept)
-    prove every contents: List<u8> {
-      if io.holds(input.name, contents) and @has_read(contents, at) {
-        is_kept_part(@settings.listing(contents), at, at + taken, @kept)
-      }
-    } by {
-      piece_keeps_alike(@settings.listing(contents), at, piece, taken)
-    }
 
-    input.skip(taken)
+      input.skip(taken)
+    }
+    :waiting(_) if input.fill(1) == 0 => @held.end_input()
+    :empty | :waiting(_) => input.skip(@held.read(input.buffered(), @settings.is_terminal))
+    :decided(_) => {
+      @held.release(@max_bytes, @settings.output, edit @kept)
+      prove every contents: List<u8> {
+        if (old self).has_read(contents, at) {
+          @has_read(contents, at)
+            and is_kept_part(@settings.listing(contents), passed, @passed(input), @kept)
+        }
+      } by {
+        release_keeps_alike(@settings.listing(contents), at, old @held, @held, @kept)
+      }
+    }
   }
 
   true
@@ -121,14 +122,16 @@ inline fn blank_out(tabs: Size, output: Output, edit kept: List<u8>) {
 // Tabs that wait until it's known whether they're trailing. In a capture, so do the sequences
 // after them that a trailing tab may have. Repeated bytes are only counted, so a run of tabs takes
 // no more memory than one.
-type Held {
-  runs: List<Run> = [],
-  runs_released: Size = 0,
-  sequence: TailSequence = :outside,
-  are_trailing: Bool? = none,
-}
+type Held { state: State = :empty, runs: List<Run> = [], runs_released: Size = 0 }
   claim @runs_released <= @runs.size and every run in @runs[@runs_released..] { run.count > 0 }
-  claim @are_trailing is not none or @runs_released == 0
+  claim if @state is :empty { @runs.is_empty() }
+  claim if @state is not :decided(_) { @runs_released == 0 }
+
+// A Held goes through these in order, and then starts again.
+type State =
+  | empty                        // `read` takes a tab, to start waiting.
+  | waiting(TailSequence)        // `read` or `end_input` decides, once a byte or the end shows it.
+  | decided(are_trailing: Bool)  // `release` gives the bytes out, until none are left.
 
 data Run { byte: u8, count: Int }
 
@@ -157,13 +160,9 @@ table tail_sequence_after(sequence: TailSequence, byte: u8, is_terminal: Bool) -
   _                           | _           | _    => none
 }
 
-fn Held.is_empty(self) -> Bool { @runs.is_empty() }
-
-fn Held.is_decided(self) -> Bool { @are_trailing is not none }
-
 // Holds bytes from the text's start until one decides the matter, and returns how many it took.
 fn Held.read(edit self, text: [u8], is_terminal: Bool) -> Size {
-  proved require not @is_decided() and (not @is_empty() or byte_at(text, 0) == '\t')
+  proved require @state is :waiting(_) or @state is :empty and byte_at(text, 0) == '\t'
   claim result <= text.size and @bytes() == (old self).bytes() + text[..result]
   claim every whole: List<u8>, from: Int {
     if (old self).is_at(whole, is_terminal, from) and is_part(text, whole, from) {
@@ -171,21 +170,24 @@ fn Held.read(edit self, text: [u8], is_terminal: Bool) -> Size {
     }
   }
 
+  if @state is :empty { @state = :waiting(:outside) }
   var at: Size = 0
-  while at < text.size {
+  while at < text.size and @state is :waiting(sequence) {
     // It holds all that it has read, and the tabs among that are still in doubt.
-    invariant at <= text.size and not @is_decided() and @bytes() == (old self).bytes() + text[..at]
+    invariant at <= text.size
+      and @state is :waiting(_)
+      and @bytes() == (old self).bytes() + text[..at]
 
     spec before = self
     byte = text[at]
-    sequence = tail_sequence_after(@sequence, byte, is_terminal) else {
-      @are_trailing = @sequence is :outside and is_line_ending(byte)
+    next = tail_sequence_after(sequence, byte, is_terminal) else {
+      @state = :decided(sequence is :outside and is_line_ending(byte))
       break
     }
 
     count = if byte == '\t' { text.skip(at, "\t") - at } else { 1 }
     @add(byte, count)
-    @sequence = sequence
+    @state = :waiting(next)
     prove @bytes() == before.bytes() + text[at..at + count]
     prove every whole: List<u8>, from: Int {
       if before.is_at(whole, is_terminal, from + at) and is_part(text, whole, from) {
@@ -202,9 +204,9 @@ fn Held.read(edit self, text: [u8], is_terminal: Bool) -> Size {
 }
 
 fn Held.add(edit self, byte: u8, count: Size) {
-  proved require count > 0 and not @is_decided()
+  proved require count > 0 and @state is :waiting(_)
   claim @bytes() == (old self).bytes() + repeated_byte(byte, count)
-  claim not @is_decided()
+  claim @state == old @state
 
   if edit @runs.last() is some(run) and run.byte == byte {
     run.count += count
@@ -215,23 +217,23 @@ fn Held.add(edit self, byte: u8, count: Size) {
 
 // The end of the input makes the tabs trailing, unless it cuts a sequence short.
 fn Held.end_input(edit self) {
-  proved require not @is_decided() and not @is_empty()
+  proved require @state is :waiting(_)
   claim @bytes() == (old self).bytes()
   claim every whole: List<u8>, is_terminal: Bool {
     if (old self).is_at(whole, is_terminal, whole.size) { @is_at(whole, is_terminal, whole.size) }
   }
 
-  @are_trailing = @sequence is :outside
+  @state = :decided(@state is :waiting(:outside))
 }
 
 // Appends what's kept of the next bytes, up to a size of `max_bytes`.
 fn Held.release(edit self, max_bytes: Size, output: Output, edit kept: List<u8>) {
   spec before = (old self).bytes()
-  spec are_trailing = old @are_trailing == true
-  proved require @is_decided()
+  proved require @state is :decided(_)
   claim (old kept).is_prefix_of(kept)
   claim (old self).releases(output, self, kept[(old kept).size..])
 
+  are_trailing = @state is :decided(true)
   var room = max_bytes
   spec var done = 0
   while @runs_released < @runs.size and room > 0 {
@@ -240,7 +242,7 @@ fn Held.release(edit self, max_bytes: Size, output: Output, edit kept: List<u8>)
 
     edit run = @runs[@runs_released]
     count = min(run.count, room)
-    if run.byte == '\t' and @are_trailing == true {
+    if run.byte == '\t' and are_trailing {
       blank_out(count, output, edit kept)
     } else {
       kept.grow_by(count, run.byte)
@@ -254,6 +256,6 @@ fn Held.release(edit self, max_bytes: Size, output: Output, edit kept: List<u8>)
 
   if @runs_released == @runs.size {
     @runs.clear()
-    (@runs_released, @sequence, @are_trailing) = (0, :outside, none)
+    (@runs_released, @state) = (0, :empty)
   }
 }

@@ -29,5 +29,5 @@ test "held tabs are only counted, even after a color code" {
   var held = Held {}
   _ = held.read("\t\u{1b}[m", true)
   for _ in 0..1000 { expect held.read("\t\t", true) == 2 }
-  expect held.runs.size == 5 and not held.is_decided()
+  expect held.runs.size == 5 and held.state is :waiting(:outside)
 }

@@ -317,16 +317,12 @@ spec fn Held.bytes(self) -> List<u8> {
 // Whether it holds the bytes just before `end`, and is right about their tabs.
 spec fn Held.is_at(self, text: [u8], is_terminal: Bool, end: Int) -> Bool {
   from = end - @bytes().size
-  is_part(@bytes(), text, from)
-    and (every at in from..end { text[at] < 0x80 })
-    and (@is_decided() or @sequence is :outside or from < end)
-    and tabs_are_alike(
-      text,
-      is_terminal,
-      from,
-      end,
-      @are_trailing else leads_to_end(text, is_terminal, end, @sequence),
-    )
+  is_part(@bytes(), text, from) and (every at in from..end { text[at] < 0x80 }) and match @state {
+    :empty => true
+    :waiting(sequence) =>
+      tabs_are_alike(text, is_terminal, from, end, leads_to_end(text, is_terminal, end, sequence))
+    :decided(are_trailing) => tabs_are_alike(text, is_terminal, from, end, are_trailing)
+  }
 }
 
 // What's released is what the whole text keeps there, and the rest is still held.
@@ -345,37 +341,35 @@ proof fn release_keeps_alike(listing: Listing, end: Int, before: Held, after: He
     listing.is_terminal,
     from,
     to,
-    before.are_trailing == true,
+    before.state is :decided(true),
   )
 }
 
 // Whether `after` holds the last of these bytes, and this is what's kept of the others.
 spec fn Held.releases(self, output: Output, after: Held, kept: [u8]) -> Bool {
   size = @bytes().size - after.bytes().size
-  @is_decided()
+  @state is :decided(are_trailing)
     and size >= 0
     and after.bytes() == @bytes()[size..]
-    and kept == kept_alike(@bytes()[..size], @are_trailing == true, output)
-    and if after.is_empty() {
-      after.sequence is :outside
-    } else {
-      after.are_trailing == @are_trailing
-    }
+    and kept == kept_alike(@bytes()[..size], are_trailing, output)
+    and (after.state is :empty or after.state == @state)
 }
 
 // One more byte, or a run of tabs, leaves the matter open.
 proof fn holds_more(text: [u8], is_terminal: Bool, from: Int, to: Int, before: Held, after: Held) {
   require 0 <= from < to <= text.size, before.is_at(text, is_terminal, from)
   require to == from + 1 or every at in from..to { text[at] == '\t' }
-  require not before.is_decided(), not after.is_decided()
-  require tail_sequence_after(before.sequence, text[from], is_terminal) == after.sequence
+  require before.state is :waiting(sequence)
+    and after.state is :waiting(next)
+    and tail_sequence_after(sequence, text[from], is_terminal) == next
   require after.bytes() == before.bytes() + text[from..to]
 
   claim after.is_at(text, is_terminal, to)
 
-  one_more_byte(text, is_terminal, from, before.sequence)
-  prove every at in from + 1..=to {
-    leads_to_end(text, is_terminal, at, after.sequence)
-      == leads_to_end(text, is_terminal, from, before.sequence)
+  if before.state is :waiting(sequence) and after.state is :waiting(next) {
+    one_more_byte(text, is_terminal, from, sequence)
+    prove every at in from + 1..=to {
+      leads_to_end(text, is_terminal, at, next) == leads_to_end(text, is_terminal, from, sequence)
+    }
   }
 }
