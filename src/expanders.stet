@@ -48,10 +48,13 @@ pub fn Expander.write(edit self, text: [u8], stops: Stops, output: Output, edit 
   }
 }
 
-// Returns the number to report for a last line that has no ending.
-pub fn Expander.unfinished_line(self) -> columns.Column? {
-  match self {
+// Appends what's left to print once the input has ended, which is the number for a last line that
+// has no ending.
+pub fn Expander.finish(self, output: Output, edit out: List<u8>) {
+  unfinished = match self {
     :fast(cursor) => cursor.unfinished_line()
     :terminal(cursor) => cursor.unfinished_line()
   }
+
+  if output is :final_columns and unfinished is some(column) { columns.report(column, edit out) }
 }

@@ -17,10 +17,7 @@ pub fn printed(
 ) -> List<u8> {
   var expander = Expander.new(is_terminal), out = List<u8>()
   for text in texts { expander.write(text, stops, output, edit out) }
-  if output is :final_columns and expander.unfinished_line() is some(column) {
-    columns.report(column, edit out)
-  }
-
+  expander.finish(output, edit out)
   out
 }
 

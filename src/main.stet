@@ -75,19 +75,9 @@ fn run(options: Options, stops: Stops) {
   var input = if file is some(opened) { opened.reader() } else { io.stdin() }
   source.refuse_utf16(edit input)
   output: Output = if options.columns { :final_columns } else { :text }
-  if options.trim {
-    stream.expand_trimmed(input, Settings {
-      stops,
-      output,
-      is_terminal: options.terminal,
-      trims: true,
-    })
-
-    return
-  }
-
-  if options.terminal {
-    stream.expand_capture(input, stops, output)
+  settings = Settings { stops, output, is_terminal: options.terminal, trims: options.trim }
+  if options.trim or options.terminal {
+    stream.expand(input, settings)
     return
   }
 
@@ -98,7 +88,7 @@ fn run(options: Options, stops: Stops) {
   }
 
   if useful_cores <= 1 or piece_bytes < least_piece_bytes {
-    stream.expand(input, stops, output)
+    stream.expand(input, settings)
     return
   }
 
@@ -108,7 +98,7 @@ fn run(options: Options, stops: Stops) {
   }
 
   // A pipe's size isn't known, so it only gets another core once it has turned out to be long.
-  cursor = stream.expand_start(edit input, least_bytes_per_core, stops, output) else return
+  cursor = stream.expand_start(edit input, least_bytes_per_core, settings) else return
   job = relay.Job.new(stops, output, piece_bytes, useful_cores)
   relay.expand_stdin(input.name, cursor, job, write)
 }

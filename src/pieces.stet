@@ -5,6 +5,7 @@ part proofs/pieces
 
 import ./columns { Cursor, Output }
 import ./cuts
+import ./expanders { Expander }
 import ./fast
 import ./meaning { Input, input_of, is_inside }
 import ./stops { Stops }
@@ -156,12 +157,9 @@ fn Carry.expand(edit self, text: [u8], stops: Stops, output: Output, edit out: L
 pub fn Carry.finish(self, stops: Stops, output: Output) -> List<u8> {
   claim result == input_of(@partial_character, stops, output, @cursor).all_printed()
 
-  var cursor = copy @cursor, out = List<u8>()
-  fast.write(@partial_character, stops, output, edit cursor, edit out)
-  if output is :final_columns and cursor.unfinished_line() is some(column) {
-    columns.report(column, edit out)
-  }
-
+  var expander = Expander.fast(@cursor), out = List<u8>()
+  expander.write(@partial_character, stops, output, edit out)
+  expander.finish(output, edit out)
   out
 }
 

@@ -1,4 +1,5 @@
 import ./columns { Column }
+import ./expanders { Expander }
 import ./helpers { stops_of }
 
 fn run(text: [u8], listed: [Int], interval: Int) -> (List<u8>, List<Column>) {
@@ -6,7 +7,7 @@ fn run(text: [u8], listed: [Int], interval: Int) -> (List<u8>, List<Column>) {
   var text_cursor = Cursor {}, cursor = Cursor {}, out = List<u8>(), report = List<u8>()
   write(text, stops, :text, edit text_cursor, edit out)
   write(text, stops, :final_columns, edit cursor, edit report)
-  if cursor.unfinished_line() is some(column) { columns.report(column, edit report) }
+  Expander.fast(cursor).finish(:final_columns, edit report)
   (out, report.words().map(word => word.to_int() else panic("a report has only numbers")))
 }
 

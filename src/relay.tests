@@ -1,6 +1,7 @@
 import system { FakeDisk, FakeStdin, FakeStdout }
 import ./helpers { in_reads, stops_of }
 import ./model { Piece }
+import ./settings { Settings }
 import ./stream
 
 with Stdout = FakeStdout.new(), Fs, Disk, FileInfo, FileControl = FakeDisk.new()
@@ -86,7 +87,8 @@ test "the cores may take standard input over from the stream at any point" (
   for at in 0..text.size by 3 { Stdin.after(1s * (at + 1), text[at..].first_items(3)) }
   job = job_of(output, 50, 2)
   var input = io.stdin()
-  if stream.expand_start(edit input, enough_bytes % 32, job.stops, output) is some(cursor) {
+  settings = Settings { stops: job.stops, output }
+  if stream.expand_start(edit input, enough_bytes % 32, settings) is some(cursor) {
     expand_stdin("input", cursor, job, bytes => io.write_stdout(bytes))
   }
 

@@ -1,14 +1,23 @@
 import system { FakeStdin, FakeStdout }
 import ./capture_model { Fragment }
+import ./columns { Output }
 import ./helpers { in_reads, stops_of, trickle }
 import ./model { Piece }
 
 with Stdout = FakeStdout.new()
 
-fn written(output: Output, interval: Int = 4, listed: [Int] = []) -> List<List<u8>> {
-  stops = stops_of(listed, interval)
-  expand(io.stdin(), stops, output)
-  Stdout.write_unbuffered.calls.map(call => copy call.args.data)
+// Expands standard input, and returns each write. A trimmed piece may be empty, so with `trims` it
+// leaves out the writes that had no bytes.
+fn written(
+  output: Output,
+  interval: Int = 4,
+  listed: [Int] = [],
+  is_terminal: Bool = false,
+  trims: Bool = false,
+) -> List<List<u8>> {
+  expand(io.stdin(), Settings { stops: stops_of(listed, interval), output, is_terminal, trims })
+  writes = Stdout.write_unbuffered.calls.map(call => copy call.args.data)
+  writes.filter(bytes => bytes.size > 0 or not trims)
 }
 
 test "characters may be split between reads" with Stdin = trickle("é漢😀\t|") {
@@ -83,26 +92,21 @@ test "matches the model, however the input arrives" (
 }
 
 test "it can stop early, but not inside a character" with Stdin = trickle("a漢b") {
-  stops = stops_of([], 4)
+  settings = Settings { stops: stops_of([], 4), output: :text }
   var input = io.stdin()
-  expect expand_start(edit input, 2, stops, :text) == Cursor { column: 3, last_byte: 0xa2 }
-  expect expand_start(edit input, 9, stops, :text) is none
-}
-
-fn written_for_capture(output: Output, interval: Int = 4) -> List<List<u8>> {
-  expand_capture(io.stdin(), stops_of([], interval), output)
-  Stdout.write_unbuffered.calls.map(call => copy call.args.data)
+  expect expand_start(edit input, 2, settings) == Cursor { column: 3, last_byte: 0xa2 }
+  expect expand_start(edit input, 9, settings) is none
 }
 
 test "a capture's output keeps up, even within a sequence"
     with Stdin = trickle("\u{1b}[2C\u{1b}]漢\t") {
-  expect written_for_capture(:text)
+  expect written(:text, is_terminal: true)
     == ["\u{1b}", "[", "2", "C", "\u{1b}", "]", "漢", "  "].map(piece => copy piece.bytes)
 }
 
 test "a capture's wide tabs are written a few at a time"
     with Stdin = FakeStdin.new("\t".repeat(70)) {
-  expect written_for_capture(:text, 1 << 16).map(piece => piece.size) == [64 << 16, 6 << 16]
+  expect written(:text, 1 << 16, is_terminal: true).map(piece => piece.size) == [64 << 16, 6 << 16]
 }
 
 test "a capture matches the model, however it arrives" (
@@ -111,44 +115,33 @@ test "a capture matches the model, however it arrives" (
   output: Output,
 ) with Stdin = in_reads(capture_model.joined(fragments), read_sizes) {
   text = capture_model.joined(fragments)
-  expect written_for_capture(output).join([]) == capture_model.printed(text, [], 4, output)
-}
-
-// Returns the writes that had any bytes.
-fn written_trimmed(
-  output: Output,
-  is_terminal: Bool,
-  interval: Int = 4,
-  listed: [Int] = [],
-) -> List<List<u8>> {
-  stops = stops_of(listed, interval)
-  expand_trimmed(io.stdin(), Settings { stops, output, is_terminal, trims: true })
-  Stdout.write_unbuffered.calls.map(call => copy call.args.data).filter(bytes => bytes.size > 0)
+  expect written(output, is_terminal: true).join([]) == capture_model.printed(text, [], 4, output)
 }
 
 test "trimmed output waits at a tab, but only for the first byte after its run"
     with Stdin = trickle("a\t\t漢\t\rb\t") {
-  expect written_trimmed(:text, each(false, true))
+  expect written(:text, is_terminal: each(false, true), trims: true)
     == ["a", "       ", "漢", "\r", "b"].map(piece => copy piece.bytes)
 }
 
 test "what comes before a waiting tab is printed at once" with Stdin = FakeStdin.new("") {
   Stdin.input = concat(["a\tb", "\t".repeat(each(1..10))])
   Stdin.after(1s, "\n")
-  expect written_trimmed(:text, each(false, true), each(4, 1 << 40), [4])
+  expect written(:text, each(4, 1 << 40), [4], is_terminal: each(false, true), trims: true)
     == ["a   b", "\n"].map(piece => copy piece.bytes)
 }
 
 test "wide tabs that have waited are written a few at a time"
     with Stdin = trickle("\t".repeat(70) + "|") {
-  expect written_trimmed(:text, each(false, true), 1 << 16).map(piece => piece.size)
+  expect written(:text, 1 << 16, is_terminal: each(false, true), trims: true)
+      .map(piece => piece.size)
     == [64 << 16, 6 << 16, 1]
 }
 
 test "a far stop doesn't multiply the writes for tabs that have waited"
     with Stdin = trickle("\t".repeat(70) + "|") {
   near = List.filled_by(70, at => at + 1)
-  writes = written_trimmed(:text, each(false, true), 1 << 40, near)
+  writes = written(:text, 1 << 40, near, is_terminal: each(false, true), trims: true)
   expect writes.map(piece => piece.size) == [70, 1]
 }
 
@@ -174,7 +167,7 @@ test "trimmed text matches the model, however it arrives" (
   output: Output,
 ) with Stdin = in_reads(model.joined(with_more_tabs(others, Piece.tab, are_tabs)), read_sizes) {
   pieces = with_more_tabs(others, Piece.tab, are_tabs)
-  expect written_trimmed(output, false).join([])
+  expect written(output, trims: true).join([])
     == model.expansion(pieces, [], 4, trims: true).printed(output)
 }
 
@@ -187,13 +180,13 @@ test "a trimmed capture matches the model, however it arrives" (
     with Stdin =
       in_reads(capture_model.joined(with_more_tabs(others, Fragment.tab, are_tabs)), read_sizes) {
   text = capture_model.joined(with_more_tabs(others, Fragment.tab, are_tabs))
-  expect written_trimmed(output, true).join([])
+  expect written(output, is_terminal: true, trims: true).join([])
     == capture_model.printed(text, [], 4, output, trims: true)
 }
 
 test "a color code after a tab waits with it, and no other sequence waits longer than it has to"
     with Stdin = trickle("\t\u{1b}[m\n\t\u{1b}[2K") {
-  expect written_trimmed(:text, true)
+  expect written(:text, is_terminal: true, trims: true)
     == ["\u{1b}[m", "\n", "    \u{1b}[2", "K"].map(piece => copy piece.bytes)
 }
 
@@ -203,7 +196,7 @@ test "every short mix of tabs, sequences and endings matches the model"
   text = "a\t" + each(parts) + each(parts) + each(parts)
   Stdin.input = copy text.bytes
   output = each(Output.all)
-  expect written_trimmed(output, true).join([])
+  expect written(output, is_terminal: true, trims: true).join([])
     == capture_model.printed(text, [], 4, output, trims: true)
 }
 
@@ -217,6 +210,6 @@ test "a tab is trailing or not as the model says, whatever byte comes in a seque
   }
 
   Stdin.input = text
-  expect written_trimmed(:text, true).join([])
+  expect written(:text, is_terminal: true, trims: true).join([])
     == capture_model.printed(text, [], 4, :text, trims: true)
 }

@@ -1,14 +1,90 @@
 // Why each piece carries on from the last.
 part of stream
 
-spec fn continues(input: Input, from: Int, to: Int, cursor: Cursor, out: [u8]) -> Bool {
-  to <= input.text.size
-    and not is_inside(input.text, to)
-    and input.is_cursor(to, cursor)
-    and input.printed(to) == input.printed(from) + out
+// Whether there's a trimmer just if the settings call for one.
+spec fn is_for(trimmer: Trimmer?, settings: Settings) -> Bool {
+  if trimmer is some(trimming) {
+    settings.trims and identical(trimming.settings, settings)
+  } else {
+    not settings.trims
+  }
 }
 
-proof fn piece_continues(input: Input, from: Int, before: Cursor, piece: [u8]) {
+// The text's first `size` bytes end between characters, and with any that the trimmer holds.
+spec fn has_read(text: [u8], size: Int, trimmer: Trimmer?) -> Bool {
+  if trimmer is some(trimming) {
+    trimming.has_read(text, size)
+  } else {
+    0 <= size <= text.size and not is_inside(text, size)
+  }
+}
+
+// How many of the input's bytes have been read, and aren't held.
+spec fn passed(input: io.Reader, trimmer: Trimmer?) -> Int {
+  if trimmer is some(trimming) { trimming.passed(input) } else { input.position() }
+}
+
+// What the expander is given of the whole text.
+spec fn given_listing(settings: Settings, text: [u8]) -> Listing {
+  if settings.trims { trim.kept_listing(settings.listing(text)) } else { settings.listing(text) }
+}
+
+// How much it's given of the text's first `size` bytes.
+spec fn given_size(settings: Settings, text: [u8], size: Int) -> Int {
+  if settings.trims { trim.place(settings.listing(text), size) } else { size }
+}
+
+// The expander has been given its share of the text's first `size` bytes, and this is its output.
+spec fn has_expanded(
+  settings: Settings,
+  text: [u8],
+  size: Int,
+  expander: Expander,
+  printed: [u8],
+) -> Bool {
+  (given, end) = (given_listing(settings, text), given_size(settings, text, size))
+  printed == given.untrimmed(end) and match expander {
+    :fast(cursor) => not settings.is_terminal and given.input().is_cursor(end, cursor)
+    :terminal(cursor) => settings.is_terminal and given.capture().is_cursor(end, cursor)
+  }
+}
+
+proof fn piece_continues(
+  settings: Settings,
+  text: [u8],
+  from: Int,
+  to: Int,
+  piece: [u8],
+  before: Expander,
+  after: Expander,
+  printed: [u8],
+  added: [u8],
+) {
+  spec listing = settings.listing(text)
+  spec (given, start) = (given_listing(settings, text), given_size(settings, text, from))
+
+  require 0 <= from <= to <= text.size, not is_inside(text, from), not is_inside(text, to)
+  require if settings.trims {
+    trim.is_kept_part(listing, from, to, piece)
+  } else {
+    piece == text[from..to]
+  }
+
+  require has_expanded(settings, text, from, before, printed)
+  require before.moves(piece, settings.stops, settings.output, after, added)
+
+  claim has_expanded(settings, text, to, after, printed + added)
+
+  trim.kept_only_grows(listing, to, text.size)
+  trim.has_same_columns(listing, from)
+  trim.has_same_columns(listing, to)
+  match before {
+    :fast(cursor) => input_continues(given.input(), start, cursor, piece)
+    :terminal(cursor) => capture_continues(given.capture(), start, cursor, piece, piece.size)
+  }
+}
+
+proof fn input_continues(input: Input, from: Int, before: Cursor, piece: [u8]) {
   spec to = from + piece.size
   spec part = input_of(piece, input.stops, input.output, before)
 
@@ -24,21 +100,8 @@ proof fn piece_continues(input: Input, from: Int, before: Cursor, piece: [u8]) {
   cuts.part_expands_alike(input, from, to, piece.size)
 }
 
-spec fn capture_continues(
-  capture: Capture,
-  from: Int,
-  to: Int,
-  cursor: terminal.Cursor,
-  out: [u8],
-) -> Bool {
-  to <= capture.text.size
-    and not is_inside(capture.text, to)
-    and capture.is_cursor(to, cursor)
-    and capture.printed(to) == capture.printed(from) + out
-}
-
 // The first `size` bytes of a piece expand just as they do in the whole capture.
-proof fn captured_piece_continues(
+proof fn capture_continues(
   capture: Capture,
   from: Int,
   before: terminal.Cursor,
@@ -61,43 +124,7 @@ proof fn captured_piece_continues(
   decreases size
 
   if size > 0 {
-    captured_piece_continues(capture, from, before, piece, size - 1)
+    capture_continues(capture, from, before, piece, size - 1)
     cuts.part_has_same_column(capture.text, from, to, from + size - 1)
-  }
-}
-
-// The expander has been given what's kept of the first `size` bytes, and this is its output.
-spec fn has_expanded(listing: Listing, size: Int, expander: Expander, printed: [u8]) -> Bool {
-  (kept, end) = (trim.kept_listing(listing), trim.place(listing, size))
-  printed == kept.untrimmed(end) and match expander {
-    :fast(cursor) => not listing.is_terminal and kept.input().is_cursor(end, cursor)
-    :terminal(cursor) => listing.is_terminal and kept.capture().is_cursor(end, cursor)
-  }
-}
-
-proof fn kept_part_continues(
-  listing: Listing,
-  from: Int,
-  to: Int,
-  part: [u8],
-  before: Expander,
-  after: Expander,
-  printed: [u8],
-  added: [u8],
-) {
-  spec (kept, start) = (trim.kept_listing(listing), trim.place(listing, from))
-
-  require is_kept_part(listing, from, to, part)
-  require has_expanded(listing, from, before, printed)
-  require before.moves(part, listing.stops, listing.output, after, added)
-
-  claim has_expanded(listing, to, after, printed + added)
-
-  trim.kept_only_grows(listing, to, listing.text.size)
-  trim.has_same_columns(listing, from)
-  trim.has_same_columns(listing, to)
-  match before {
-    :fast(cursor) => piece_continues(kept.input(), start, cursor, part)
-    :terminal(cursor) => captured_piece_continues(kept.capture(), start, cursor, part, part.size)
   }
 }
