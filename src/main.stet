@@ -1,10 +1,10 @@
 import cli
 import io
-import ./columns { Output }
+import system
 import ./printing { WriteFailed, write }
-import ./reading
 import ./relay
 import ./settings { Settings }
+import ./sharing
 import ./source
 import ./stops { Distance, Stops }
 import ./stream
@@ -33,6 +33,15 @@ Options is cli.Cli {
 
 const name = "tabstops"
 
+fn read_settings(options: Options) -> Settings {
+  Settings {
+    stops: read_stops(options),
+    output: if options.columns { :final_columns } else { :text },
+    is_terminal: options.terminal,
+    trims: options.trim,
+  }
+}
+
 fn read_stops(options: Options) -> Stops {
   var listed = List<Distance>()
   if options.stops is some(list) {
@@ -52,63 +61,36 @@ fn read_stops(options: Options) -> Stops {
 
 fn parse_stop(word: Str) -> Distance? { Distance.of(try word.trim().parse_digits(10)) }
 
-// A core's piece and its output should fit in that core's cache. Much smaller pieces, which very
-// wide tabs call for, aren't worth taking turns over.
-const best_piece_bytes = 128 << 10
-const least_piece_bytes = 16 << 10
-
-// Starting a core takes about as long as expanding this much.
-const least_bytes_per_core = 512 << 10
-
-// Writes take turns, so more cores than this would mostly wait.
-const max_cores = 8
-
-// A pipe can't feed more cores than this, and its writer needs one too.
-const pipe_cores = 2
-
-fn run(options: Options, stops: Stops) {
+fn run(path: Path?, settings: Settings) {
   // Whichever way the input is expanded, nothing is printed unless it was accepted.
   claim before io.write_stdout(_) { source.open returned _ and source.refuse_utf16 returned _ }
   claim never uses Console except [io.write_stdout]
 
-  file = source.open(options.file?.path())
-  var input = if file is some(opened) { opened.reader() } else { io.stdin() }
-  source.refuse_utf16(edit input)
-  output: Output = if options.columns { :final_columns } else { :text }
-  settings = Settings { stops, output, is_terminal: options.terminal, trims: options.trim }
-  if options.trim or options.terminal {
-    stream.expand(input, settings)
-    return
+  file = source.open(path)
+  input = source.start_reading(file)
+  match (sharing.plan(settings, input.size(), file is not none), file) {
+    (none, _) => stream.expand(input, settings)
+    (some(plan), some(opened)) => relay.expand_file(opened, plan.job(settings), write)
+    (some(plan), none) => expand_pipe(input, settings, plan)
   }
+}
 
-  piece_bytes = min(reading.max_piece_bytes(stops, output), best_piece_bytes)
-  useful_cores = match input.size() {
-    some(size) => min(size / least_bytes_per_core, max_cores)
-    none => if file is none { pipe_cores } else { 1 }
-  }
+// A pipe's size isn't known, so it only gets another core once it has turned out to be long.
+fn expand_pipe(take input: io.Reader, settings: Settings, plan: sharing.Plan) {
+  proved require input.position() == 0 and input.end == system.no_limit
+  proved require not (settings.is_terminal or settings.trims)
 
-  if useful_cores <= 1 or piece_bytes < least_piece_bytes {
-    stream.expand(input, settings)
-    return
-  }
-
-  if file is some(opened) {
-    relay.expand_file(opened, relay.Job.new(stops, output, piece_bytes, useful_cores), write)
-    return
-  }
-
-  // A pipe's size isn't known, so it only gets another core once it has turned out to be long.
-  cursor = stream.expand_start(edit input, least_bytes_per_core, settings) else return
-  job = relay.Job.new(stops, output, piece_bytes, useful_cores)
-  relay.expand_stdin(input.name, cursor, job, write)
+  cursor = stream.expand_start(edit input, sharing.least_bytes_per_core, settings) else return
+  relay.expand_stdin(input.name, cursor, plan.job(settings), write)
 }
 
 fn main() -> u8 {
   options = cli.read<Options>(name) catch e { return cli.report(e) }
-  stops = read_stops(options) catch e { return cli.report(e) }
-  run(options, stops) catch failure {
+  settings = read_settings(options) catch e { return cli.report(e) }
+  run(options.file?.path(), settings) catch failure {
     return match failure {
       io.Error(error) => io.report(2, "tabstops: {error}")
+      // Standard error is the input too, so even a message would damage it.
       source.IsOutput(same) if same.has_messages_too() => 2
       source.IsOutput(same) => io.report(
         2,

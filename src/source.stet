@@ -30,6 +30,15 @@ fn is_same(first: io.Stat?, second: io.Stat) -> Bool {
 
 pub data IsUtf16 { name: Text }
 
+// Returns a reader of what `open` returned, which is at the start of an input that isn't UTF-16.
+pub fn start_reading(file: io.File?) -> io.Reader {
+  claim if succeeds { result.position() == 0 and result.end == system.no_limit }
+
+  var input = if file is some(opened) { opened.reader() } else { io.stdin() }
+  refuse_utf16(edit input)
+  input
+}
+
 // Fails if the input starts with UTF-16's byte-order mark. It leaves all of the input to be read.
 pub fn refuse_utf16(edit input: io.Reader) {
   proved require input.position() == 0 and input.end == system.no_limit
