@@ -38,7 +38,13 @@ pub spec fn Expander.moves(
 }
 
 // Appends what the command prints for this text.
-pub fn Expander.write(edit self, text: [u8], stops: Stops, output: Output, edit out: List<u8>) {
+pub inline fn Expander.write(
+  edit self,
+  text: [u8],
+  stops: Stops,
+  output: Output,
+  edit out: List<u8>,
+) {
   claim (old out).is_prefix_of(out)
   claim (old self).moves(text, stops, output, self, out[(old out).size..])
 
