@@ -83,7 +83,7 @@ pub fn expand_start(edit input: io.Reader, enough_bytes: Int?, settings: Setting
     if edit trimmer is some(trimming) {
       if not trimming.advance(edit input) { break }
       spec piece = trimming.kept
-      expander.write(trimming.kept, stops, output, edit out)
+      if not trimming.kept.is_empty() { expander.write(trimming.kept, stops, output, edit out) }
     } else {
       size = reading.next_piece_size(edit input, max_bytes) else break
       spec piece = input.buffered()[..size]

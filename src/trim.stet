@@ -47,13 +47,14 @@ pub fn Trimmer.advance(edit self, edit input: io.Reader) -> Bool {
     }
   }
 
+  (output, is_terminal) = (@settings.output, @settings.is_terminal)
   @kept.clear()
   match @held.state {
     :empty if input.fill(1) == 0 => return false
     :empty if input.buffered()[0] != '\t' => {
       size = reading.next_piece_size(edit input, @max_bytes) else panic("a byte has arrived")
       spec piece = input.buffered()[..size]
-      taken = keep(input.buffered()[..size], @settings.output, @settings.is_terminal, edit @kept)
+      taken = keep(input.buffered()[..size], output, is_terminal, edit @kept)
       prove every contents: List<u8> {
         if io.holds(input.name, contents) and @has_read(contents, at) {
           is_kept_part(@settings.listing(contents), at, at + taken, @kept)
@@ -65,9 +66,9 @@ pub fn Trimmer.advance(edit self, edit input: io.Reader) -> Bool {
       input.skip(taken)
     }
     :waiting(_) if input.fill(1) == 0 => @held.end_input()
-    :empty | :waiting(_) => input.skip(@held.read(input.buffered(), @settings.is_terminal))
+    :empty | :waiting(_) => input.skip(@held.read(input.buffered(), is_terminal))
     :decided(_) => {
-      @held.release(@max_bytes, @settings.output, edit @kept)
+      @held.release(@max_bytes, output, edit @kept)
       prove every contents: List<u8> {
         if (old self).has_read(contents, at) {
           @has_read(contents, at)
@@ -170,24 +171,25 @@ fn Held.read(edit self, text: [u8], is_terminal: Bool) -> Size {
     }
   }
 
-  if @state is :empty { @state = :waiting(:outside) }
   var at: Size = 0
-  while at < text.size and @state is :waiting(sequence) {
+  var sequence = if @state is :waiting(so_far) { so_far } else { TailSequence.outside }
+  @state = :waiting(sequence)
+  while at < text.size {
     // It holds all that it has read, and the tabs among that are still in doubt.
     invariant at <= text.size
-      and @state is :waiting(_)
+      and @state == :waiting(sequence)
       and @bytes() == (old self).bytes() + text[..at]
 
     spec before = self
     byte = text[at]
-    next = tail_sequence_after(sequence, byte, is_terminal) else {
+    sequence = tail_sequence_after(sequence, byte, is_terminal) else {
       @state = :decided(sequence is :outside and is_line_ending(byte))
       break
     }
 
     count = if byte == '\t' { text.skip(at, "\t") - at } else { 1 }
     @add(byte, count)
-    @state = :waiting(next)
+    @state = :waiting(sequence)
     prove @bytes() == before.bytes() + text[at..at + count]
     prove every whole: List<u8>, from: Int {
       if before.is_at(whole, is_terminal, from + at) and is_part(text, whole, from) {
