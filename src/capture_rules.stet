@@ -1,5 +1,7 @@
 // The rules that users of `--terminal` rely on, as claims about src/captures.stet, which the code
 // is proved to follow. None of this is built.
+part proofs/capture_rules
+
 import ./captures { Capture, capture_of }
 import ./columns { Output }
 import ./cuts
@@ -50,33 +52,13 @@ pub spec fn is_ordinary(text: [u8]) -> Bool {
   }
 }
 
+// For ordinary text, `--terminal` changes nothing.
 pub proof fn ordinary_text_is_unaffected(text: [u8], stops: Stops, output: Output) {
   require is_ordinary(text)
   claim capture_of(text, stops, output, Cursor {}).all_printed()
     == input_of(text, stops, output, columns.Cursor {}).all_printed()
 
   ordinary_start(text, stops, output, text.size)
-}
-
-// The only difference on the way is that a line is reported at its LF, and not at a CR before that.
-pub proof fn ordinary_start(text: [u8], stops: Stops, output: Output, size: Int) {
-  spec capture = capture_of(text, stops, output, Cursor {})
-  spec input = input_of(text, stops, output, columns.Cursor {})
-  spec is_after_cr = input.byte_before(size) == '\r'
-
-  require is_ordinary(text), 0 <= size <= text.size
-
-  claim capture.sequence(size) is :outside and capture.column(size) == input.column(size)
-  claim is_after_cr or capture.furthest(size) == input.column(size)
-  claim if is_after_cr and output is :final_columns {
-    input.printed(size) == capture.printed(size) + report_line(capture.furthest(size))
-  } else {
-    input.printed(size) == capture.printed(size)
-  }
-
-  decreases size
-
-  if size > 0 { ordinary_start(text, stops, output, size - 1) }
 }
 
 // Whether `colored` is the capture with a color code of this size put in at `at`, which is before a
@@ -113,39 +95,4 @@ pub proof fn color_changes_nothing(capture: Capture, colored: Capture, at: Int, 
   }
 
   same_after_color(capture, colored, at, size, capture.text.size)
-}
-
-pub spec fn are_alike(a: Capture, a_size: Int, b: Capture, b_size: Int) -> Bool {
-  a.sequence(a_size) == b.sequence(b_size)
-    and a.column(a_size) == b.column(b_size)
-    and a.furthest(a_size) == b.furthest(b_size)
-    and (a.output is :text or a.printed(a_size) == b.printed(b_size))
-}
-
-pub proof fn same_before_color(capture: Capture, colored: Capture, at: Int, size: Int, end: Int) {
-  require has_color_added(capture, colored, at, size), 0 <= end <= at
-  claim are_alike(capture, end, colored, end) and capture.column(end) <= capture.furthest(end)
-  decreases end
-
-  if end > 0 {
-    same_before_color(capture, colored, at, size, end - 1)
-    cuts.part_has_same_column(capture.text, 0, at, end - 1)
-    cuts.part_has_same_column(colored.text, 0, at, end - 1)
-  }
-}
-
-pub proof fn same_after_color(capture: Capture, colored: Capture, at: Int, size: Int, end: Int) {
-  require has_color_added(capture, colored, at, size), at <= end <= capture.text.size
-  claim are_alike(capture, end, colored, end + size)
-  decreases end
-
-  if end == at {
-    same_before_color(capture, colored, at, size, at)
-    terminal.passes_color(colored, at, at + size)
-    captures.prints_run(colored, at, at + size)
-  } else {
-    same_after_color(capture, colored, at, size, end - 1)
-    cuts.part_has_same_column(capture.text, at, capture.text.size, end - 1)
-    cuts.part_has_same_column(colored.text, at + size, colored.text.size, end - 1 + size)
-  }
 }

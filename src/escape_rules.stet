@@ -1,5 +1,7 @@
 // What a sequence is and where a move leads, said of all its bytes at once. This is the check on
 // src/escapes.stet, which the code and src/captures.stet both go by. None of this is built.
+part proofs/escape_rules
+
 import ./captures { Capture }
 import ./escapes { Sequence }
 import ./columns
@@ -120,32 +122,4 @@ pub proof fn other_byte_cuts_short(capture: Capture, from: Int, at: Int) {
 pub proof fn text_stays_outside(byte: u8) {
   claim not Sequence.outside.takes(byte)
   claim (Sequence.outside.after(byte) is :outside) == (byte != 0x1b)
-}
-
-proof fn reads_sequence(capture: Capture, from: Int, to: Int) {
-  spec text = capture.text
-  spec digits = digits_start(text, to)
-
-  require is_unfinished(text, from, to)
-
-  claim capture.column(to) == capture.column(from)
-  claim if to == from + 1 {
-    capture.sequence(to) is :started
-  } else if is_count(text, from, to) {
-    capture.sequence(to) is :counting(count)
-      and count == min(number(text, from + 2, to), 9999)
-      and digits == from + 2
-  } else if is_position(text, from, digits - 1, to) {
-    capture.sequence(to) is :placing(count) and count == min(number(text, digits, to), 9999)
-  } else if text[from + 1] == '[' {
-    capture.sequence(to) is :parameters
-  } else if opens_string(text[from + 1]) {
-    capture.sequence(to) is :string
-  } else {
-    capture.sequence(to) is :intermediates
-  }
-
-  decreases to
-
-  if to > from + 1 { reads_sequence(capture, from, to - 1) }
 }
