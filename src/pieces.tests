@@ -29,13 +29,3 @@ test "a first line may be longer than the room for it" {
   line = "x".repeat(each(first_line_room - 3..first_line_room + 2))
   expect printed(["a".bytes, "{line}\nb\t".bytes], :text) == "a{line}\nb   ".bytes
 }
-
-test "the function that states the rule matches the model too" (
-  pieces: List<Piece>,
-  sizes: List<u8>,
-  output: Output,
-) {
-  stops = stops_of([], 4)
-  expect expand_in_pieces(model.joined(pieces), sizes.map(size => size % 8), stops, output)
-    == model.expansion(pieces, [], 4).printed(output)
-}

@@ -2,7 +2,7 @@
 part of pieces
 
 // The carry has been given the first `at` bytes of the input, and holds any that it can't yet use.
-spec fn Carry.is_at(self, input: Input, at: Int) -> Bool {
+pub spec fn Carry.is_at(self, input: Input, at: Int) -> Bool {
   done = at - @partial_character.size
   0 <= done <= at <= input.text.size
     and @partial_character == input.text[done..at]
@@ -12,7 +12,7 @@ spec fn Carry.is_at(self, input: Input, at: Int) -> Bool {
 
 // If a piece is the next part of an input, expanding it prints the next part of that input's
 // output.
-proof fn piece_continues(
+pub proof fn piece_continues(
   input: Input,
   at: Int,
   before: Carry,
@@ -56,16 +56,4 @@ proof fn two_moves_make_one(
   piece_continues(input, held + size, middle, piece[size..], after, second)
   cuts.part_expands_alike(input, 0, whole, whole)
   cuts.whole_part_of_longer(joined, held + size, whole - held - size)
-}
-
-proof fn carry_finishes(input: Input, carry: Carry) {
-  spec done = input.text.size - carry.partial_character.size
-
-  require carry.is_at(input, input.text.size)
-
-  claim input.all_printed()
-    == input.printed(done)
-      + input_of(carry.partial_character, input.stops, input.output, carry.cursor).all_printed()
-
-  cuts.part_expands_alike(input, done, input.text.size, carry.partial_character.size)
 }
