@@ -31,7 +31,7 @@ test "a string runs up to a BEL or the next ESC" {
   expect masked("\u{1b}{opener}m\u{1b}\\a") == "#####a"
 }
 
-test "any other sequence runs up to a byte from 0x30 to 0x7E" {
+test "a sequence that isn't ESC [ or a string runs up to a byte from 0x30 to 0x7E" {
   expect masked("\u{1b}(Ba\u{1b}0b\u{1b}~c\u{1b} /0d") == "###a##b##c####d"
   expect masked("\u{1b}([a\u{1b}(]b") == "###a###b"
 }
@@ -43,7 +43,7 @@ test "a tab, CR, LF or ESC cuts any sequence short" {
   expect masked("{start}\u{1b}[0mm") == "#".repeat(start.size) + "####m"
 }
 
-test "so does any other byte that doesn't fit" {
+test "a byte that doesn't fit a sequence's form cuts it short" {
   start = "\u{1b}" + each("", "[", "[3", "[3;", "(")
   cut = each("\u{0}", "\u{7}", "\u{8}", "\u{1f}", "\u{7f}", "漢")
   expect masked("{start}{cut}m") == "#".repeat(start.size) + "{cut}m"
@@ -69,12 +69,12 @@ test "a count is from 1 to 9999" {
   expect column_after_escape("[{"0".repeat(50)}3C") == 23
 }
 
-test "no other sequence moves" {
+test "a sequence that only looks like a move within the row moves nothing" {
   rest = each("[1;5C", "[?5C", "[5 C", "[5:D", "[+5G", "[5A", "[5c", "C", "D", "(G", "]5C")
   expect column_after_escape(rest) == 20
 }
 
-test "nor does any other form of a repeat, or of a move to another row" {
+test "a repeat or a move to another row moves nothing if it has the wrong form" {
   rest = each("[1;5b", "[1;5E", "[;F", "[1;5;H", "[;;f", "[1:5H", "[?5H", "[1;5 H", "E", "H", "b")
   expect column_after_escape(rest) == 20
 }

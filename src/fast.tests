@@ -98,7 +98,7 @@ test "the text may end anywhere in a group" {
   }
 }
 
-test "the LF of a CR LF resets the column too" {
+test "a text that starts with the LF of a CR LF starts from column 0" {
   stops = stops_of([], 8)
   text = "\n" + "a\t".repeat(shortest_text)
   expect_plain_results(text, stops, each(Output.all), Cursor { column: 3, last_byte: '\r' })

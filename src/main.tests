@@ -145,7 +145,8 @@ test "with --terminal, moves to another row and repeats are followed" with scena
   ])
 }
 
-test "with --terminal, any other form of those moves nothing" with scenarios {
+test "with --terminal, a move to another row or a repeat moves nothing if it has the wrong form"
+    with scenarios {
   forms = ["1;2;3H", "?1;7H", "1;2E", "2;2b", "1;7"]
   expect_lines("--terminal", forms.map(form => ("abc{esc}[{form}\tx\n", "abc{esc}[{form}     x\n")))
 }
@@ -191,10 +192,15 @@ test "without --terminal, color codes count as text, and backspaces take no colu
   ])
 }
 
-test "the last --stops wins, a lone CR ends a line, and a spacing mark takes a column"
-    with scenarios {
-  expect_lines("-s 2 -s 5 --columns", [("a\tb\rका\n", "6\n2\n")])
+test "the last --stops wins" with scenarios {
+  expect_lines("-s 2 -s 5 --columns", [("a\tb\n", "6\n")])
 }
+
+test "a lone CR ends a line" with scenarios {
+  expect_lines("--columns", [("a\tb\r", "9\n"), ("cd\n", "2\n")])
+}
+
+test "a spacing mark takes a column" with scenarios { expect_lines("--columns", [("का\n", "2\n")]) }
 
 test "the help describes --terminal, which has no short form" with scenarios {
   with_tool(() => {
@@ -258,7 +264,8 @@ test "with --trim and --terminal, a color code doesn't keep a tab from being tra
   }
 }
 
-test "nor do the usual ways to end a color, even at the end of the input" with scenarios {
+test "with --trim and --terminal, a tab before the usual ways to end a color is still trailing"
+    with scenarios {
   expect_lines("--trim --terminal", [
     ("a\t{esc}[m{esc}[K\n", "a{esc}[m{esc}[K\n"),
     ("b\t{esc}(B{esc}[m\r\n", "b{esc}(B{esc}[m\r\n"),
@@ -268,7 +275,8 @@ test "nor do the usual ways to end a color, even at the end of the input" with s
   ])
 }
 
-test "a tab before one of those adds nothing to its line's number" with scenarios {
+test "with --trim and --terminal, a tab before the end of a color adds nothing to --columns"
+    with scenarios {
   expect_lines("--trim --terminal --columns", [
     ("a\t{esc}[m{esc}[K\n", "1\n"),
     ("ab\t{esc}(B{esc}[m\n", "2\n"),
@@ -280,7 +288,8 @@ test "a tab before one of those adds nothing to its line's number" with scenario
   ])
 }
 
-test "any other sequence keeps the tab, as does one that's cut short" with scenarios {
+test "with --trim and --terminal, an unlisted or cut-short sequence keeps the tab before it"
+    with scenarios {
   whole = ["[00K\n", "[;K\n", "[2D\n", ")B\n", "((B\n", "]0;m\u{7}\n"]
   cut_short = ["[3\n", "\n", "[3{esc}[m\n", "[3", "", "(", "[0"]
   rest = each(whole[..] + cut_short)
@@ -312,7 +321,7 @@ test "without --trim, trailing tabs make spaces" with scenarios {
   expect_lines("-e 4", [("a\t\n", "a   \n"), ("\t\r\n", "    \r\n"), ("b\t", "b   ")])
 }
 
-test "the help describes --trim, which has no short form" with scenarios {
+test "the help describes --trim" with scenarios {
   with_tool(() => {
     help = run_command("--help").stdout
     expect help.contains("\n  --trim ") and help.contains("trailing tabs")
@@ -352,7 +361,7 @@ fn run_on_bytes(options: Str, input: [u8], arrival: Arrival) -> (Int?, List<u8>)
   (process.wait_for_exit(1m), process.stdout_bytes())
 }
 
-test "an input is refused just if it starts with FF FE or FE FF, however it arrives"
+test "an input is refused as UTF-16 just if it starts with FF FE or FE FF, however it arrives"
     with scenarios {
   (options, arrival) = (each("", "--terminal", "--trim", "--trim --terminal"), each(Arrival.all))
   starts: List<List<u8>> = [[], [0xff], [0xfe], ['a']]
@@ -375,7 +384,7 @@ test "an input is refused just if it starts with FF FE or FE FF, however it arri
   )
 }
 
-test "only a first FF or FE waits for the next byte" with scenarios {
+test "an FF or FE that doesn't start the input doesn't wait for the next byte" with scenarios {
   with_tool(() => {
     process = start_command("")
     for byte in [u8(each('a', '\n')), 0xff, 0xfe] {

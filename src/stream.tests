@@ -91,7 +91,7 @@ test "matches the model, however the input arrives" (
   expect written(output).join([]) == model.expansion(pieces, [], 4).printed(output)
 }
 
-test "it can stop early, but not inside a character" with Stdin = trickle("a漢b") {
+test "expand_start can stop early, but not inside a character" with Stdin = trickle("a漢b") {
   settings = Settings { stops: stops_of([], 4), output: :text }
   var input = io.stdin()
   expect expand_start(edit input, 2, settings) == Cursor { column: 3, last_byte: 0xa2 }
