@@ -1,9 +1,24 @@
 // These tests run the real main on a simulated machine.
 import server/scenarios { CommandResult, run_command, start_command, write_file }
 
+const esc = "\u{1b}"
+
 fn with_tool(scene: fn()) {
   scenarios.run(main, autostart: false, files: [("in", "a\tb\n")], scene)
 }
+
+// Runs the command on the first text of each pair, and expects the second from it.
+fn expect_lines(arguments: Str, lines: [(Text, Text)]) {
+  input = lines.map(line => line.0).join("")
+  expected = CommandResult { stdout: lines.map(line => line.1).join("") }
+  with_tool(() => {
+    expect run_command(arguments, input: input) == expected
+    write_file("capture", input)
+    expect run_command("{arguments} capture") == expected
+  })
+}
+
+// Input and output
 
 test "it reads a file or standard input, with a stop every 8 columns" with scenarios {
   with_tool(() => {
@@ -14,6 +29,23 @@ test "it reads a file or standard input, with a stop every 8 columns" with scena
   })
 }
 
+test "a missing file is reported, even if standard input has text" with scenarios {
+  with_tool(() => {
+    expect run_command(each("x", "--trim --terminal x"), input: each("", "a\tb\n"))
+      == CommandResult { exit_code: 2, stderr: "tabstops: \"x\": no such file or folder\n" }
+  })
+}
+
+test "a reader that goes away ends the tool with 141" with scenarios {
+  with_tool(() => {
+    process = start_command("in")
+    process.close_output()
+    expect process.wait_for_exit(1m) == 141
+  })
+}
+
+// Stops
+
 test "the options choose the stops" with scenarios {
   with_tool(() => {
     expect run_command("--every 3 in") == CommandResult { stdout: "a  b\n" }
@@ -22,18 +54,23 @@ test "the options choose the stops" with scenarios {
   })
 }
 
-test "--columns prints each line's final column" with scenarios {
-  with_tool(() => {
-    expect run_command("--columns in") == CommandResult { stdout: "9\n" }
-    expect run_command("-c", input: "漢\r\n\n\te\u{301}") == CommandResult { stdout: "2\n0\n9\n" }
-    expect run_command("-c", input: "") == CommandResult {}
-  })
+test "the last --stops wins" with scenarios {
+  expect_lines("-s 2 -s 5 --columns", [("a\tb\n", "6\n")])
 }
 
-test "--columns needs no memory for a tab's spaces" with scenarios {
-  with_tool(() => {
-    expect run_command("-c --every 1000000000000 in") == CommandResult { stdout: "1000000000001\n" }
-  })
+test "spaces around a column in --stops are ignored" with scenarios {
+  expect_lines("-s ' 4, 10 ' -e 3", [
+    ("abcd\tx\n", "abcd      x\n"),
+    ("abc漢\tx\n", "abc漢     x\n"),
+    ("e\u{301}\t\tx\ty\tz\r\n", "e\u{301}         x  y  z\r\n"),
+  ])
+}
+
+test "the interval may be as large as 2^56" with scenarios {
+  expect_lines("-c -e 72057594037927936", [
+    ("a\tb\t\n", "144115188075855872\n"),
+    ("\tx", "72057594037927937\n"),
+  ])
 }
 
 test "bad stops are refused before anything is printed" with scenarios {
@@ -55,31 +92,50 @@ test "bad stops are refused before anything is printed" with scenarios {
   })
 }
 
-test "a missing file is reported, even if standard input has text" with scenarios {
+// Widths, line endings and --columns
+
+test "--columns prints each line's final column" with scenarios {
   with_tool(() => {
-    expect run_command(each("x", "--trim --terminal x"), input: each("", "a\tb\n"))
-      == CommandResult { exit_code: 2, stderr: "tabstops: \"x\": no such file or folder\n" }
+    expect run_command("--columns in") == CommandResult { stdout: "9\n" }
+    expect run_command("-c", input: "漢\r\n\n\te\u{301}") == CommandResult { stdout: "2\n0\n9\n" }
+    expect run_command("-c", input: "") == CommandResult {}
   })
 }
 
-test "a reader that goes away ends the tool with 141" with scenarios {
+test "--columns needs no memory for a tab's spaces" with scenarios {
   with_tool(() => {
-    process = start_command("in")
-    process.close_output()
-    expect process.wait_for_exit(1m) == 141
+    expect run_command("-c --every 1000000000000 in") == CommandResult { stdout: "1000000000001\n" }
   })
 }
 
-const esc = "\u{1b}"
+test "a lone CR ends a line" with scenarios {
+  expect_lines("--columns", [("a\tb\r", "9\n"), ("cd\n", "2\n")])
+}
 
-// Runs the command on the first text of each pair, and expects the second from it.
-fn expect_lines(arguments: Str, lines: [(Text, Text)]) {
-  input = lines.map(line => line.0).join("")
-  expected = CommandResult { stdout: lines.map(line => line.1).join("") }
+test "a spacing mark takes a column" with scenarios { expect_lines("--columns", [("का\n", "2\n")]) }
+
+test "--columns goes by the widths and the line endings that the spec leaves open" with scenarios {
   with_tool(() => {
-    expect run_command(arguments, input: input) == expected
-    write_file("capture", input)
-    expect run_command("{arguments} capture") == expected
+    expect run_command("--columns -", input: "a\u{c}b\u{b}c\u{85}d\n±\n👩\u{200d}🚀\n\r\r\n")
+      == CommandResult { stdout: "4\n1\n4\n0\n0\n" }
+  })
+}
+
+test "without --terminal, color codes count as text, and backspaces take no columns"
+    with scenarios {
+  expect_lines("", [
+    ("{esc}[31mab{esc}[0m\t|\n", "{esc}[31mab{esc}[0m       |\n"),
+    ("N\u{8}N\t|\n", "N\u{8}N      |\n"),
+  ])
+}
+
+// --terminal: what takes no columns
+
+test "the help describes --terminal, which has no short form" with scenarios {
+  with_tool(() => {
+    help = run_command("--help").stdout
+    expect help.contains("--terminal") and help.contains("saved positions")
+    expect run_command("-t in").exit_code == 2
   })
 }
 
@@ -104,6 +160,38 @@ test "with --terminal, titles and links take no columns" with scenarios {
   ])
 }
 
+test "with --terminal, ESC k starts a title" with scenarios {
+  expect_lines("--terminal", [
+    ("{esc}kmake{esc}\\ok\tx\n", "{esc}kmake{esc}\\ok      x\n"),
+    ("{esc}kvi 漢\u{7}abc\tx\n", "{esc}kvi 漢\u{7}abc     x\n"),
+    ("{esc}kcut\tab\tx\n", "{esc}kcut        ab      x\n"),
+  ])
+}
+
+test "with --terminal, a backspace in a title moves nothing" with scenarios {
+  expect_lines("--terminal", [("ab{esc}]0;t\u{8}\u{7}\tx\n", "ab{esc}]0;t\u{8}\u{7}      x\n")])
+}
+
+test "with --terminal, U+9B doesn't start a sequence, and U+9C doesn't end a title" with scenarios {
+  expect_lines("--terminal", [
+    ("\u{9b}5C\tx\n", "\u{9b}5C      x\n"),
+    ("{esc}]0;t\u{9c}abc\u{7}\tx\n", "{esc}]0;t\u{9c}abc\u{7}        x\n"),
+  ])
+}
+
+test "with --terminal, a damaged sequence is cut short" with scenarios {
+  expect_lines("--terminal", [
+    ("a{esc}[3\t1m\tx\n", "a{esc}[3       1m      x\n"),
+    ("{esc}]0;t\n", "{esc}]0;t\n"),
+    ("ab\tx\n", "ab      x\n"),
+    ("{esc}]0;t\tab\tx\n", "{esc}]0;t        ab      x\n"),
+    ("{esc}[3漢\tx\n", "{esc}[3漢      x\n"),
+    ("{esc}[3{esc}[0ma\tx{esc}[", "{esc}[3{esc}[0ma       x{esc}["),
+  ])
+}
+
+// --terminal: moves
+
 test "with --terminal, a backspace goes one column left" with scenarios {
   expect_lines("--terminal", [
     ("N\u{8}NA\u{8}A\tx\n", "N\u{8}NA\u{8}A      x\n"),
@@ -120,14 +208,6 @@ test "with --terminal, later tabs start from where a move leads" with scenarios 
     ("abc{esc}[9G\tx\n", "abc{esc}[9G        x\n"),
     ("ab{esc}[7D\tx\n", "ab{esc}[7D        x\n"),
     ("ab{esc}[1;5C{esc}[2A\tx\n", "ab{esc}[1;5C{esc}[2A      x\n"),
-  ])
-}
-
-test "with --terminal, ESC k starts a title" with scenarios {
-  expect_lines("--terminal", [
-    ("{esc}kmake{esc}\\ok\tx\n", "{esc}kmake{esc}\\ok      x\n"),
-    ("{esc}kvi 漢\u{7}abc\tx\n", "{esc}kvi 漢\u{7}abc     x\n"),
-    ("{esc}kcut\tab\tx\n", "{esc}kcut        ab      x\n"),
   ])
 }
 
@@ -151,28 +231,6 @@ test "with --terminal, a move to another row or a repeat moves nothing if it has
   expect_lines("--terminal", forms.map(form => ("abc{esc}[{form}\tx\n", "abc{esc}[{form}     x\n")))
 }
 
-test "with --terminal, a move to another row doesn't end a reported line" with scenarios {
-  expect_lines("--terminal --columns", [
-    ("{esc}kmake{esc}\\ok\n", "2\n"),
-    ("abcde{esc}[Eok\n", "5\n"),
-    ("{esc}[30;20Hok\n", "21\n"),
-    ("{esc}[1;99999999999999999999H\n", "9998\n"),
-    ("漢{esc}[0m{esc}[3b\n", "5\n"),
-    ("abc{esc}[5;H\tx", "9\n"),
-  ])
-}
-
-test "with --terminal, a damaged sequence is cut short" with scenarios {
-  expect_lines("--terminal", [
-    ("a{esc}[3\t1m\tx\n", "a{esc}[3       1m      x\n"),
-    ("{esc}]0;t\n", "{esc}]0;t\n"),
-    ("ab\tx\n", "ab      x\n"),
-    ("{esc}]0;t\tab\tx\n", "{esc}]0;t        ab      x\n"),
-    ("{esc}[3漢\tx\n", "{esc}[3漢      x\n"),
-    ("{esc}[3{esc}[0ma\tx{esc}[", "{esc}[3{esc}[0ma       x{esc}["),
-  ])
-}
-
 test "with --terminal, --columns prints each line's furthest column" with scenarios {
   expect_lines("--terminal --columns", [
     ("10%\r100%\tok\r{esc}[Kdone\r\r\n", "10\n"),
@@ -184,30 +242,28 @@ test "with --terminal, --columns prints each line's furthest column" with scenar
   ])
 }
 
-test "without --terminal, color codes count as text, and backspaces take no columns"
-    with scenarios {
-  expect_lines("", [
-    ("{esc}[31mab{esc}[0m\t|\n", "{esc}[31mab{esc}[0m       |\n"),
-    ("N\u{8}N\t|\n", "N\u{8}N      |\n"),
+test "with --terminal, a move to another row doesn't end a reported line" with scenarios {
+  expect_lines("--terminal --columns", [
+    ("{esc}kmake{esc}\\ok\n", "2\n"),
+    ("abcde{esc}[Eok\n", "5\n"),
+    ("{esc}[30;20Hok\n", "21\n"),
+    ("{esc}[1;99999999999999999999H\n", "9998\n"),
+    ("漢{esc}[0m{esc}[3b\n", "5\n"),
+    ("abc{esc}[5;H\tx", "9\n"),
   ])
 }
 
-test "the last --stops wins" with scenarios {
-  expect_lines("-s 2 -s 5 --columns", [("a\tb\n", "6\n")])
-}
+// --trim
 
-test "a lone CR ends a line" with scenarios {
-  expect_lines("--columns", [("a\tb\r", "9\n"), ("cd\n", "2\n")])
-}
-
-test "a spacing mark takes a column" with scenarios { expect_lines("--columns", [("का\n", "2\n")]) }
-
-test "the help describes --terminal, which has no short form" with scenarios {
+test "the help describes --trim" with scenarios {
   with_tool(() => {
     help = run_command("--help").stdout
-    expect help.contains("--terminal") and help.contains("saved positions")
-    expect run_command("-t in").exit_code == 2
+    expect help.contains("\n  --trim ") and help.contains("trailing tabs")
   })
+}
+
+test "without --trim, trailing tabs make spaces" with scenarios {
+  expect_lines("-e 4", [("a\t\n", "a   \n"), ("\t\r\n", "    \r\n"), ("b\t", "b   ")])
 }
 
 test "with --trim, trailing tabs make no spaces, and other tabs do" with scenarios {
@@ -232,6 +288,19 @@ test "with --trim, spaces stay, and a tab before one isn't trailing" with scenar
   ])
 }
 
+test "with --trim alone, a color code is text" with scenarios {
+  expect_lines("--trim", [
+    ("a\t{esc}[m\t\n", "a       {esc}[m\n"),
+    ("a\t{esc}[m{esc}[K\n", "a       {esc}[m{esc}[K\n"),
+    ("b\t{esc}[0m", "b       {esc}[0m"),
+  ])
+}
+
+test "with --trim, a line of nothing but tabs leaves its CR and its LF side by side"
+    with scenarios {
+  expect_lines("--trim", [("a\r\t\n", "a\r\n"), ("b\t\tc\n", "b               c\n"), ("\t\t", "")])
+}
+
 test "with --trim, --columns reports a line of nothing but tabs as 0" with scenarios {
   expect_lines("--columns --trim", [
     ("漢字\tx\t\n", "9\n"),
@@ -241,6 +310,12 @@ test "with --trim, --columns reports a line of nothing but tabs as 0" with scena
     ("\t", "0\n"),
   ])
 }
+
+test "with --trim, empty input still has no lines" with scenarios {
+  expect_lines("--trim --columns" + each("", " --terminal"), [])
+}
+
+// --trim with --terminal
 
 test "--trim works with --terminal" with scenarios {
   expect_lines("--trim --terminal", [
@@ -275,6 +350,31 @@ test "with --trim and --terminal, a tab before the usual ways to end a color is 
   ])
 }
 
+test "with --trim and --terminal, an unlisted or cut-short sequence keeps the tab before it"
+    with scenarios {
+  whole = ["[00K\n", "[;K\n", "[2D\n", ")B\n", "((B\n", "]0;m\u{7}\n"]
+  cut_short = ["[3\n", "\n", "[3{esc}[m\n", "[3", "", "(", "[0"]
+  rest = each(whole[..] + cut_short)
+  expect_lines("--trim --terminal", [("a\t{esc}{rest}", "a       {esc}{rest}")])
+}
+
+test "with --trim and --terminal, each run of tabs is judged by what follows it" with scenarios {
+  expect_lines("--trim --terminal", [
+    ("a\t{esc}[00K\n", "a       {esc}[00K\n"),
+    ("b\t{esc}[1m\t{esc}[0mc\t{esc}[m\t\n", "b       {esc}[1m        {esc}[0mc{esc}[m\n"),
+    ("d\t{esc}[3", "d       {esc}[3"),
+  ])
+}
+
+test "with --trim, trailing tabs add nothing to a capture's furthest column" with scenarios {
+  expect_lines("--trim --terminal --columns", [
+    ("{esc}[31mFAIL{esc}[0m\tx\t\r\n", "9\n"),
+    ("10%\t\r100%\tok\t\n", "10\n"),
+    ("abcdefghijk\rab\t\t\n", "11\n"),
+    ("\t", "0\n"),
+  ])
+}
+
 test "with --trim and --terminal, a tab before the end of a color adds nothing to --columns"
     with scenarios {
   expect_lines("--trim --terminal --columns", [
@@ -288,45 +388,7 @@ test "with --trim and --terminal, a tab before the end of a color adds nothing t
   ])
 }
 
-test "with --trim and --terminal, an unlisted or cut-short sequence keeps the tab before it"
-    with scenarios {
-  whole = ["[00K\n", "[;K\n", "[2D\n", ")B\n", "((B\n", "]0;m\u{7}\n"]
-  cut_short = ["[3\n", "\n", "[3{esc}[m\n", "[3", "", "(", "[0"]
-  rest = each(whole[..] + cut_short)
-  expect_lines("--trim --terminal", [("a\t{esc}{rest}", "a       {esc}{rest}")])
-}
-
-test "with --trim alone, a color code is text" with scenarios {
-  expect_lines("--trim", [
-    ("a\t{esc}[m\t\n", "a       {esc}[m\n"),
-    ("a\t{esc}[m{esc}[K\n", "a       {esc}[m{esc}[K\n"),
-    ("b\t{esc}[0m", "b       {esc}[0m"),
-  ])
-}
-
-test "with --trim, trailing tabs add nothing to a capture's furthest column" with scenarios {
-  expect_lines("--trim --terminal --columns", [
-    ("{esc}[31mFAIL{esc}[0m\tx\t\r\n", "9\n"),
-    ("10%\t\r100%\tok\t\n", "10\n"),
-    ("abcdefghijk\rab\t\t\n", "11\n"),
-    ("\t", "0\n"),
-  ])
-}
-
-test "with --trim, empty input still has no lines" with scenarios {
-  expect_lines("--trim --columns" + each("", " --terminal"), [])
-}
-
-test "without --trim, trailing tabs make spaces" with scenarios {
-  expect_lines("-e 4", [("a\t\n", "a   \n"), ("\t\r\n", "    \r\n"), ("b\t", "b   ")])
-}
-
-test "the help describes --trim" with scenarios {
-  with_tool(() => {
-    help = run_command("--help").stdout
-    expect help.contains("\n  --trim ") and help.contains("trailing tabs")
-  })
-}
+// Byte-order marks
 
 const utf16_refusal =
   "starts with UTF-16's byte-order mark, so convert it first, as with `iconv -f UTF-16 -t UTF-8`\n"
@@ -337,11 +399,6 @@ test "UTF-16 is refused" with scenarios {
     expect run_command("", input: concat([[0xff, 0xfe], text]))
       == CommandResult { exit_code: 2, stderr: "tabstops: \"standard input\" {utf16_refusal}" }
   })
-}
-
-test "UTF-8's own byte-order mark passes through, as do the characters U+FF and U+FE"
-    with scenarios {
-  expect_lines("", [("\u{feff}a\tb\n", "\u{feff}a       b\n"), ("ÿþ\tb\n", "ÿþ      b\n")])
 }
 
 type Arrival = file | at_once | byte_by_byte
@@ -395,48 +452,7 @@ test "an FF or FE that doesn't start the input doesn't wait for the next byte" w
   })
 }
 
-test "spaces around a column in --stops are ignored" with scenarios {
-  expect_lines("-s ' 4, 10 ' -e 3", [
-    ("abcd\tx\n", "abcd      x\n"),
-    ("abc漢\tx\n", "abc漢     x\n"),
-    ("e\u{301}\t\tx\ty\tz\r\n", "e\u{301}         x  y  z\r\n"),
-  ])
-}
-
-test "--columns goes by the widths and the line endings that the spec leaves open" with scenarios {
-  with_tool(() => {
-    expect run_command("--columns -", input: "a\u{c}b\u{b}c\u{85}d\n±\n👩\u{200d}🚀\n\r\r\n")
-      == CommandResult { stdout: "4\n1\n4\n0\n0\n" }
-  })
-}
-
-test "the interval may be as large as 2^56" with scenarios {
-  expect_lines("-c -e 72057594037927936", [
-    ("a\tb\t\n", "144115188075855872\n"),
-    ("\tx", "72057594037927937\n"),
-  ])
-}
-
-test "with --terminal, a backspace in a title moves nothing" with scenarios {
-  expect_lines("--terminal", [("ab{esc}]0;t\u{8}\u{7}\tx\n", "ab{esc}]0;t\u{8}\u{7}      x\n")])
-}
-
-test "with --terminal, U+9B doesn't start a sequence, and U+9C doesn't end a title" with scenarios {
-  expect_lines("--terminal", [
-    ("\u{9b}5C\tx\n", "\u{9b}5C      x\n"),
-    ("{esc}]0;t\u{9c}abc\u{7}\tx\n", "{esc}]0;t\u{9c}abc\u{7}        x\n"),
-  ])
-}
-
-test "with --trim, a line of nothing but tabs leaves its CR and its LF side by side"
+test "UTF-8's own byte-order mark passes through, as do the characters U+FF and U+FE"
     with scenarios {
-  expect_lines("--trim", [("a\r\t\n", "a\r\n"), ("b\t\tc\n", "b               c\n"), ("\t\t", "")])
-}
-
-test "with --trim and --terminal, each run of tabs is judged by what follows it" with scenarios {
-  expect_lines("--trim --terminal", [
-    ("a\t{esc}[00K\n", "a       {esc}[00K\n"),
-    ("b\t{esc}[1m\t{esc}[0mc\t{esc}[m\t\n", "b       {esc}[1m        {esc}[0mc{esc}[m\n"),
-    ("d\t{esc}[3", "d       {esc}[3"),
-  ])
+  expect_lines("", [("\u{feff}a\tb\n", "\u{feff}a       b\n"), ("ÿþ\tb\n", "ÿþ      b\n")])
 }
