@@ -70,9 +70,8 @@ pub proof fn run_is_inside(found: Marks, size: Int, n: Int) {
   claim found.is_valid(n) and 0 <= found.start(n) <= found.start(n + 1) <= size
   claim found.start(n + 1) == found.start(n) + found.run_size(n) + Int(found.place(n) != block_end)
 
-  // No run starts before an earlier one, and the last ends where the batch does.
+  // No run starts before an earlier one.
   starts_rise(found, size, 0, n)
-  starts_rise(found, size, n + 1, found.count)
 }
 
 // An LF that follows a CR isn't a mark, so it mustn't have to reset the column.
@@ -124,11 +123,9 @@ pub proof fn marks_give_expansion(batch: Batch, view: View, text: [u8], size: In
     if batch.marks.place(n) >= tab {
       prove batch.reached(n) == input.column(view.at + to)
         and batch.column(count) == input.column(at)
-      prove input.printed(at) == input.printed(view.at + to) + input.printed_for(view.at + to)
     } else if batch.marks.place(n) < block_end {
       prove text[to] == input.byte(view.at + to)
         and batch.run(text, n) == text[from..to] + [text[to]]
-      prove input.printed(at) == input.printed(view.at + to) + input.printed_for(view.at + to)
     } else {
       prove batch.run(text, n) == text[from..to]
     }

@@ -135,6 +135,4 @@ pub proof fn character_moves_by_its_width(capture: Capture, at: Int) {
   claim capture.furthest(end) == max(capture.furthest(at), capture.column(end))
   claim every k in at..=end { capture.column(k) <= capture.column(end) }
   claim capture.sequence(end) is :outside and not is_inside(capture.text, end)
-
-  unfold capture.furthest(end) 4
 }

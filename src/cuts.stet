@@ -54,21 +54,9 @@ pub proof fn cut_is_between_characters(text: [u8], from: Int, to: Int, size: Int
   claim from <= from + size <= to and not is_inside(text, from + size)
 }
 
-proof fn part_has_same_character(text: [u8], from: Int, to: Int, at: Int) {
-  spec part = text[from..to]
-
-  require 0 <= from <= to <= text.size, not is_inside(text, from), not is_inside(text, to)
-  require from <= at < to
-
-  claim size_at(part, at - from) == size_at(text, at)
-  claim columns.width_at(part, at - from) == columns.width_at(text, at)
-}
-
 pub proof fn part_has_same_column(text: [u8], from: Int, to: Int, at: Int) {
   require 0 <= from <= at < to <= text.size, not is_inside(text, from), not is_inside(text, to)
   claim takes_column(text[from..to], at - from) == takes_column(text, at)
-
-  part_has_same_character(text, from, to, at)
 }
 
 // A part that's cut between characters expands by itself just as it does in the whole input.

@@ -153,7 +153,6 @@ simd fn Blocks.fill(edit self, text: [u8], is_after_cr: Bool, view: ProofOnly<Vi
   (@first_marks[0], @beyond_ascii) = (0, 0)
   for number in 0..groups {
     invariant count == @first_marks[number * lanes] and count <= enough_marks
-    invariant after_cr == Int(view.input.byte_before(view.at + number * group) == '\r')
 
     source = text[number * group..(number + 1) * group]
     first = number * lanes
@@ -233,7 +232,6 @@ simd fn Blocks.measure(
   var left = @beyond_ascii, carried = spill
   spec var from = 0
   while left != 0 {
-    invariant 0 <= from <= groups and carried.will_do(scope_of(view, groups, from * lanes))
     invariant every k in 0..64 {
       has_bit(left, k) == (k >= from and has_bit(@beyond_ascii, k))
     }
@@ -369,8 +367,6 @@ inline fn Marks.list_later(
   for turn in 1..Int(most) / 8 + 1 {
     search.next_eight(proof_only(progress))
     for lane in 0..lanes {
-      invariant @lists_later(size, progress, first + lane)
-
       spec before = self
       number =
         min(@blocks.first_marks[first + lane] + 8 * turn, @blocks.first_marks[first + lane + 1])

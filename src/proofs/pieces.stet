@@ -29,7 +29,6 @@ pub proof fn piece_continues(
 
   claim after.is_at(input, at + piece.size) and input.printed(to) == input.printed(from) + printed
 
-  cuts.cut_is_between_characters(input.text, from, at + piece.size, to - from)
   cuts.part_expands_alike(input, from, to, to - from)
 }
 

@@ -52,7 +52,6 @@ proof fn finds_next_mark(lane: Lane, from: Int, offset: Int) {
 
   unfold search.place()
   unfold search.width()
-  unfold search.next()
   finds_lowest_bit(search.marks, lane.tabs)
   prove every k in 0..64 {
     has_bit(search.marks, k) == (k >= from and has_bit(lane.marks, k))

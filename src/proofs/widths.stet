@@ -50,7 +50,6 @@ proof fn member_is_known(
     // A character of two bytes may be followed by anything, which has the low bits of some third.
     ending = third & 63 | 0x80
     prove families.has(first, second, ending)
-    columns.same_bytes_same_character([first, second, ending], 0, text, at)
   }
 }
 
