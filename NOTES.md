@@ -25,8 +25,8 @@
 - Empty input has no lines.
 - UTF-8's byte-order mark takes no columns. UTF-16's passes through as two bytes anywhere but at the
   start, which for standard input that's partly read is where the reading starts.
-- Spacing combining marks (category Mc, such as the Devanagari vowel sign ा) take a column, as they
-  do on a terminal, or two for the few that are also wide.
+- The spacing marks, which do take a column, are those of category Mc, such as the Devanagari vowel
+  sign ा. The few that are also wide take two.
 - Characters of ambiguous East Asian width take one column.
 - An emoji made of several characters takes the sum of their widths.
 - Form feed, vertical tab, U+0085, U+2028 and U+2029 don't end a line.
@@ -41,9 +41,8 @@
   with 2 and no message, since that would go into the file too (rule 9).
 - If /dev/stdout is there but can't be looked at, it writes nothing, and exits with 2.
 - If the output's reader goes away, the program ends quietly with 141.
-- Output doesn't wait for a line or an escape sequence to end. Apart from the tabs that `--trim` holds,
-  only the first bytes of a UTF-8 character wait for the rest of it, and an FF or FE that starts the
-  input for the next byte.
+- On a slow pipe, the first bytes of a UTF-8 character wait for the rest of it, and an FF or FE that
+  starts the input waits for the next byte. Nothing else waits, apart from what `--trim` holds.
 - With `--trim`, a line of nothing but tabs between a CR and an LF comes out as CR LF, which a later
   run would read as one line ending. `--columns` counts the input's lines, and so reports both.
 - With `--terminal`, the one-character forms of ESC `[` and the like, from U+0080 to U+009F, neither

@@ -1,27 +1,36 @@
 # tabstops
 
-Turns tabs into spaces, using a list of tab stops and a repeating interval after the last one. East
+tabstops is a command that turns tabs into spaces. It's for people who convert old source code,
+assembler listings, fixed-width reports or terminal captures, whose tab stops aren't always eight
+columns apart. You give it a list of stops, and an interval that repeats after the last one. East
 Asian wide characters count as two columns and combining marks as none, so the output lines up on
 screen.
 
-Build it with `stet build --stack 262144 -o tmp/tabstops`, and then:
+## Running it
 
+Build it in this folder, and then give it some text:
+
+    $ stet build -o tmp/tabstops
     $ printf 'LOOP\tMOVE\tA,B\n漢字\tJMP\tLOOP\t; again\n' | tmp/tabstops --stops 6,12 --every 10
     LOOP  MOVE  A,B
     漢字  JMP   LOOP      ; again
+
+It can also report the column that each line reaches:
+
     $ printf 'a\tb\n漢字\n' | tmp/tabstops --columns
     9
     4
 
-`tabstops [options] [FILE]` reads FILE, or standard input if that's missing or `-`.
+`tabstops [options] [FILE]` reads FILE, or standard input if that's missing or `-`, and prints the
+result to standard output.
 
 | Option | Meaning |
 |-|-|
-| `-s`, `--stops LIST` | The stops' columns, in rising order. Columns count from 0, so a stop at 6 has 6 columns before it. A second `--stops` replaces the first. |
-| `-e`, `--every N` | The distance between stops after the last listed one, or from column 0 if there's no list. It's 8 by default. |
-| `-c`, `--columns` | Print each line's final column instead of its text. |
-| `--terminal` | Count columns as a terminal does, for captures with colors or progress bars. |
-| `--trim` | Leave out trailing tabs. |
+| `-s`, `--stops LIST` | This lists the stops' columns, in rising order. Columns count from 0, so a stop at 6 has 6 columns before it. A second `--stops` replaces the first. |
+| `-e`, `--every N` | This sets the distance between stops after the last listed one, or from column 0 if there's no list. It's 8 by default. |
+| `-c`, `--columns` | This prints each line's final column instead of its text. |
+| `--terminal` | This counts columns as a terminal does, for captures with colors or progress bars. |
+| `--trim` | This leaves out trailing tabs. |
 
 Input is read as UTF-8. Any other byte passes through and takes one column. LF, CR LF and CR each end
 a line. Files and lines may be of any length, but a tab's spaces have to fit in memory to be printed.
@@ -103,162 +112,145 @@ they pass through. Any other sequence keeps the tab, as does one that's cut shor
 `[`, any bytes from 0x20 to 0x3F, and `m`. These sequences wait with the tab that they follow, so they
 have to fit in memory: a megabyte of them in a row takes about 12 MB.
 
-## Tight limits
+## Limits on open files and memory
 
 If a limit on open files, threads or memory leaves no room for more cores, it uses fewer, and prints
-the same. Two floors remain:
+the same. It can't go below these two floors:
 
-- **Open files:** `ulimit -n 7`, and one more for each descriptor that it inherits beyond the usual
-  three. With fewer it prints nothing, and exits with 2.
-- **Address space:** about `ulimit -v 50000` if it's built as above, and 62000 without `--stack`. With
-  less it exits with 102. That's measured on x86-64 Linux, and stops that are hundreds of columns apart
-  need a megabyte or two more. Stet reserves this much at the start of any program that can use several
-  cores, so only giving those up would lower it.
+- **It needs seven open files** (`ulimit -n 7`), and one more for each descriptor that it inherits
+  beyond the usual three. With fewer it prints nothing, and exits with 2.
+- **It needs about 62 MB of address space** (`ulimit -v 62000`). If you build it with smaller stacks,
+  by `stet build --stack 262144 -o tmp/tabstops`, it needs about 50 MB (`ulimit -v 50000`). With less
+  it exits with 102. Those figures are for x86-64 Linux, and stops that are hundreds of columns apart
+  need a megabyte or two more.
 
-## What's proved
+## What's proved, and what's only tested
 
-The rules below are proved for any bytes and any stops, with these limits:
+Stet's prover has checked the rules below for any bytes and any stops. `stet prove --thorough` checks
+them again, and `stet test --thorough --scripts` runs the tests.
 
-- **A large input is only partly covered, unless you use `--terminal` or `--trim`.** A file of 1 MiB or
-  more, or a pipe of 512 KiB or more, usually goes to the code for several cores, even with
-  `STET_CORES=1`. Expanding its pieces is proved, but the run as a whole is only tested.
-- The proofs say what a run prints if it succeeds. That it does succeed, and doesn't crash or hang, is
-  only tested.
-- How wide a character is, beyond ASCII, is only tested.
-- They suppose that a file doesn't change while it's read, that columns fit in 64 bits, that memory
-  doesn't run out, and that Stet's own libraries do what they claim.
+**With any options, these rules are proved:**
 
-### Refused input
-
-- With any options and any size of input, nothing is printed until the input has passed both checks,
-  for the output's own file and for UTF-16 (src/main.stet). Telling that two files are one is only
-  tested.
-- Unless a read fails, an input is refused as UTF-16 just if it starts with FF FE or FE FF, however it
-  arrives (src/source.stet).
-
-### Without `--terminal` or `--trim`
-
-**Copying tab-free runs whole gives the same output and the same final columns as expanding one
-character at a time,** and that copying doesn't crash or hang where the slower way wouldn't. This
-includes the vector code (src/fast.stet). With either way (src/meaning.stet):
-
-- Each tab becomes the spaces up to the first stop strictly beyond the current column.
+- Each tab becomes the spaces up to the first stop strictly beyond the current column, unless `--trim`
+  leaves it out.
 - No tab is left, and every other byte passes through unchanged and in order.
-- A line ending resets the column to zero, and any other character moves it by its width.
-- With `--columns`, each line is reported once, in order, with the column that it reached. CR LF ends
-  one line, and a last line with no ending is reported too.
+- Copying tab-free runs whole, as the program does for speed, gives the same output and the same
+  columns as expanding one character at a time. It doesn't crash or hang where the slower way wouldn't.
+- It makes no difference how the input is split as it arrives.
+- Nothing is printed until the input has passed both checks, for the output's own file and for UTF-16.
+- Unless a read fails, an input is refused as UTF-16 just if it starts with FF FE or FE FF.
 
-**It makes no difference how the input is split as it arrives** (src/stream.stet). For a large input,
-just these parts of that rule are proved (src/pieces.stet and src/relay.stet):
+**Without `--terminal`, so are these:**
 
-- Wherever the input is cut into pieces, their outputs add up to the right one, if they're put
-  together in order.
-- A file's pieces hold each of its bytes once.
-- Each piece carries on from the column that the piece written before it left.
+- A line ending resets the column to zero, and any other character but a tab moves it by its width.
+- `--columns` reports each line once, in order, with the column that it reached. CR LF ends one line,
+  and a last line with no ending is reported too.
 
-### With `--terminal`
+**With `--terminal`, so are these:**
 
-**Copying tab-free runs whole gives the same output and columns as expanding one character at a
-time,** and that copying doesn't crash or hang where the slower way wouldn't (src/terminal.stet). These
-rules hold however long the input is and however it arrives (src/captures.stet and
-src/capture_rules.stet):
-
-- Each tab becomes the spaces up to the first stop strictly beyond the current column.
-- No tab is left, and every other byte passes through unchanged and in order.
-- Sequences end, are cut short and move the column as "Terminal captures" says
-  (src/escape_rules.stet). A broken sequence never affects the next line.
+- Sequences end, are cut short and move the column as "Terminal captures" says. A broken sequence
+  never affects the next line.
 - The number that's reported for a line is the furthest column that it reached.
 - Putting a color code between two characters, outside any sequence, never changes how many spaces a
   tab becomes, or the number for a line.
 - On input with no ESC, no backspace and no CR except just before LF, `--terminal` changes nothing.
 
-### With `--trim`
+**With `--trim`, so are these:**
 
-These rules hold with `--terminal` or without, however long the input is and however it arrives
-(src/listings.stet and src/trim_rules.stet). "Trailing tabs" above says which tabs are trailing.
-
-- **A trailing tab prints nothing, and every other byte prints the same as without `--trim`.**
-- With `--columns`, trailing tabs add nothing to a line's number.
+- A trailing tab prints nothing, and adds nothing to its line's number. In the text, every other byte
+  prints the same as without `--trim`.
 - Visible text never moves. From the last LF or CR up to any visible character, the output is byte for
   byte what it is without `--trim`.
 - `--columns` reports as many lines as it does without `--trim`.
-- No tab is left, and every other byte passes through unchanged and in order.
 - On input with no trailing tabs, `--trim` changes nothing.
-- The last two rules of `--terminal` above, on color codes and on ordinary input, still hold.
 
-## What's checked as it runs
+**The proofs have these limits:**
 
-- On several cores, pieces are written one at a time and in order. The program would stop rather than
-  write one out of its turn.
+- They say what a run prints if it succeeds. They suppose that a file doesn't change while it's read,
+  that columns fit in 64 bits, that memory doesn't run out, and that Stet's own libraries do what they
+  claim.
+- A large input is only partly covered, unless you use `--terminal` or `--trim`. A file of 1 MiB or
+  more, or a pipe of 512 KiB or more, usually goes to the code for several cores, even with
+  `STET_CORES=1`. There the two rules on refused input are proved in full. For the others, it's proved
+  that a file's pieces hold each of its bytes once, that each piece carries on from the one written
+  before it, and that the pieces' outputs add up to the right one if they're put together in order.
+  That order is checked on every write, and the program would stop rather than break it.
 
-## What's only tested
+**These things are only tested:**
 
-- That wide characters take two columns, and combining marks none. The widths come from Unicode 17's
-  tables, and test/large.py compares every such character that Python knows of with Python's. Spacing
-  marks, such as many Indic vowel signs, are an exception, and do take a column (see NOTES.md).
-- The rest of a run on several cores: that no piece is skipped or mistaken for another, that a pipe is
-  read in order and loses nothing when a second core joins in, and that the very end is printed, such as
-  the number for a last line with no ending.
-- That a run doesn't crash, hang or refuse good input, with any options. That includes `--trim` with
+- The rest of a run on several cores is right. No piece is skipped or mistaken for another, a pipe is
+  read in order and loses nothing when a second core joins in, and the very end is printed, such as the
+  number for a last line with no ending.
+- Beyond ASCII, wide characters take two columns, and combining marks none. The widths come from
+  Unicode 17's tables, and are compared with Python's. Spacing marks, such as many Indic vowel signs,
+  are an exception, and do take a column. NOTES.md has the other odd cases, such as emoji.
+- A run doesn't crash, hang or refuse good input, with any options. That includes `--trim` with
   trailing tabs of any length or width.
-- That a low limit on open files or threads only costs cores. The floor on address space was only
-  measured by hand.
-- That far stops don't make a run very slow, or make `--columns` take more memory.
-- That a gigabyte takes seconds with `--terminal` or `--trim`. Their memory was only measured by hand.
-- That output keeps up with a slow pipe, even within an escape sequence or up to a tab that waits, and
-  what's printed when a read or a write fails.
-- Telling whether the output is the file that's being read.
-- Reading the options, opening the input, choosing how many cores to use, and the exit codes.
+- The program can tell whether its output is the file that it's reading.
+- Output keeps up with a slow pipe, even within an escape sequence or up to a tab that waits.
+- A read or a write that fails is reported, and the right text is printed before it.
+- A low limit on open files or threads only costs cores.
+- Far stops don't make a run very slow, or make `--columns` take more memory, and a gigabyte takes
+  seconds with `--terminal` or `--trim`.
+- The options are read, the input is opened, and the cores and the exit code are chosen as this page
+  says.
+
+The other figures for memory and address space were only measured by hand.
 
 ## Speed
 
 A file of 1 MiB or more is expanded on up to eight cores, and a long pipe on two. Set `STET_CORES` to
-use fewer. If stops are more than 256 columns apart, text is expanded on one core, and a gap of many
-thousands can slow it to about the speed of taking one character at a time.
+use fewer. `--terminal` and `--trim` always use one core. So does text whose stops are more than 256
+columns apart, and a gap of many thousands can slow it to about the speed of taking one character at a
+time.
 
-bench/load.py times the command on 1 GB files that are in the page cache, and discards the output. On
-four x86-64 cores with AVX-512, each run takes under 5 MB of memory, and:
+All of these timings come from one virtual machine, which has four x86-64 cores with AVX-512. A
+processor with only AVX2 can take up to four times as long. bench/load.py times the command on 1 GB
+files that are in the page cache, and discards the output:
 
 | File | From the file | From a pipe | With `--columns` |
 |-|-:|-:|-:|
-| Indented source code | 0.10 s | 0.3 s | 0.08 s |
-| Assembler listing | 0.09 s | 0.3 s | 0.07 s |
-| Table of numbers | 0.14 s | 0.3 s | 0.09 s |
-| Japanese and accented Latin | 0.11 s | 0.3 s | 0.08 s |
-| Terminal capture with few tabs | 0.05 s | 0.3 s | 0.05 s |
+| Indented source code | 0.2 s | 0.5 s | 0.2 s |
+| Assembler listing | 0.2 s | 0.5 s | 0.1 s |
+| Table of numbers | 0.4 s | 0.8 s | 0.2 s |
+| Japanese and accented Latin | 0.3 s | 0.7 s | 0.2 s |
+| Terminal capture with few tabs | 0.1 s | 0.5 s | 0.1 s |
+| Colored source code, with `--terminal` | 1.6 s | 1.6 s | 1.4 s |
+| Assembler listing, with `--trim` | 1.8 s | 1.9 s | 1.7 s |
 
-It takes about 0.3 s just to read that much from a pipe. With only AVX2, the runs take up to four
-times as long.
+Each of those runs takes at most about 5 MB of memory. Text that's dense with tabs is slower on one
+core. The table of numbers takes 6 s with `--terminal`, and a gigabyte of tabs that turn out not to be
+trailing takes 8 s with `--trim`.
 
-`--terminal` always uses one core, and under 3 MB of memory. On a machine that takes about twice as
-long as the table says, 1 GB of source code with color on every line takes 1.6 s from a file and 1.9 s
-from a pipe. A table of numbers takes 5 s.
-
-`--trim` always uses one core too. On a machine that's about as fast as the table says, a 1 GB listing
-takes 1.3 s from a file and 1.4 s from a pipe, in under 3 MB of memory. A gigabyte of tabs that turn
-out not to be trailing takes 8 s, in 3 MB.
-
-bench/bench.stet times both expanders on 16 MB files in memory, on one of those cores:
+bench/bench.stet compares copying runs whole with expanding one character at a time. It uses 16 MB
+files in memory, on one core:
 
 | File | By character | By run | By run, for final columns |
 |-|-:|-:|-:|
-| Prose with few tabs | 450 MB/s | 8.5 GB/s | 9.9 GB/s |
-| Indented source code | 380 MB/s | 3.4 GB/s | 6.1 GB/s |
-| Assembler listing | 330 MB/s | 3.1 GB/s | 6.5 GB/s |
-| Table of numbers | 210 MB/s | 2.0 GB/s | 4.1 GB/s |
-| Japanese | 500 MB/s | 3.7 GB/s | 5.4 GB/s |
+| Prose with few tabs | 240 MB/s | 4.4 GB/s | 2.9 GB/s |
+| Indented source code | 180 MB/s | 1.4 GB/s | 2.1 GB/s |
+| Assembler listing | 180 MB/s | 1.5 GB/s | 2.7 GB/s |
+| Table of numbers | 200 MB/s | 1.3 GB/s | 1.9 GB/s |
+| Japanese | 410 MB/s | 2.3 GB/s | 2.5 GB/s |
 
-src/fast.stet works on a few kilobytes at a time. src/marks.stet lists their tabs and line endings,
-src/widths.stet measures the runs between those, and src/near.stet works out the columns and copies
-the runs. src/relay.stet deals a large input out to the cores, in pieces (src/pieces.stet), and
-src/crew.stet starts as many cores as the system allows.
+## A map of the code
 
-Each of those stages has its own claims, with its lemmas in src/proofs/. src/views.stet ties a stage's
-slice to the whole input, src/batches.stet says what a list of marks stands for, and src/cuts.stet
-says where an input can be cut.
+These files are in src/. Each module's tests are beside it, and the scripts in test/ run the built
+program.
 
-`--terminal` uses none of those stages. src/terminal.stet follows the column, and src/escapes.stet
-finds the sequences.
-
-`--trim` comes before either expander. src/trim.stet takes the trailing tabs out of each piece, and
-holds those that it can't yet tell about.
+- **The command** is main.stet, which reads the options into settings.stet and stops.stet. source.stet
+  opens and vets the input, and sharing.stet decides whether it goes to one core or to several.
+- **On one core,** stream.stet has the loop. It takes pieces from reading.stet, or with `--trim` from
+  trim.stet, which takes the trailing tabs out. expanders.stet hands each piece to the right expander.
+- **On several cores,** relay.stet deals the input out, pieces.stet expands each piece, and crew.stet
+  starts as many cores as the system allows. cuts.stet says where an input can be cut.
+- **Without `--terminal`,** the expander is fast.stet, which is proved to match plain.stet. It works on
+  a few kilobytes at a time. marks.stet lists their tabs and line endings, widths.stet measures the
+  runs between those, and near.stet works out the columns and copies the runs.
+- **With `--terminal`,** the expander is terminal.stet, and escapes.stet finds the sequences. All of
+  the expanders take their widths from columns.stet.
+- **What should be printed** is defined in meaning.stet, for `--terminal` in captures.stet, and for
+  `--trim` in listings.stet. stream.stet is proved to print just that.
+- **The users' rules** are claims in plain.stet, meaning.stet, main.stet and source.stet, and in
+  capture_rules.stet, escape_rules.stet, trim_rules.stet and piece_rules.stet. The lemmas behind the
+  claims are mostly in src/proofs/. Only proofs use views.stet and batches.stet.
